@@ -1,0 +1,74 @@
+// The animals, and what the herd list says about each.
+import unicode
+
+// What one cell of the list says. `unsure` is a mark such as "?". A `word` has the cell's key, and
+// the whole part of its number if it has one.
+pub type Detail = blank | unsure | word(key: Text, number: Int?)
+
+// `cells` is the animal's row as it was written. `details` is the same by each column's key.
+pub data Animal { tag: Text, cells: List<Text>, details: Map<Text, Detail> }
+
+// The columns are the rancher's own. Only the one for tags and the one for mothers mean anything
+// to the page.
+pub data Herd {
+  columns: List<Text> = [],
+  tag_column: Size = 0,
+  mother_column: Size? = none,
+  animals: List<Animal> = [],
+}
+
+const unsure_marks: List<Text> = ["?", "??", "-", "--", "n/a", "#n/a", "unk", "unknown", "tbd"]
+const weight_units: List<Text> = ["lbs", "lb", "kg", "#"]
+
+// Headings, tags and words are compared by their keys, so that "Steer" and " steer" are the same.
+pub fn key_of(text: Str) -> Text { unicode.name_key(text) }
+
+pub fn Detail.of(cell: Str) -> Detail {
+  key = key_of(cell)
+  if key.is_empty() { return :blank }
+  if unsure_marks.has(key) { return :unsure }
+  :word(key, whole_number(key))
+}
+
+// Reads "540", "1,250 lb" or "549.5". Limits are whole numbers, so rounding down never moves an
+// animal across one. Other units aren't dropped, since "8 mo" isn't more than "3 yr".
+fn whole_number(text: Str) -> Int? {
+  unit = weight_units.first_where(it => text.ends_with(it)) else ""
+  (whole, fraction) = text[..text.size - unit.size].trim().cut('.')
+  groups = whole.split(',').list()
+  if groups[1..].any(group => group.size != 3) { return none }
+  if not (fraction else "").bytes.all(byte => byte.is_digit()) { return none }
+  groups.join("").parse_digits(10)
+}
+
+pub fn Herd.has_column(self, column: Str) -> Bool {
+  @columns.any(heading => key_of(heading) == key_of(column))
+}
+
+pub data Word { text: Text, head: Int }
+
+// Returns the different words in a column, as each was first written, with how many animals have
+// it.
+pub fn Herd.words_in(self, column: Str) -> List<Word> {
+  at = @columns.find_where(heading => key_of(heading) == key_of(column)) else return []
+  var words = Map<Text, Word>()
+  for animal in @animals {
+    :word(key, _) = Detail.of(animal.cells[at]) else continue
+    words.get_or_insert(key, Word { text: animal.cells[at], head: 0 }).head += 1
+  }
+
+  words.values()
+}
+
+// Returns the middle number of a column that's mostly numbers, and none for any other column.
+pub fn Herd.median_of(self, column: Str) -> Int? {
+  key = key_of(column)
+  var numbers = List<Int>(), others = 0
+  for animal in @animals {
+    some(:word(_, number)) = animal.details.get(key) else continue
+    if number is some(found) { numbers.push(found) } else { others += 1 }
+  }
+
+  if numbers.size <= others { return none }
+  numbers.sorted()[numbers.size / 2]
+}

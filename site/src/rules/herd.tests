@@ -1,0 +1,29 @@
+import ./herd_list
+
+expect Detail.of("  ") == :blank
+expect Detail.of("N/A") == :unsure
+expect Detail.of(" Steer") == :word("steer", none)
+
+test "numbers are read as people write weights" {
+  expect whole_number("540") == 540
+  expect whole_number("1,250 lbs") == 1250
+  expect whole_number("549.9#") == 549
+}
+
+test "what might be misread isn't a number" {
+  expect whole_number(
+    each("8 mo", "5,5", "1.2.3", "lb", "nan", "1e3", "2026-03-04", "99999999999999999999")
+  ) is none
+}
+
+test "a column's words are counted whatever their case" {
+  herd = herd_list.read("Tag,Sex\n1,Steer\n2,heifer\n3,STEER\n4,?\n5,")
+  expect herd.words_in("sex") == [Word { text: "Steer", head: 2 }, Word { text: "heifer", head: 1 }]
+  expect herd.words_in("Color").is_empty()
+}
+
+test "only a column of mostly numbers has a median" {
+  herd = herd_list.read("Tag,Weight,Note\n1,700,thin\n2,400,lame\n3,500,9\n4,big,")
+  expect herd.median_of("Weight") == 500
+  expect herd.median_of("Note") is none
+}

@@ -1,0 +1,100 @@
+// Reads a herd list, as it's pasted from a spreadsheet or typed with commas.
+import csv
+import unicode
+import ./herd { Animal, Detail, Herd, key_of }
+
+pub type ListError = empty | no_headings | bad_quotes(line: Int) | too_many_cells(line: Int)
+
+pub fn ListError.message(self) -> Text {
+  match self {
+    :empty => "The list needs a line of headings, and then a line for each animal."
+    :no_headings =>
+      "The first line looks like an animal. Put headings above it, such as Tag, Class, Sex."
+    :bad_quotes(line) => "Line {line} can't be read. Look for a stray quotation mark."
+    :too_many_cells(line) =>
+      "Line {line} has more cells than there are headings. Look for a stray comma."
+  }
+}
+
+// The likeliest headings come first.
+const tag_headings: List<Text> = [
+  "tag", "eartag", "tagno", "tagnumber", "tagid", "visualid", "vid", "animalid", "id",
+]
+
+const mother_headings: List<Text> = [
+  "dam", "damtag", "damid", "damno", "mother", "mothertag", "motherstag", "mom", "mama",
+]
+
+// Every line that says anything becomes an animal, or else the whole list is refused.
+pub fn read(text: Str) -> Herd fails ListError {
+  lines = read_lines(text)
+  if lines.size < 2 { fail ListError.empty }
+
+  columns = name_columns(lines[0].cells)
+  tag_column = find_column(columns, tag_headings)
+  if tag_column is none and lines[0].cells[0].bytes.any(byte => byte.is_digit()) {
+    fail ListError.no_headings
+  }
+
+  var herd = Herd {
+    columns,
+    tag_column: tag_column else 0,
+    mother_column: find_column(columns, mother_headings),
+  }
+
+  keys = columns.map(column => key_of(column))
+  for line in lines[1..] { herd.animals.push(read_animal(line, keys, herd.tag_column)) }
+  herd
+}
+
+type Line { number: Int, cells: List<Text> }
+
+fn read_lines(text: Str) -> List<Line> fails ListError {
+  separator = csv.guess_separator(text)
+  repaired =
+    csv.repair(text, separator, csv.Leniency { quotes: :allow_stray, trim_around_quotes: true })
+  var reader = csv.reader(repaired, separator), lines = List<Line>()
+  while (reader.next() catch e { fail ListError.bad_quotes(e.line) }) {
+    cells = reader.row.map(cell => Text(unicode.trim(cell)))
+    if cells.any(cell => not cell.is_empty()) { lines.push(Line { number: reader.line, cells }) }
+  }
+
+  lines
+}
+
+// Rules find a column by its heading, so each needs one of its own.
+fn name_columns(headings: [Text]) -> List<Text> {
+  var names = List<Text>(), keys = Set<Text>()
+  for at, heading in headings {
+    var name: Text = if heading.is_empty() { "Column {at + 1}" } else { heading }
+    while not keys.add(key_of(name)) { name += " again" }
+    names.push(name)
+  }
+
+  names
+}
+
+// Only letters are compared, so that "Ear tag #" is found.
+fn find_column(columns: [Text], wanted: [Text]) -> Size? {
+  letters =
+    columns.map(column => key_of(column).bytes.filter(byte => byte is 'a'..='z').utf8_lossy())
+  wanted.filter_map(heading => letters.find(heading)).first()
+}
+
+fn read_animal(line: Line, keys: [Text], tag_column: Size) -> Animal fails ListError {
+  // An extra cell usually means that the others have slid under the wrong headings.
+  if line.cells.size > keys.size and line.cells[keys.size..].any(cell => not cell.is_empty()) {
+    fail ListError.too_many_cells(line.number)
+  }
+
+  cells = List.filled_by(keys.size, at => Text(line.cells.get(at) else ""))
+  var details = Map<Text, Detail>()
+  for at, key in keys { details[key] = Detail.of(cells[at]) }
+  tag = if cells[tag_column].is_empty() {
+    "untagged (line {line.number})"
+  } else {
+    cells[tag_column]
+  }
+
+  Animal { tag, cells, details }
+}
