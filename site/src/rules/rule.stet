@@ -1,0 +1,91 @@
+// What the person at the gate looks for, such as "Sex is steer, and Weight is under 500".
+import json { Json }
+import ./herd { Animal, Detail, Herd, key_of }
+
+// The words are keys, as `key_of` gives them.
+pub type Check =
+  | one_of(words: List<Text>)
+  | none_of(words: List<Text>)
+  | under(limit: Int)
+  | at_least(limit: Int)
+  | marked
+  | unmarked
+
+// `column` is the key of a heading.
+pub data Condition { column: Text, check: Check }
+
+// An animal has to meet every condition, so a rule that has none takes any animal.
+pub data Rule { conditions: List<Condition> = [] }
+pub Rule is Json
+
+pub type Verdict = yes | no | cannot_tell
+
+fn verdict(fits: Bool) -> Verdict {
+  if fits { :yes } else { :no }
+}
+
+// A blank only answers a check that asks about blanks, as for a Cull column with an x here and
+// there.
+fn Check.judge(self, detail: Detail) -> Verdict {
+  match (self, detail) {
+    (:one_of(words), :word(key, _)) => verdict(words.has(key))
+    (:none_of(words), :word(key, _)) => verdict(not words.has(key))
+    (:under(limit), :word(_, some(number))) => verdict(number < limit)
+    (:at_least(limit), :word(_, some(number))) => verdict(number >= limit)
+    (:marked, :word(_, _)) | (:unmarked, :blank) => :yes
+    (:marked, :blank) | (:unmarked, :word(_, _)) => :no
+    else => :cannot_tell
+  }
+}
+
+pub fn Condition.judge(self, animal: Animal) -> Verdict {
+  // No animal is ever sorted on a guess.
+  claim if animal.details.get(@column) is none | some(:unsure) { result == :cannot_tell }
+  claim if animal.details.get(@column) is some(:blank) {
+    (result != :cannot_tell) == (@check is :marked | :unmarked)
+  }
+
+  @check.judge(animal.details.get(@column) else return :cannot_tell)
+}
+
+// One plain "no" settles it, so a bull needs no pregnancy check to be told from a bred cow.
+pub fn Rule.judge(self, animal: Animal) -> Verdict {
+  claim (result == :yes) == every condition in @conditions { condition.judge(animal) == :yes }
+  claim (result == :no) == any condition in @conditions { condition.judge(animal) == :no }
+
+  if @conditions.any(condition => condition.judge(animal) == :no) { return :no }
+  if @conditions.all(condition => condition.judge(animal) == :yes) { :yes } else { :cannot_tell }
+}
+
+// Returns the columns that the rule asks about, and in which the animal has nothing to go by.
+pub fn Rule.missing_from(self, animal: Animal) -> List<Text> {
+  unanswered = @conditions.filter(condition => condition.judge(animal) == :cannot_tell)
+  Set.of(unanswered.map(condition => condition.column)).keys()
+}
+
+// Returns the columns that the rule asks about, and that the list doesn't have at all.
+pub fn Rule.absent_columns(self, herd: Herd) -> List<Text> {
+  Set.of(@conditions.map(it => it.column).filter(column => not herd.has_column(column))).keys()
+}
+
+pub fn Rule.describe(self) -> Text {
+  if @conditions.is_empty() { return "all that are left" }
+  @conditions.map(condition => "{condition.column} {condition.check.describe()}").join(", ")
+}
+
+fn Check.describe(self) -> Text {
+  match self {
+    :one_of(words) => "is {words.join(" or ")}"
+    :none_of(words) => "isn't {words.join(" or ")}"
+    :under(limit) => "under {limit}"
+    :at_least(limit) => "{limit} or more"
+    :marked => "is marked"
+    :unmarked => "is blank"
+  }
+}
+
+pub fn Rule.of(column: Str, take check: Check) -> Rule {
+  Rule { conditions: [Condition { column: key_of(column), check }] }
+}
+
+pub fn Rule.word(column: Str, word: Str) -> Rule { Rule.of(column, :one_of([key_of(word)])) }
