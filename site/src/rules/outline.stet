@@ -1,0 +1,57 @@
+// The day's sorts, as a tree. Branches at the same indent are cut from one bunch, in order.
+import json { Json }
+import ./rule { Rule }
+
+pub type BranchId = Int
+pub type PenId = Int
+
+// The pen for every animal that the outline can't place. It's always there.
+pub const leftover_pen: PenId = 0
+
+// A branch's animals either end in a pen, or are sorted again.
+pub type Next = pen(id: PenId) | sorts(below: List<Branch>)
+
+pub data Branch { id: BranchId, name: Text, rule: Rule, next: Next }
+pub Branch is Json
+
+pub fn Branch.below(self) -> [Branch] {
+  match @next {
+    :pen(_) => []
+    :sorts(below) => below
+  }
+}
+
+// Returns every branch, in the order that they're read down the page.
+pub fn flatten(branches: [Branch]) -> List<Branch> {
+  var all = List<Branch>()
+  for branch in branches {
+    all.push(branch)
+    all.append(flatten(branch.below()))
+  }
+
+  all
+}
+
+pub fn find(branches: [Branch], id: BranchId) -> Branch? {
+  for branch in branches {
+    if branch.id == id { return branch }
+    if find(branch.below(), id) is some(found) { return found }
+  }
+
+  none
+}
+
+// Puts `changed` in place of the branch that has its id.
+pub fn update(edit branches: List<Branch>, changed: Branch) {
+  for edit branch in branches {
+    if branch.id == changed.id {
+      branch = copy changed
+    } else if edit branch.next is :sorts(below) {
+      update(edit below, changed)
+    }
+  }
+}
+
+pub fn unused_id(branches: [Branch]) -> BranchId {
+  (flatten(branches).map(branch => branch.id).max() else 0) + 1
+}
