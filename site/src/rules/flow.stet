@@ -1,0 +1,127 @@
+// Head counts as they flow down the outline, and the gate passes that they cost.
+import ./herd { Animal }
+import ./outline { Branch, PenId, leftover_pen }
+import ./route { ends_in, taker }
+
+// The counts of a branch, or of the whole herd. An ending has a `pen`. Any other has a Flow for
+// each branch `below` it, and the number that are `left` when those have all been cut out.
+pub type Flow {
+  pub readonly head: Int,
+  pub readonly pen: PenId? = none,
+  pub readonly below: List<Flow> = [],
+  pub readonly left: Int = 0,
+}
+  // Each branch's count equals the sum beneath it.
+  claim if @pen is none { @head == @below.sum(it => it.head) + @left }
+
+pub fn flow_of(branches: [Branch], animals: [Animal]) -> Flow {
+  claim result.head == animals.size and result.pen is none
+
+  // The counts that reach a pen are those of the animals that end there.
+  claim every pen: PenId {
+    delivered(result, pen)
+      == range_list(0, animals.size).count(it => ends_in(branches, animals[it]) == pen)
+  }
+
+  sort_bunch(branches, animals, List.filled_by(animals.size, at => at))
+}
+
+// A bunch is a list of positions in `animals`.
+fn sort_bunch(branches: [Branch], animals: [Animal], bunch: [Int]) -> Flow {
+  proved require every member in bunch { 0 <= member < animals.size }
+  claim result.head == bunch.size and result.pen is none
+  claim every pen: PenId {
+    delivered(result, pen) == bunch.count(it => ends_in(branches, animals[it]) == pen)
+  }
+
+  var standing: List<Int> = bunch, below = List<Flow>()
+  for at, branch in branches {
+    invariant bunch.size == below.sum(it => it.head) + standing.size
+    invariant every member in standing {
+      0 <= member < animals.size and (taker(branches, animals[member]) else at) >= at
+    }
+
+    invariant every pen: PenId {
+      below.sum(it => delivered(it, pen))
+          + standing.count(it => ends_in(branches, animals[it]) == pen)
+        == bunch.count(it => ends_in(branches, animals[it]) == pen)
+    }
+
+    (cut, rest) = cut_out(branches, at, animals, standing)
+    below.push(match branch.next {
+      :pen(pen) => Flow { head: cut.size, pen }
+      :sorts(sorts) => sort_bunch(sorts, animals, cut)
+    })
+
+    standing = rest
+  }
+
+  Flow { head: bunch.size, below, left: standing.size }
+}
+
+// One sort at the gate. Returns the animals that the branch at `at` takes, and the rest.
+fn cut_out(
+  branches: [Branch],
+  at: Size,
+  animals: [Animal],
+  bunch: [Int],
+) -> (List<Int>, List<Int>) {
+  proved require at < branches.size and every member in bunch { 0 <= member < animals.size }
+  claim result.0.size + result.1.size == bunch.size
+  claim every member in result.0 { bunch.has(member) }
+  claim every member in result.1 { bunch.has(member) and taker(branches, animals[member]) != at }
+  claim every pen: PenId {
+    bunch.count(it => ends_in(branches, animals[it]) == pen)
+      == bound_for(branches[at], animals, result.0, pen)
+        + result.1.count(it => ends_in(branches, animals[it]) == pen)
+  }
+
+  var cut = List<Int>(), rest = List<Int>()
+  for done, member in bunch {
+    invariant every pen: PenId {
+      bunch[..done].count(it => ends_in(branches, animals[it]) == pen)
+        == bound_for(branches[at], animals, cut, pen)
+          + rest.count(it => ends_in(branches, animals[it]) == pen)
+    }
+
+    if taker(branches, animals[member]) == at { cut.push(member) } else { rest.push(member) }
+  }
+
+  (cut, rest)
+}
+
+// How many of the animals that a branch has taken will end in `pen`.
+spec fn bound_for(branch: Branch, animals: [Animal], bunch: [Int], pen: PenId) -> Int {
+  require every member in bunch { 0 <= member < animals.size }
+
+  match branch.next {
+    :pen(own) => if own == pen { bunch.size } else { 0 }
+    :sorts(below) => bunch.count(it => ends_in(below, animals[it]) == pen)
+  }
+}
+
+// Adds up the counts of every line that ends in `pen`.
+pub spec fn delivered(flow: Flow, pen: PenId) -> Int {
+  if flow.pen is some(own) {
+    return if own == pen { flow.head } else { 0 }
+  }
+
+  flow.below.sum(it => delivered(it, pen)) + (if pen == leftover_pen { flow.left } else { 0 })
+}
+
+// To cut some animals from a bunch, the whole bunch goes through the gate. There's nothing to sort
+// if the branch takes all of them, or none.
+pub fn passes_to_cut(head: Int, standing: Int) -> Int {
+  if 0 < head < standing { standing } else { 0 }
+}
+
+// The figure to beat: how many times animals go through a gate altogether.
+pub fn Flow.passes(self) -> Int {
+  var standing = @head, total = 0
+  for cut in @below {
+    total += passes_to_cut(cut.head, standing) + cut.passes()
+    standing -= cut.head
+  }
+
+  total
+}

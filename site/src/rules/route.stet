@@ -1,0 +1,60 @@
+// The way that one animal goes through the outline.
+import ./herd { Animal }
+import ./outline { Branch, BranchId, PenId, leftover_pen }
+
+// Returns the position of the branch that takes the animal. If a branch can't tell, the animal is
+// held back, since a later branch might then take it by mistake.
+pub fn taker(branches: [Branch], animal: Animal) -> Size? {
+  claim if result is some(at) { at < branches.size }
+  claim every at, branch in branches {
+    (result == at)
+      == (branch.rule.judge(animal) == :yes
+        and every earlier in 0..at { branches[earlier].rule.judge(animal) == :no })
+  }
+
+  at = try branches.find_where(branch => branch.rule.judge(animal) != :no)
+  if branches[at].rule.judge(animal) == :yes { at } else { none }
+}
+
+pub fn pen_for(branches: [Branch], animal: Animal) -> PenId {
+  claim result == ends_in(branches, animal)
+
+  at = taker(branches, animal) else return leftover_pen
+  match branches[at].next {
+    :pen(pen) => pen
+    :sorts(below) => pen_for(below, animal)
+  }
+}
+
+// Where an animal ought to end. The claims about pens and about head counts both go by this.
+pub spec fn ends_in(branches: [Branch], animal: Animal) -> PenId {
+  at = branches.find_where(branch => branch.rule.judge(animal) != :no) else return leftover_pen
+  if branches[at].rule.judge(animal) == :cannot_tell { return leftover_pen }
+  match branches[at].next {
+    :pen(pen) => pen
+    :sorts(below) => ends_in(below, animal)
+  }
+}
+
+// Why an animal goes no further.
+pub type Stop = penned | missing(columns: List<Text>) | unclaimed
+
+// `path` has the branches that take the animal, from the top down.
+pub data Route { path: List<BranchId>, stop: Stop }
+
+pub fn route_of(branches: [Branch], animal: Animal) -> Route {
+  at = taker(branches, animal) else return Route { path: [], stop: why_held(branches, animal) }
+  var route = match branches[at].next {
+    :pen(_) => Route { path: [], stop: :penned }
+    :sorts(below) => route_of(below, animal)
+  }
+
+  route.path.insert(0, branches[at].id)
+  route
+}
+
+fn why_held(branches: [Branch], animal: Animal) -> Stop {
+  unsure =
+    branches.first_where(branch => branch.rule.judge(animal) == :cannot_tell) else return :unclaimed
+  :missing(unsure.rule.missing_from(animal))
+}
