@@ -1,0 +1,39 @@
+import ./fixtures { ending, small_herd, small_outline }
+import ./herd_list
+
+fn pairs_of(list: Str, pairing: Pairing = :kept(Rule {})) -> Pairs {
+  pairs_in(herd_list.read(list), pairing)
+}
+
+test "a calf may wear its mother's number" {
+  expect pairs_of("Tag,Dam\n14a,14A\n14A,").kept == [Pair { calf: 0, mother: 1 }]
+}
+
+test "a calf whose mother isn't listed is reported, and one with two candidates is paired with both" {
+  pairs = pairs_of("Tag,Dam\n1,\n1,\n2,1\n3,77\n4,4\n5,?")
+  expect pairs.kept == [Pair { calf: 2, mother: 0 }, Pair { calf: 2, mother: 1 }]
+  expect pairs.motherless == [3, 4]
+}
+
+test "only calves that are surely weaned may leave their mothers" {
+  list = "Tag,Dam,Wean\n1,,\n2,1,yes\n3,1,no\n4,1,"
+  expect pairs_of(list, :kept(Rule.word("Wean", "no"))).kept.map(pair => pair.calf) == [2, 3]
+  expect pairs_of(list, :all_weaned) == Pairs {}
+  expect pairs_of("Tag,Sex\n1,cow") == Pairs {}
+}
+
+test "a pair is parted by the first cut that takes only one of them" {
+  animals = small_herd().animals
+  expect parted_at(small_outline(), animals[4], animals[0]) == 1
+  expect parted_at(small_outline().reversed(), animals[4], animals[0]) == 4
+  expect parted_at(small_outline(), animals[3], animals[0]) == 3
+  expect parted_at([ending(1, "Class", "bull", 1)], animals[4], animals[0]) is none
+}
+
+test "a pair that meets again in one pen isn't apart" {
+  herd = small_herd()
+  ends = herd.animals.map(animal => route.pen_for(small_outline(), animal))
+
+  // Steer 13 and his open mother both go to the sale pen.
+  expect apart(pairs_in(herd, :kept(Rule {})).kept, ends).map(pair => pair.calf) == [4, 5, 7, 8]
+}
