@@ -17,3 +17,7 @@ pub data Plan {
 }
 
 pub Plan is Json
+
+pub fn saved_text(plan: Plan) -> Text {
+  json.encode_deep(plan) catch _ { panic("the outline is nested too deeply to save") }
+}

@@ -1,0 +1,40 @@
+.outline {
+  --buttons-width: 4rem;
+  --indent: 1.5rem;
+  --gutter: 1.4rem;
+  container-type: inline-size;
+}
+
+.outline :global(.tree) {
+  padding: 0;
+  overflow: visible;
+  background: none;
+  color: inherit;
+  font: inherit;
+}
+
+/* A hairline runs down from each branch above the row. */
+.outline :global(.tree-row) {
+  position: relative;
+  height: 2.75rem;
+  padding: 0 var(--buttons-width) 0 calc(var(--gutter) + var(--depth) * var(--indent));
+  border-bottom: var(--hairline);
+  border-radius: 0;
+  background: repeating-linear-gradient(to right, var(--input) 0 1px, transparent 1px var(--indent))
+    calc(var(--gutter) + 0.5rem) 0 / calc(var(--depth) * var(--indent)) 100% no-repeat border-box;
+  color: inherit;
+  font-weight: 400;
+  cursor: grab;
+}
+
+.outline :global(.tree-row:is(:hover, [aria-selected="true"].is-current)) { background-color: var(--wash); }
+.outline :global(.tree-row:has(.left-over)) { cursor: default; }
+.outline :global(.tree-buttons) { position: absolute; right: 0; gap: 0; }
+
+@media (width < 34rem) {
+  .outline { --buttons-width: 2rem; --indent: 0.8rem; --gutter: 1.2rem; }
+}
+
+@container (width < 32rem) {
+  .outline :global(.tree-row) { height: 4.1rem; }
+}
