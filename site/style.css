@@ -7,7 +7,8 @@
   --background: light-dark(#fcfaf5, #191714);
   --ink: var(--foreground);
   --faint: var(--muted-foreground);
-  --hairline: 1px solid light-dark(#dcd6c8, #3b362f);
+  --hairline-color: light-dark(#d8d1c1, #3f3a32);
+  --hairline: 1px solid var(--hairline-color);
   --rule: 1px solid var(--ink);
   --wash: light-dark(#f2eee2, #26231e);
   --red: light-dark(#a82f18, #ff9c85);

@@ -1,9 +1,62 @@
+import icons { Icon }
+import widgets/shortcuts
 import ./day
+import ./views/score { Score }
 import ./views/tree { OutlineTree }
 
+type Shortcut = undo | redo
+
+const commands: List<shortcuts.Command<Shortcut>> = [
+  shortcuts.Command { id: Shortcut.undo, label: "Undo", keys: "mod+z" },
+  shortcuts.Command { id: Shortcut.redo, label: "Redo", keys: "mod+shift+z" },
+]
+
 view Page() {
-  <main>
-    <h1>{day.plan.title}</h1>
-    <OutlineTree/>
-  </main>
+  var listener = shortcuts.Listener()
+
+  fn hear(key: KeyEvent) {
+    match @listener.press(key, commands) else return {
+      :undo => day.undo_change()
+      :redo => day.redo_change()
+    }
+  }
+
+  <div class="page" on.keydown={hear(event)}>
+    <header>
+      <hgroup>
+        <p class="caption">"Sorting Day Outline"</p>
+        <h1>{day.plan.title}</h1>
+      </hgroup>
+      <Tools/>
+    </header>
+    <main>
+      <div class="desk">
+        <Score/>
+        <OutlineTree/>
+      </div>
+    </main>
+  </div>
+}
+
+view Tools() {
+  <div class="tools">
+    <button
+      class="ghost icon"
+      aria-label="Undo"
+      title="Undo"
+      disabled={not day.can_undo}
+      on.click={day.undo_change()}
+    >
+      <Icon name={icons.undo_2}/>
+    </button>
+    <button
+      class="ghost icon"
+      aria-label="Redo"
+      title="Redo"
+      disabled={not day.can_redo}
+      on.click={day.redo_change()}
+    >
+      <Icon name={icons.redo_2}/>
+    </button>
+  </div>
 }

@@ -1,4 +1,5 @@
 import test_tabs { css, open_tab }
+import ./steps { all, choose, figure, hold_above, names, news, row }
 
 with test_tabs
 
@@ -9,4 +10,72 @@ test "head counts and passes flow down the sample outline" {
   expect tab.texts(css("[role=tree] .passes")).join(" ")
     == "206 202 104 93 86 80 – – 98 90 37 – 53 –"
   expect tab.texts(css(".whole .passes")) == ["1,049"]
+}
+
+test "a dragged branch carries everything under it, and the figure follows" {
+  tab = open_tab("/")
+  expect all(tab, ".cost") == "5.1 a head, or about 4 h 23 min at the gate"
+  hold_above(tab, "Calves", "Bulls")
+  tab.pointer_up()
+  expect names(tab)[..8].join(", ")
+    == "Calves, Late calves, Heifers, Replacements, Sale heifers, Steers, Left over, Bulls"
+
+  // The second sort is now of 108 head, and not 202.
+  expect figure(tab) == "955"
+  expect news(tab) == "Moved Calves: 94 passes fewer, and every animal keeps its pen."
+}
+
+test "a drag that's canceled, into itself or of a leftover line changes nothing" {
+  tab = open_tab("/")
+  before = names(tab)
+  hold_above(tab, "Calves", "Bulls")
+  tab.press("escape")
+  tab.pointer_up()
+  hold_above(tab, "Calves", "Replacements")
+  tab.pointer_up()
+  tab.click(row("Bred cows"))
+  tab.press("down")
+  tab.press("alt+shift+up")
+  expect names(tab) == before and tab.is_disabled("Undo")
+}
+
+test "the keys move a branch several times running, and out and in again" {
+  tab = open_tab("/")
+  tab.click(row("Bulls"))
+  tab.press("alt+shift+down")
+  tab.press("alt+shift+down")
+  expect names(tab).last() == "Bulls" and figure(tab) == "949"
+  tab.press("alt+shift+right")
+  expect news(tab) == "Moved Bulls: as many passes, and 4 animals change pens."
+  tab.press("alt+shift+left")
+  expect names(tab).last() == "Bulls"
+}
+
+test "the menu moves a branch, and offers no move that goes nowhere" {
+  tab = open_tab("/")
+  choose(tab, "Heifers", "Move down")
+  expect figure(tab) == "1,034"
+  tab.click("More for Heifers")
+  expect tab.is_disabled("Move down") and tab.is_disabled("Move into the branch above")
+  tab.click("Move up")
+  tab.press("alt+shift+up")
+  expect names(tab)[8] == "Heifers"
+}
+
+test "a move can be undone and redone, and outlasts a reload" {
+  tab = open_tab("/")
+  choose(tab, "Bulls", "Move down")
+  tab.press("ctrl+z")
+  expect news(tab) == "Undone: 100 passes more, and every animal keeps its pen."
+  tab.click("Redo")
+  tab.reload()
+  expect figure(tab) == "949"
+}
+
+test "two tabs share one plan, and neither can undo the other's work" {
+  (first, second) = (open_tab("/"), open_tab("/"))
+  choose(first, "Bulls", "Move down")
+  choose(second, "Heifers", "Move down")
+  expect figure(first) == "934" and figure(second) == "934"
+  expect first.is_disabled("Undo")
 }

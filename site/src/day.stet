@@ -1,14 +1,27 @@
 // The plan, which is saved in the browser, and all that follows from it.
 import storage
+import extra/undo
 import ./rules/herd { Herd }
 import ./rules/herd_list
 import ./rules/lines { lines_of }
-import ./rules/outline { PenId }
+import ./rules/moves { Move }
+import ./rules/outline { BranchId, PenId }
 import ./rules/pens { Outcome }
-import ./rules/plan { saved_text }
+import ./rules/plan { Plan, saved_text }
 import ./rules/sample { sample_plan }
+import ./rules/wording
 
-live store = storage.slot("sorting-day", sample_plan(), to_text: saved_text)
+live store = storage.slot(
+  "sorting-day",
+  sample_plan(),
+  to_text: saved_text,
+  on.outside_change: forget_history(),
+)
+
+var history = undo.History<Plan>.new(max_steps: 200)
+
+// What the last change did.
+pub var news = ""
 
 pub live plan = @store.value
 
@@ -24,3 +37,49 @@ pub live passes = @outcome.flow.passes()
 pub live all_lines = lines_of(@branches, @outcome.flow)
 
 pub fn pen_name(id: PenId) -> Text { @outcome.loads.get(id)?.pen.name else "Unnamed pen" }
+
+pub fn branch_name(id: BranchId) -> Text { outline.find(@branches, id)?.name else "" }
+
+pub live can_undo = @history.can_undo()
+pub live can_redo = @history.can_redo()
+
+// Every change to the plan comes through here, and is one step to undo.
+pub fn change(summary: Str, make_change: fn(edit Plan)) {
+  var next = copy @plan
+  make_change(edit next)
+  if next == @plan { return }
+  @history.record(@plan)
+  save(summary, next)
+}
+
+pub fn undo_change() {
+  var next = copy @plan
+  if @history.undo(edit next) { save("Undone", next) }
+}
+
+pub fn redo_change() {
+  var next = copy @plan
+  if @history.redo(edit next) { save("Redone", next) }
+}
+
+fn save(summary: Str, next: Plan) {
+  before = copy @outcome
+  is_same_herd = next.herd_list == @list
+  @store.set(next)
+  @news = if is_same_herd {
+    "{summary}: {wording.difference(before, @outcome)}."
+  } else {
+    "{summary}."
+  }
+}
+
+// Otherwise Undo would erase what another tab has done.
+fn forget_history() {
+  @history.clear()
+  @news = ""
+}
+
+pub fn move_branch(move: Move) {
+  after = moves.moved(@branches, move) else return
+  change("Moved {branch_name(move.id)}", it => it.branches = copy after)
+}

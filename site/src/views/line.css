@@ -3,7 +3,7 @@
   flex: 1;
   grid-template:
     "words pen      head bar passes"
-    "note  overfull head bar passes" / minmax(0, 1fr) 7.5rem 2.75rem 10rem 3.25rem;
+    "note  overfull head bar passes" / minmax(0, 1fr) 7.5rem 2.75rem 8.5rem 3.25rem;
   align-items: center;
   column-gap: 0.9rem;
   min-width: 0;
@@ -38,6 +38,7 @@ small { font-size: 0.84rem; }
 }
 
 .caption, .whole { padding-right: var(--buttons-width, 0); }
+:is(.caption, .whole) > * { grid-row: 1 / -1; }
 .caption { border-bottom: var(--rule); font-size: 0.72rem; line-height: 1.75rem; }
 .whole { padding-block: 0.55rem; border-bottom: var(--hairline); font-weight: 700; }
 

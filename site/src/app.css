@@ -1,0 +1,31 @@
+.page {
+  max-width: 84rem;
+  margin-inline: auto;
+  padding: 0.75rem clamp(0.75rem, 3vw, 2.25rem) 4rem;
+}
+
+header {
+  display: flex;
+  flex-wrap: wrap;
+  align-items: end;
+  gap: 0.25rem 2rem;
+  border-bottom: var(--rule);
+}
+
+hgroup { flex: 1 1 18rem; gap: 0; padding-bottom: 0.6rem; }
+hgroup p { margin: 0; }
+h1 { font-size: 1.9rem; font-weight: 400; line-height: 1.1; overflow-wrap: anywhere; }
+.tools { display: flex; gap: 0.25rem; padding-bottom: 0.5rem; }
+
+.desk {
+  display: grid;
+  grid-template: "outline score" auto "outline side" 1fr / minmax(0, 1fr) 20rem;
+  column-gap: 2.25rem;
+}
+
+.desk > :global(.outline) { grid-area: outline; }
+.desk > :global(.score) { grid-area: score; padding-top: 0.9rem; }
+
+@media (width < 62rem) {
+  .desk { grid-template: "score" "outline" "side" / minmax(0, 1fr); }
+}

@@ -1,0 +1,24 @@
+// Steps and questions that the page tests share.
+import test_tabs { BrowserTab, css }
+
+pub fn row(name: Str) -> Text { css("[role=tree] .name", text: name) }
+
+// Returns the text of everything that matches, as one string.
+pub fn all(tab: BrowserTab, selector: Str) -> Text { tab.texts(css(selector)).join("; ") }
+
+pub fn names(tab: BrowserTab) -> List<Text> { tab.texts(css("[role=tree] .name")) }
+pub fn figure(tab: BrowserTab) -> Text { all(tab, ".figure strong") }
+pub fn news(tab: BrowserTab) -> Text { all(tab, ".news") }
+
+pub fn choose(tab: BrowserTab, name: Str, item: Str) {
+  tab.click(row(name))
+  tab.click("More for {name}")
+  tab.click(item)
+}
+
+// Lifts a branch, and holds it at the top edge of another.
+pub fn hold_above(tab: BrowserTab, name: Str, other: Str) {
+  tab.point_at(row(name), 5.0, 5.0)
+  tab.pointer_down()
+  tab.point_at(row(other), 5.0, 1.0)
+}
