@@ -3,6 +3,7 @@ import widgets/shortcuts
 import ./day
 import ./views/score { Score }
 import ./views/tree { OutlineTree }
+import ./views/yard { Pens }
 
 type Shortcut = undo | redo
 
@@ -33,6 +34,9 @@ view Page() {
       <div class="desk">
         <Score/>
         <OutlineTree/>
+        <aside>
+          <Pens/>
+        </aside>
       </div>
     </main>
   </div>

@@ -83,3 +83,6 @@ pub fn move_branch(move: Move) {
   after = moves.moved(@branches, move) else return
   change("Moved {branch_name(move.id)}", it => it.branches = copy after)
 }
+
+// The leftover pen is listed last.
+pub live loads = @outcome.loads.values().sorted_by(load => load.id == outline.leftover_pen)

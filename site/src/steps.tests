@@ -22,3 +22,7 @@ pub fn hold_above(tab: BrowserTab, name: Str, other: Str) {
   tab.pointer_down()
   tab.point_at(row(other), 5.0, 1.0)
 }
+
+pub fn fullness(tab: BrowserTab) -> Text { all(tab, ".pens .fullness") }
+pub fn open_pen(tab: BrowserTab, name: Str) { tab.click(css(".pen-row .pen-name", text: name)) }
+pub fn complaint(tab: BrowserTab) -> Text { all(tab, "dialog [role=alert]") }

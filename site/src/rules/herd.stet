@@ -1,5 +1,6 @@
 // The animals, and what the herd list says about each.
 import unicode
+import extra/text_order
 
 // What one cell of the list says. `unsure` is a mark such as "?". A `word` has the cell's key, and
 // the whole part of its number if it has one.
@@ -71,4 +72,9 @@ pub fn Herd.median_of(self, column: Str) -> Int? {
 
   if numbers.size <= others { return none }
   numbers.sorted()[numbers.size / 2]
+}
+
+// Returns the tags of the animals at these positions, in the order that someone would look them up.
+pub fn Herd.tags_of(self, members: [Int]) -> List<Text> {
+  members.map(at => copy @animals[at].tag).sorted_by(tag => text_order.sort_key(tag))
 }

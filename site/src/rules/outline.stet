@@ -55,3 +55,7 @@ pub fn update(edit branches: List<Branch>, changed: Branch) {
 pub fn unused_id(branches: [Branch]) -> BranchId {
   (flatten(branches).map(branch => branch.id).max() else 0) + 1
 }
+
+pub fn pens_used(branches: [Branch]) -> List<PenId> {
+  flatten(branches).filter_map(branch => if branch.next is :pen(id) { some(id) } else { none })
+}

@@ -1,6 +1,7 @@
 // All that the rancher has written down. Everything else on the page is worked out from this.
 import json { Json }
-import ./outline { Branch, PenId }
+import ./herd { key_of }
+import ./outline { Branch, PenId, leftover_pen, pens_used }
 import ./pairs { Pairing }
 import ./pens { Pen }
 
@@ -20,4 +21,27 @@ pub Plan is Json
 
 pub fn saved_text(plan: Plan) -> Text {
   json.encode_deep(plan) catch _ { panic("the outline is nested too deeply to save") }
+}
+
+// An ending may name a pen that a saved plan has lost, and a new pen mustn't inherit its animals.
+pub fn Plan.add_pen(edit self, take pen: Pen) -> PenId {
+  id = ((@pens.keys() + pens_used(@branches)).max() else leftover_pen) + 1
+  @pens[id] = pen
+  id
+}
+
+pub fn Plan.needs_pen(self, id: PenId) -> Bool {
+  id == leftover_pen or pens_used(@branches).has(id)
+}
+
+pub fn Plan.remove_pen(edit self, id: PenId) {
+  if not @needs_pen(id) { @pens.retain((other, _) => other != id) }
+}
+
+pub fn Plan.pen_named(self, name: Str) -> PenId? {
+  for id, pen in @pens {
+    if key_of(pen.name) == key_of(name) { return id }
+  }
+
+  none
 }

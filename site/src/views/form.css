@@ -1,0 +1,7 @@
+.form-dialog {
+  width: min(40rem, 100vw - 1rem);
+  max-width: none;
+  background: var(--background);
+}
+
+.extra { margin-right: auto; }

@@ -1,0 +1,108 @@
+// The pens, and how full each one gets.
+import icons { Icon }
+import ../day
+import ../rules/outline { PenId, leftover_pen }
+import ../rules/pens { Load, Pen, Room }
+import ./form { FormDialog }
+
+type Editing = new_pen | pen(PenId)
+
+pub view Pens() {
+  var editing: Editing? = none
+
+  <section class="pens" aria-label="Pens">
+    <h2 class="caption">"Pens"</h2>
+    for load in day.loads {
+      <PenRow load={load} on.click={@editing = :pen(load.id)}/>
+    }
+    <button class="ghost small add" on.click={@editing = :new_pen}>
+      <Icon name={icons.plus}/>"Add a pen"
+    </button>
+  </section>
+  match @editing {
+    some(:new_pen) => <PenDialog key="new" load={none} on.close={@editing = none}/>
+    some(:pen(id)) => <PenDialog
+      key={id}
+      load={day.outcome.loads.get(id)}
+      on.close={@editing = none}
+    />
+    none => {}
+  }
+}
+
+view PenRow(load: Load, on.click) {
+  <button class="plain pen-row" on.click={on.click()}>
+    <span class="pen-name">{load.pen.name}</span>
+    <Fullness load={load}/>
+    if load.pen.room is some(room) {
+      <span
+        class="level"
+        class.over={load.is_overfull()}
+        style.width="{min(100, load.members.size * 100 / max(room, 1))}%"
+      ></span>
+    }
+  </button>
+}
+
+pub view Fullness(load: Load) {
+  <span class="fullness">
+    if load.is_overfull() { <small class="flag">"{load.over_by()} too many · "</small> }
+    <b>{load.members.size.with_commas()}</b>
+    <span class="muted">
+      if load.pen.room is some(room) { " of {room.with_commas()}" } else { " head" }
+    </span>
+  </span>
+}
+
+// `load` is none for a new pen.
+view PenDialog(load: Load?, on.close) {
+  var name: Text = load?.pen.name else ""
+  var room_text = load?.pen.room.map(it => "{it}") else ""
+
+  live room = read_room(@room_text)
+  live problem: Text? = if @name.is_blank() {
+    "Give the pen a name."
+  } else if day.plan.pen_named(@name) is some(other) and other != load?.id {
+    "There's already a pen with that name."
+  } else if @room is none and not @room_text.is_blank() {
+    "Give the room as a whole number of head, or leave it blank."
+  } else {
+    none
+  }
+
+  fn save() {
+    pen = Pen { name: @name.trim(), room: @room }
+    if load?.id is some(id) {
+      day.change("Changed {pen.name}", it => it.pens[id] = copy pen)
+    } else {
+      day.change("Added {pen.name}", it => _ = it.add_pen(copy pen))
+    }
+  }
+
+  fn remove(id: PenId) {
+    day.change("Removed {day.pen_name(id)}", it => it.remove_pen(id))
+    on.close()
+  }
+
+  <FormDialog
+    title={load?.pen.name else "A new pen"}
+    problem={@problem}
+    on.save={save()}
+    on.close={on.close()}
+  >
+    <label>"Name" <input value={edit @name} disabled={load?.id == leftover_pen}/></label>
+    <label>
+      "Head it holds" <input inputmode="numeric" placeholder="No limit" value={edit @room_text}/>
+    </label>
+    if load is some(held) and not held.members.is_empty() {
+      <p class="muted members">"In it: {day.cattle.tags_of(held.members).join(", ")}"</p>
+    }
+    view extra() {
+      if load?.id is some(id) and not day.plan.needs_pen(id) {
+        <button type="button" on.click={remove(id)}>"Remove this pen"</button>
+      }
+    }
+  </FormDialog>
+}
+
+fn read_room(text: Str) -> Room? { Room.of(try text.trim().to_int()) }
