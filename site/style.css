@@ -34,6 +34,11 @@ h2 {
   text-transform: uppercase;
 }
 
+h2.caption {
+  margin: 0;
+  border-bottom: var(--rule);
+}
+
 .flag {
   color: var(--red);
   font-weight: 700;

@@ -1,6 +1,7 @@
 import icons { Icon }
 import widgets/shortcuts
 import ./day
+import ./views/checks { Checks }
 import ./views/score { Score }
 import ./views/tree { OutlineTree }
 import ./views/yard { Pens }
@@ -35,6 +36,10 @@ view Page() {
         <Score/>
         <OutlineTree/>
         <aside>
+          <section aria-label="Warnings">
+            <h2 class="caption">"Before morning"</h2>
+            <Checks most_tags={6}/>
+          </section>
           <Pens/>
         </aside>
       </div>

@@ -6,9 +6,11 @@ import ./rules/herd_list
 import ./rules/lines { lines_of }
 import ./rules/moves { Move }
 import ./rules/outline { BranchId, PenId }
+import ./rules/pairs { pairs_in }
 import ./rules/pens { Outcome }
 import ./rules/plan { Plan, saved_text }
 import ./rules/sample { sample_plan }
+import ./rules/warnings
 import ./rules/wording
 
 live store = storage.slot(
@@ -86,3 +88,8 @@ pub fn move_branch(move: Move) {
 
 // The leftover pen is listed last.
 pub live loads = @outcome.loads.values().sorted_by(load => load.id == outline.leftover_pen)
+
+live pairing = @plan.pairing
+pub live bonds = pairs_in(@cattle, @pairing)
+pub live partings = warnings.partings(@branches, @cattle, @bonds.kept, @outcome.ends)
+pub live leftovers = warnings.leftovers(@branches, @cattle, @outcome.ends)

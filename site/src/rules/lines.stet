@@ -1,6 +1,7 @@
 // The outline and its counts, laid out as the lines that are read down the page.
 import ./flow { Flow, passes_to_cut }
 import ./outline { Branch, BranchId, PenId, leftover_pen }
+import ./route { Route }
 import ./rule { Rule }
 
 pub data Line {
@@ -26,6 +27,10 @@ pub fn Line.id(self) -> Text {
 }
 
 pub fn Line.passes(self) -> Int { passes_to_cut(@head, @standing) }
+
+pub fn Line.is_end_of(self, route: Route) -> Bool {
+  @branch == route.ending() and (@branch is not none or @parent == route.path.last())
+}
 
 // `flow` has to be that of these branches.
 pub fn lines_of(branches: [Branch], flow: Flow) -> List<Line> {

@@ -1,8 +1,7 @@
 // Calves and their mothers.
 import json { Json }
 import ./herd { Animal, Detail, Herd }
-import ./outline { Branch, BranchId, PenId }
-import ./route { taker }
+import ./outline { PenId }
 import ./rule { Rule }
 
 // Either every calf is weaned today, or those that fit a rule stay with their mothers.
@@ -58,17 +57,4 @@ pub fn apart(pairs: [Pair], ends: [PenId]) -> List<Pair> {
   }
 
   pairs.filter(pair => ends[pair.calf] != ends[pair.mother])
-}
-
-// Returns the first branch that takes one of the two and not the other.
-pub fn parted_at(branches: [Branch], calf: Animal, mother: Animal) -> BranchId? {
-  // Two animals that end in different pens always have a line to warn on.
-  claim if route.ends_in(branches, calf) != route.ends_in(branches, mother) { result is not none }
-
-  calf_at = taker(branches, calf) else branches.size
-  mother_at = taker(branches, mother) else branches.size
-  first = try branches.get(min(calf_at, mother_at))
-  if calf_at != mother_at { return first.id }
-  :sorts(below) = first.next else return none
-  parted_at(below, calf, mother)
 }

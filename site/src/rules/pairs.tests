@@ -1,5 +1,6 @@
-import ./fixtures { ending, small_herd, small_outline }
+import ./fixtures { small_herd, small_outline }
 import ./herd_list
+import ./route
 
 fn pairs_of(list: Str, pairing: Pairing = :kept(Rule {})) -> Pairs {
   pairs_in(herd_list.read(list), pairing)
@@ -20,14 +21,6 @@ test "only calves that are surely weaned may leave their mothers" {
   expect pairs_of(list, :kept(Rule.word("Wean", "no"))).kept.map(pair => pair.calf) == [2, 3]
   expect pairs_of(list, :all_weaned) == Pairs {}
   expect pairs_of("Tag,Sex\n1,cow") == Pairs {}
-}
-
-test "a pair is parted by the first cut that takes only one of them" {
-  animals = small_herd().animals
-  expect parted_at(small_outline(), animals[4], animals[0]) == 1
-  expect parted_at(small_outline().reversed(), animals[4], animals[0]) == 4
-  expect parted_at(small_outline(), animals[3], animals[0]) == 3
-  expect parted_at([ending(1, "Class", "bull", 1)], animals[4], animals[0]) is none
 }
 
 test "a pair that meets again in one pen isn't apart" {

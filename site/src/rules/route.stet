@@ -53,6 +53,11 @@ pub fn route_of(branches: [Branch], animal: Animal) -> Route {
   route
 }
 
+// Returns the branch whose pen the animal ends in, or none if it's held back before one.
+pub fn Route.ending(self) -> BranchId? {
+  if @stop == :penned { @path.last() } else { none }
+}
+
 fn why_held(branches: [Branch], animal: Animal) -> Stop {
   unsure =
     branches.first_where(branch => branch.rule.judge(animal) == :cannot_tell) else return :unclaimed

@@ -36,3 +36,12 @@ pub fn time_at_gate(passes: Int, seconds_a_pass: Int) -> Text {
 
 expect time_at_gate(1, 15) == "1 min"
 expect time_at_gate(240, 15) == "1 h 0 min"
+
+// Lists up to `most` items, and says how many more there are.
+pub fn listed(items: [Text], most: Size) -> Text {
+  if items.size <= most { return items.join(", ") }
+  "{items[..most].join(", ")} and {items.size - most} more"
+}
+
+expect listed(["a", "b"], 2) == "a, b"
+expect listed(["a", "b", "c"], 2) == "a, b and 1 more"

@@ -31,9 +31,7 @@ pub view LineText(line: Line) {
       <span class="name">{line.name}</span>
       if line.step is not none { <span class="from">" from {line.cut_from}"</span> }
     </span>
-    <small class="note">
-      if line.branch is not none { {line.rule.describe()} }
-    </small>
+    <Note line={line}/>
     if line.pen is some(pen) { <PenName id={pen}/> }
     <span class="head">{line.head.with_commas()}</span>
     <span class="sr-only">" head, "</span>
@@ -43,6 +41,27 @@ pub view LineText(line: Line) {
     </span>
     <span class="sr-only">" passes"</span>
   </span>
+}
+
+// Warnings come first, since the end of a long note is cut off.
+view Note(line: Line) {
+  live parted = day.partings
+    .filter(it => line.is_end_of(it.calves) or line.is_end_of(it.mothers))
+    .sum(it => it.pairs.size)
+
+  <small class="note">
+    if @parted > 0 {
+      <span class="flag">"splits {@parted.with_noun("pair", "pairs")}"</span> " · "
+    }
+    for column in line.rule.absent_columns(day.cattle) {
+      <span class="flag">"the list has no {column}"</span> " · "
+    }
+    if line.branch is none {
+      {day.leftovers.filter(it => it.within == line.parent).map(it => it.reason()).join("; ")}
+    } else {
+      {line.rule.describe()}
+    }
+  </small>
 }
 
 view PenName(id: PenId) {

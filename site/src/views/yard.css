@@ -1,5 +1,3 @@
-h2 { margin: 0; border-bottom: var(--rule); }
-
 .pen-row {
   position: relative;
   display: flex;

@@ -1,0 +1,32 @@
+import ./fixtures { Mark, Twig, drawn_herd, drawn_outline, small_herd, small_outline }
+import ./flow { flow_of }
+import ./lines { lines_of }
+
+test "leftovers are gathered by where and why they stop" {
+  herd = small_herd()
+  ends = herd.animals.map(it => route.pen_for(small_outline(), it))
+  found = leftovers(small_outline(), herd, ends)
+  expect found.map(it => "{it.within else 0} {it.reason()}: {herd.tags_of(it.members).join(" ")}")
+    == ["1 missing preg: 4", "0 no branch fits: 90"]
+}
+
+test "each pair that's apart is warned of once, on the two lines where they end" (
+  twigs: List<Twig>,
+  marks: List<(Mark, Mark)>,
+) {
+  (branches, herd) = (drawn_outline(twigs), drawn_herd(marks))
+  ends = herd.animals.map(it => route.pen_for(branches, it))
+  kept = List.filled_by(marks.size, at => Pair { calf: at + 1, mother: at / 2 })
+  lines = lines_of(branches, flow_of(branches, herd.animals))
+  found = partings(branches, herd, kept, ends)
+  for pair in kept {
+    warned = found.filter(it => it.pairs.has(pair))
+    expect warned.size == Int(ends[pair.calf] != ends[pair.mother])
+    for parting in warned {
+      expect lines.filter(it => it.is_end_of(parting.calves)).map(it => it.pen)
+        == [some(ends[pair.calf])]
+      expect lines.filter(it => it.is_end_of(parting.mothers)).map(it => it.pen)
+        == [some(ends[pair.mother])]
+    }
+  }
+}

@@ -1,0 +1,56 @@
+// The warnings, in sentences.
+import ../day
+import ../rules/pairs { Pair }
+import ../rules/route { Route }
+import ../rules/warnings { Held, Parting }
+import ../rules/wording { listed }
+
+// Each warning names up to `most_tags` animals or pairs.
+pub view Checks(most_tags: Size) {
+  <ul class="checks">
+    for load in day.outcome.overfull() {
+      <li><span class="flag">"{load.pen.name} is overfull"</span> " by {load.over_by()} head."</li>
+    }
+    for i, parting in day.partings key i { <PartingItem parting={parting} most_tags={most_tags}/> }
+    if day.partings.is_empty() { <li class="muted">{all_together()}</li> }
+    if not day.bonds.motherless.is_empty() {
+      tags = day.cattle.tags_of(day.bonds.motherless.map(it => Int(it)))
+      <li><b>"No mother in the list"</b> " for {listed(tags, most_tags)}."</li>
+    }
+    for i, held in day.leftovers key i { <HeldItem held={held} most_tags={most_tags}/> }
+  </ul>
+}
+
+fn all_together() -> Text {
+  if day.cattle.mother_column is none {
+    return "Pairs aren't checked, since the list has no Dam or Mother column."
+  }
+
+  if day.bonds.kept.is_empty() { return "No pairs are meant to stay together." }
+  "{day.bonds.kept.size.with_noun("pair stays", "pairs stay")} together, and none is split."
+}
+
+view PartingItem(parting: Parting, most_tags: Size) {
+  <li>
+    <span class="flag">"{parting.pairs.size.with_noun("pair is", "pairs are")} split"</span>
+    ", calf with {bunch_name(parting.calves)} and mother with {bunch_name(parting.mothers)}: "
+    "{listed(parting.pairs.map(it => pair_text(it)), most_tags)}."
+  </li>
+}
+
+fn bunch_name(route: Route) -> Text {
+  route.ending().map(id => day.branch_name(id)) else "the leftovers"
+}
+
+fn pair_text(pair: Pair) -> Text {
+  "{day.cattle.animals[pair.calf].tag} from {day.cattle.animals[pair.mother].tag}"
+}
+
+view HeldItem(held: Held, most_tags: Size) {
+  bunch = held.within.map(id => day.branch_name(id)) else "the herd"
+
+  <li>
+    <b>"{held.members.size.with_commas()} left over"</b>
+    " from {bunch}, {held.reason()}: {listed(day.cattle.tags_of(held.members), most_tags)}."
+  </li>
+}

@@ -1,0 +1,30 @@
+import test_tabs { css, open_tab }
+import ../steps { all, choose, fullness, hold_above }
+
+with test_tabs
+
+test "the sample's troubles are named, and one move mends the pairs and the pen" {
+  tab = open_tab("/")
+  expect tab.texts(css("aside .checks li")) == [
+    "Loadout is overfull by 2 head.",
+    "2 pairs are split, calf with Late calves and mother with Open cows: 693 from 2439, 691 from 2048.",
+    "2 left over from Cows, missing preg: 1821, 2113.",
+    "1 left over from Calves, missing sex: 647.",
+  ]
+  expect all(tab, "[role=tree] .note:has(.flag)")
+    == "splits 2 pairs · preg is open; splits 2 pairs · late is marked"
+  expect all(tab, "[role=tree] .left-over .note") == "missing preg; missing sex"
+
+  hold_above(tab, "Late calvers", "Open cows")
+  tab.pointer_up()
+  expect tab.texts(css("aside .checks li"))[0] == "8 pairs stay together, and none is split."
+  expect tab.count(css(".flag")) == 0
+  expect fullness(tab).starts_with("4 of 6; 16 of 16; 16 of 20")
+}
+
+test "animals that no branch takes are left over" {
+  tab = open_tab("/")
+  choose(tab, "Steers", "Move out of its branch")
+  expect all(tab, "aside .checks li").contains("52 left over from Calves, no branch fits")
+  expect fullness(tab).ends_with("0 of 55; 55 head")
+}
