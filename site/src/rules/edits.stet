@@ -1,0 +1,135 @@
+// Adding, changing and removing branches.
+import unicode
+import ./herd { Herd }
+import ./moves { Place, put_in, take_out }
+import ./outline { Branch, BranchId, Next, PenId }
+import ./pens { Pen }
+import ./plan { Plan }
+import ./route { route_of }
+import ./rule { Rule }
+
+// A column with more words than this, such as one of notes, isn't offered to split by.
+const most_ways = 12
+
+pub type Target = existing(BranchId) | added(Place)
+pub type Onward = to_pen(PenId) | to_new_pen | sort_again
+
+// Returns the branch's id. Sending a branch to a pen removes whatever was under it.
+pub fn write_branch(
+  edit day: Plan,
+  target: Target,
+  name: Str,
+  rule: Rule,
+  onward: Onward,
+) -> BranchId {
+  id = if target is :existing(own) { own } else { outline.unused_id(day.branches) }
+  next: Next = match onward {
+    :to_pen(pen) => :pen(pen)
+    :to_new_pen => :pen(add_pen_for(edit day, name))
+    :sort_again =>
+      :sorts(if outline.find(day.branches, id) is some(was) { was.below() } else { [] })
+  }
+
+  branch = Branch { id, name, rule, next }
+  match target {
+    :existing(_) => outline.update(edit day.branches, branch)
+    :added(place) => _ = put_in(edit day.branches, branch, place)
+  }
+
+  id
+}
+
+fn add_pen_for(edit day: Plan, branch_name: Str) -> PenId {
+  var name = "{branch_name} pen", number = 1
+  while day.pen_named(name) is not none {
+    number += 1
+    name = "{branch_name} pen {number}"
+  }
+
+  day.add_pen(Pen { name })
+}
+
+// A pen that was only made for a branch goes with it, unless it has been renamed or given a size.
+fn drop_pen_for(edit day: Plan, branch: Branch) {
+  :pen(id) = branch.next else return
+  pen = day.pens.get(id) else return
+  if pen.room is none and pen.name.starts_with("{branch.name} pen") { day.remove_pen(id) }
+}
+
+pub fn remove_branch(edit day: Plan, id: BranchId) {
+  removed = take_out(edit day.branches, id) else return
+  for branch in outline.flatten([removed]) { drop_pen_for(edit day, branch) }
+}
+
+// Returns the animals that a branch takes, or the whole herd for none.
+pub fn bunch_in(branches: [Branch], herd: Herd, within: BranchId?) -> Herd {
+  id = within else return herd
+  Herd { ..herd, animals: herd.animals.filter(animal => route_of(branches, animal).path.has(id)) }
+}
+
+pub data Way { name: Text, rule: Rule }
+pub data Split { key column: Text, ways: List<Way> }
+
+// Returns the columns that tell a bunch apart.
+pub fn splits_of(bunch: Herd) -> List<Split> {
+  var splits = List<Split>()
+  for at, column in bunch.columns {
+    if at == bunch.tag_column or at == bunch.mother_column { continue }
+    ways = ways_by(column, bunch)
+    if 2 <= ways.size <= most_ways { splits.push(Split { column, ways }) }
+  }
+
+  splits
+}
+
+// Words are cut out largest first, which takes the fewest passes. Numbers are split in the middle.
+fn ways_by(column: Str, bunch: Herd) -> List<Way> {
+  rules: List<Rule> = if bunch.median_of(column) is some(middle) {
+    [Rule.of(column, :at_least(middle)), Rule.of(column, :under(middle))]
+  } else {
+    bunch.words_in(column).sorted_by(word => -word.head).map(word => Rule.word(column, word.text))
+  }
+
+  // A lone word among blanks is a mark, such as an x under Cull.
+  marks: List<Rule> = [Rule.of(column, :unmarked), Rule.of(column, :marked)]
+  useful = (if rules.size == 1 { marks } else { rules }).filter(
+    rule => bunch.animals.any(it => rule.judge(it) == :yes)
+  )
+  useful.map(rule => Way { name: name_for(rule), rule })
+}
+
+// Sorts an ending further, or starts an empty outline, with a new pen for each way.
+pub fn split(edit day: Plan, within: BranchId?, ways: [Way]) {
+  if within is some(id) {
+    branch = outline.find(day.branches, id) else return
+    _ = write_branch(edit day, :existing(id), branch.name, branch.rule, :sort_again)
+    drop_pen_for(edit day, branch)
+  }
+
+  for way in ways {
+    _ = write_branch(edit day, :added(Place { parent: within }), way.name, way.rule, :to_new_pen)
+  }
+}
+
+// Names a branch that hasn't been given a name.
+pub fn name_for(rule: Rule) -> Text {
+  first = rule.conditions.first() else return "The rest"
+  name: Text = match first.check {
+    // A short word such as "yes" or "B" means nothing without its column.
+    :one_of(words) if words.any(it => it.size < 3 or it == "yes") =>
+      "{first.column} {words.join(" or ")}"
+    :one_of(words) => words.join(" or ")
+    :none_of(words) => "not {words.join(" or ")}"
+    :under(limit) => "{first.column} under {limit}"
+    :at_least(limit) => "{first.column} {limit} and up"
+    :marked => first.column
+    :unmarked => "not {first.column}"
+  }
+
+  var capitalized = ""
+  for letter in name.chars {
+    capitalized.add(if capitalized.is_empty() { unicode.upper("{letter}") } else { "{letter}" })
+  }
+
+  capitalized
+}

@@ -1,0 +1,44 @@
+import ./fixtures { small_herd, small_list }
+import ./herd_list
+
+fn empty_plan() -> Plan {
+  Plan { title: "", herd_list: small_list, branches: [], pens: Map(), pairing: :all_weaned }
+}
+
+fn split_by(edit day: Plan, within: BranchId?, column: Str) {
+  splits = splits_of(bunch_in(day.branches, small_herd(), within))
+  split(
+    edit day,
+    within,
+    (splits.first_where(it => it.column == column) else panic("it isn't offered")).ways,
+  )
+}
+
+fn pen_names(day: Plan) -> Text { day.pens.values().map(pen => copy pen.name).join(", ") }
+
+test "splitting by a column makes a branch and a pen for each word, largest first" {
+  var day = empty_plan()
+  split_by(edit day, none, "Class")
+  split_by(edit day, 1, "Sex")
+  expect outline.flatten(day.branches).map(it => copy it.name)
+    == ["Calf", "Steer", "Heifer", "Cow", "Bull"]
+  expect pen_names(day) == "Cow pen, Bull pen, Steer pen, Heifer pen"
+}
+
+test "numbers split in the middle and marks from blanks, and a column of one value isn't offered" {
+  bunch = herd_list.read("Tag,Weight,Cull,Hide,Wean\n1,400,x,red,yes\n2,500,,red,no\n3,600,,red,no")
+  expect splits_of(bunch).flat_map(it => it.ways.map(way => copy way.name))
+    == ["Weight 500 and up", "Weight under 500", "Not cull", "Cull", "Wean no", "Wean yes"]
+}
+
+test "removing a branch removes what's under it, but keeps a pen that has been given a size" {
+  var day = empty_plan()
+  split_by(edit day, none, "Class")
+  split_by(edit day, 1, "Sex")
+  day.pens[day.pen_named("Steer pen") else 0] = Pen { name: "Steer pen", room: 9 }
+  remove_branch(edit day, 1)
+  expect day.branches.size == 2 and pen_names(day) == "Cow pen, Bull pen, Steer pen"
+
+  _ = write_branch(edit day, :added(Place {}), "Steer", Rule {}, :to_new_pen)
+  expect pen_names(day).ends_with("Steer pen, Steer pen 2")
+}
