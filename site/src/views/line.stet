@@ -22,8 +22,8 @@ pub view TopLines() {
   </div>
 }
 
-pub view LineText(line: Line) {
-  <span class="line" class.fork={line.pen is none} class.left-over={line.branch is none}>
+pub view LineText(line: Line, ...span) {
+  <span class="line" class.fork={line.pen is none} class.left-over={line.branch is none} ...>
     <span class="step">
       if line.step is some(step) { "{step}" }
     </span>

@@ -59,3 +59,6 @@
   padding-block: 0.5rem;
   background: var(--background);
 }
+
+.additions { padding-top: 0.6rem; }
+.additions p { flex-basis: 100%; margin: 0.6rem 0 0; }

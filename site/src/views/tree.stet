@@ -2,48 +2,36 @@
 import icons { Icon }
 import extra/tree_view
 import extra/tree_view/movable
-import extra/viewers/trees
-import widgets/menus
 import ../day
-import ../rules/lines { Line }
-import ../rules/moves { Move, Place }
+import ../rules/edits { Target, splits_of }
+import ../rules/moves { Place }
 import ../rules/outline { BranchId }
+import ./branch_dialog { BranchDialog }
+import ./branch_menu { BranchMenu, split_by }
 import ./line { LineText, TopLines }
+import ./tree_items { line_at, move_of }
 
-fn item_of(line: Line) -> trees.Item {
-  trees.Item { id: line.id(), label: line.name, is_branch: line.pen is none, starts_open: true }
-}
+type Popup = closed | menu(BranchId) | dialog(Target)
 
-live content = trees.from_records(day.all_lines, item_of, it => it.parent.map(id => "{id}"))
-live leftover_ids = day.all_lines.filter(it => it.branch is none).map(it => it.id())
+var selected: Text? = none
+var popup = Popup.closed
 
-fn line_at(id: Str) -> Line? { day.all_lines.first_where(it => it.id() == id) }
-
-// A leftover line's id isn't a number. It's always last, so a branch that's put before it goes
-// last.
-fn move_of(asked: movable.Move) -> Move? {
-  to = Place { parent: asked.parent?.to_int(), before: asked.before?.to_int() }
-  Move { id: try asked.id.to_int(), to }
+fn open(id: BranchId, wanted: Popup) {
+  @selected = "{id}"
+  @popup = wanted
 }
 
 pub view OutlineTree() {
-  var selected: Text? = none
-  var menu_for: BranchId? = none
   live tree = tree_view.tree(
-    @content,
+    tree_items.content,
     selected: @selected,
     selects_branches: true,
     on.select: @selected = value,
   )
 
-  fn go_to(row: tree_view.Row) {
-    @selected = row.id
-    @tree.go_to(row.position)
-  }
-
   // A row's buttons go when it moves, so the focus goes back to the tree itself.
-  fn close_popups() {
-    @menu_for = none
+  fn close_popup() {
+    @popup = :closed
     Window.focus("{@tree.id}")
   }
 
@@ -53,32 +41,39 @@ pub view OutlineTree() {
     <movable.Movable
       tree={@tree}
       label="Sorts in order"
-      locked={@leftover_ids}
+      locked={tree_items.leftover_ids}
       on.move={if move_of(value) is some(move) { day.move_branch(move) }}
     >
       view text(row) {
-        if line_at(row.id) is some(found) { <LineText line={found}/> }
-      }
-      view buttons(row) {
-        if row.id.to_int() is some(id) {
-          <button
-            id="more-{id}"
-            class="ghost"
-            aria-label="More for {row.label}"
-            aria-haspopup="menu"
-            on.click={
-              go_to(row)
-              @menu_for = id
-            }
-          >
-            <Icon name={icons.ellipsis}/>
-          </button>
+        if line_at(row.id) is some(found) {
+          <LineText
+            line={found}
+            on.dblclick={if found.branch is some(id) { open(id, :dialog(:existing(id))) }}
+          />
         }
       }
+      view buttons(row) {
+        if row.id.to_int() is some(id) { <RowButtons id={id} name={row.label}/> }
+      }
     </movable.Movable>
+    <Additions/>
   </section>
-  if @menu_for is some(id) {
-    <BranchMenu key={id} id={id} on.close={close_popups()}/>
+  match @popup {
+    :closed => {}
+    :menu(id) => if outline.find(day.branches, id) is some(branch) {
+      <BranchMenu
+        key={id}
+        branch={branch}
+        on.write={@popup = :dialog(value)}
+        on.close={if @popup is :menu(_) { close_popup() }}
+      />
+    }
+    :dialog(target) => <BranchDialog
+      key={target}
+      target={target}
+      on.save={@selected = "{value}"}
+      on.close={close_popup()}
+    />
   }
 }
 
@@ -94,29 +89,33 @@ view News() {
   </p>
 }
 
-view BranchMenu(id: BranchId, on.close) {
-  <menus.ContextMenu
-    anchor={:element("#more-{id}")}
-    popup_label={day.branch_name(id)}
-    on.close={on.close()}
+view RowButtons(id: BranchId, name: Str) {
+  <button class="ghost edit" aria-label="Edit {name}" on.click={open(id, :dialog(:existing(id)))}>
+    <Icon name={icons.pencil}/>
+  </button>
+  <button
+    id="more-{id}"
+    class="ghost"
+    aria-label="More for {name}"
+    aria-haspopup="menu"
+    on.click={open(id, :menu(id))}
   >
-    <MoveItem id={id} step={:up} label="Move up"/>
-    <MoveItem id={id} step={:down} label="Move down"/>
-    <MoveItem id={id} step={:inward} label="Move into the branch above"/>
-    <MoveItem id={id} step={:outward} label="Move out of its branch"/>
-  </menus.ContextMenu>
+    <Icon name={icons.ellipsis}/>
+  </button>
 }
 
-view MoveItem(id: BranchId, step: movable.Step, label: Str) {
-  live move = step_of(id, step)
-
-  <menus.MenuItem disabled={@move is none} on.click={day.move_branch(copy (@move else return))}>
-    {label}
-  </menus.MenuItem>
-}
-
-// Returns none for a step that would change nothing, such as one past a leftover line.
-fn step_of(id: BranchId, step: movable.Step) -> Move? {
-  move = try move_of(try movable.move_by(@content, "{id}", step))
-  if (try moves.moved(day.branches, move)) == day.branches { none } else { move }
+view Additions() {
+  <div class="additions row">
+    if day.branches.is_empty() {
+      <p>
+        "There are no sorts yet. Make the first cut, and then split any branch further from its ⋯ menu."
+      </p>
+      for split in splits_of(day.cattle) {
+        <button on.click={split_by(none, split)}>"Split by {split.column}"</button>
+      }
+    }
+    <button class="ghost" on.click={@popup = :dialog(:added(Place {}))}>
+      <Icon name={icons.plus}/>"Add a branch"
+    </button>
+  </div>
 }

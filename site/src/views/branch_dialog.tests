@@ -1,0 +1,66 @@
+import test_tabs { css, open_tab, role }
+import ../steps { all, choose, complaint, figure, fullness, names, news, row }
+
+with test_tabs
+
+test "editing a rule previews its counts, and only saving changes the outline" {
+  tab = open_tab("/")
+  tab.double_click(row("Old cows"))
+  tab.type("Number 1", "99")
+
+  // Nothing is cut from the 93, and the 7 old cows stand through both later sorts.
+  expect all(tab, ".preview")
+    == "It takes 0 of the 93 head that reach it, and the day comes to 970 passes."
+  tab.press("escape")
+  expect figure(tab) == "1,049"
+
+  tab.click("Edit Old cows")
+  expect tab.value("Number 1") == "11"
+  tab.type("Then", "Turn them into Hay meadow")
+  tab.click("Save")
+  expect fullness(tab).starts_with("4 of 6; 11 of 16; 14 of 20; 85 of 120")
+  expect news(tab) == "Changed Old cows: as many passes, and 7 animals change pens."
+}
+
+test "a half-filled branch isn't saved, and a finished one gets a name and a pen" {
+  tab = open_tab("/")
+  choose(tab, "Open cows", "Add a branch above")
+  tab.click("Save")
+  expect complaint(tab) == unfinished_rule
+  tab.type("Column 1", "Tag")
+  tab.type("Words 1", "1821")
+  tab.click(role(:option, "1821"))
+  tab.click("Name")
+  tab.click("Save")
+  expect names(tab)[1..4] == ["Cows", "1821", "Open cows"]
+  expect fullness(tab).ends_with("52 of 55; 1 head; 2 head")
+}
+
+test "an ending can be split further, and a removed branch's animals are left over" {
+  tab = open_tab("/")
+  choose(tab, "Bulls", "Split by Age")
+  expect names(tab)[..3] == ["Bulls", "Age 5 and up", "Age under 5"] and figure(tab) == "1,053"
+  choose(tab, "Heifers", "Remove, with all under it")
+  expect fullness(tab).ends_with("0 of 25; 0 of 35; 52 of 55; 2 head; 2 head; 40 head")
+  tab.click("Undo")
+  expect names(tab).has("Replacements")
+}
+
+test "penning a whole branch says what it will remove" {
+  tab = open_tab("/")
+  choose(tab, "Calves", "Edit")
+  tab.type("Then", "Turn them into North lot")
+  expect all(tab, "dialog .flag") == "This removes the 5 lines under it."
+  tab.click("Remove condition 1")
+  tab.click("Save")
+  expect names(tab).last() == "Calves" and fullness(tab).contains("43 too many · 98 of 55")
+}
+
+test "a branch that another tab removes isn't brought back by an open dialog" {
+  (first, second) = (open_tab("/"), open_tab("/"))
+  choose(first, "Bulls", "Edit")
+  choose(second, "Bulls", "Remove")
+  expect all(first, ".preview").contains("removed in another tab")
+  first.click("Save")
+  expect not names(first).has("Bulls")
+}

@@ -1,0 +1,90 @@
+// The fields for a rule, with a row for each condition.
+import icons { Icon }
+import widgets/combobox
+import ../day
+import ../rules/draft { Clause, Kind }
+import ../rules/herd { key_of }
+
+// Starts with the first column that isn't the tags.
+pub fn new_clause() -> Clause {
+  columns = day.cattle.columns
+  Clause.about(
+    columns.get(Int(day.cattle.tag_column == 0)) else columns.first() else "",
+    day.cattle,
+  )
+}
+
+// `if_empty` says what a rule with no conditions means.
+pub view RuleFields(legend: Str, if_empty: Str, edit clauses: List<Clause>) {
+  <fieldset tabindex="-1">
+    <legend>{legend}</legend>
+    if @clauses.is_empty() { <p class="muted">{if_empty}</p> }
+    for i, _ in @clauses key i {
+      <div class="clause">
+        <ClauseFields number={i + 1} clause={edit @clauses[i]}/>
+        <button
+          type="button"
+          class="ghost icon"
+          aria-label="Remove condition {i + 1}"
+          on.click={_ = @clauses.remove(i)}
+        >
+          <Icon name={icons.x}/>
+        </button>
+      </div>
+    }
+    <button type="button" class="link" on.click={@clauses.push(new_clause())}>
+      "Add a condition"
+    </button>
+  </fieldset>
+}
+
+view ClauseFields(number: Int, edit clause: Clause) {
+  <select
+    aria-label="Column {number}"
+    value={@clause.column}
+    on.change={@clause = Clause.about(value, day.cattle)}
+  >
+    if not day.cattle.has_column(@clause.column) {
+      <option value={@clause.column}>"{@clause.column} (not in the list)"</option>
+    }
+    for column in day.cattle.columns { <option value={key_of(column)}>{column}</option> }
+  </select>
+  <select aria-label="Test {number}" value={edit @clause.kind}>
+    for kind in Kind.all { <option value={kind.name}>{kind.label}</option> }
+  </select>
+  <div class="operand">
+    match @clause.kind {
+      :one_of | :none_of => <WordPicker
+        key={@clause.column}
+        label="Words {number}"
+        column={@clause.column}
+        words={edit @clause.words}
+      />
+      :under | :at_least => <input
+        aria-label="Number {number}"
+        inputmode="numeric"
+        value={edit @clause.limit}
+      />
+      :marked | :unmarked => {}
+    }
+  </div>
+}
+
+view WordPicker(label: Str, column: Str, edit words: List<Text>) {
+  var search = ""
+  live known = day.cattle.words_in(column).map(word => key_of(word.text))
+
+  <combobox.MultiSelect
+    aria-label={label}
+    placeholder="Choose…"
+    chosen={options_for(@words)}
+    options={options_for(@known.filter(word => word.contains(key_of(@search))))}
+    no_options="Nothing else like that is in this column."
+    on.search={@search = value}
+    on.change={@words = value.map(option => copy option.value)}
+  />
+}
+
+fn options_for(words: [Text]) -> List<combobox.Option> {
+  words.map(word => combobox.Option { value: word, label: word })
+}
