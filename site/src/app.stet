@@ -1,7 +1,10 @@
 import icons { Icon }
 import widgets/shortcuts
+import widgets/tabs
 import ./day
 import ./views/checks { Checks }
+import ./views/herd_table { HerdTable }
+import ./views/paste_dialog { PasteDialog }
 import ./views/score { Score }
 import ./views/tree { OutlineTree }
 import ./views/yard { Pens }
@@ -12,6 +15,14 @@ const commands: List<shortcuts.Command<Shortcut>> = [
   shortcuts.Command { id: Shortcut.undo, label: "Undo", keys: "mod+z" },
   shortcuts.Command { id: Shortcut.redo, label: "Redo", keys: "mod+shift+z" },
 ]
+
+table Sheet | label: Str {
+  outline   | "Outline"
+  herd      | "Herd"
+}
+
+var sheet = Sheet.outline
+var is_pasting = false
 
 view Page() {
   var listener = shortcuts.Listener()
@@ -29,21 +40,42 @@ view Page() {
         <p class="caption">"Sorting Day Outline"</p>
         <h1>{day.plan.title}</h1>
       </hgroup>
+      <tabs.Tabs
+        id="sheets"
+        aria-label="Sheets"
+        items={Sheet.all}
+        selected={@sheet}
+        on.select={@sheet = value}
+      >
+        view label(it) { {it.label} }
+      </tabs.Tabs>
       <Tools/>
     </header>
     <main>
-      <div class="desk">
-        <Score/>
-        <OutlineTree/>
-        <aside>
-          <section aria-label="Warnings">
-            <h2 class="caption">"Before morning"</h2>
-            <Checks most_tags={6}/>
-          </section>
-          <Pens/>
-        </aside>
-      </div>
+      <tabs.Panel id="sheets">
+        match @sheet {
+          :outline => <Desk/>
+          :herd => <HerdTable key={day.cattle.columns}/>
+        }
+      </tabs.Panel>
     </main>
+    if @is_pasting {
+      <PasteDialog on.save={@sheet = :outline} on.close={@is_pasting = false}/>
+    }
+  </div>
+}
+
+view Desk() {
+  <div class="desk">
+    <Score/>
+    <OutlineTree/>
+    <aside>
+      <section aria-label="Warnings">
+        <h2 class="caption">"Before morning"</h2>
+        <Checks most_tags={6}/>
+      </section>
+      <Pens/>
+    </aside>
   </div>
 }
 
@@ -67,5 +99,6 @@ view Tools() {
     >
       <Icon name={icons.redo_2}/>
     </button>
+    <button on.click={@is_pasting = true}>"Paste your herd"</button>
   </div>
 }

@@ -50,7 +50,13 @@ pub fn read(text: Str) -> Herd fails ListError {
 type Line { number: Int, cells: List<Text> }
 
 fn read_lines(text: Str) -> List<Line> fails ListError {
-  separator = csv.guess_separator(text)
+  // A spreadsheet pastes tabs, whatever commas its cells may have.
+  separator: csv.Separator = if text.cut('\n').0.has('\t') {
+    '\t'
+  } else {
+    csv.guess_separator(text)
+  }
+
   repaired =
     csv.repair(text, separator, csv.Leniency { quotes: :allow_stray, trim_around_quotes: true })
   var reader = csv.reader(repaired, separator), lines = List<Line>()
@@ -97,4 +103,20 @@ fn read_animal(line: Line, keys: [Text], tag_column: Size) -> Animal fails ListE
   }
 
   Animal { tag, cells, details }
+}
+
+// Writes a list that `read` takes back. Tabs keep it fit to paste into a spreadsheet too.
+pub fn write(columns: [Text], rows: [List<Text>]) -> Text {
+  var writer = csv.Writer.for_programs('\t', line_ending: :lf)
+  writer.write_row(columns)
+  for row in rows {
+    // A line with nothing on it would be skipped, and its animal lost.
+    if row.all(cell => key_of(cell).is_empty()) {
+      writer.write_row(["?"])
+    } else {
+      writer.write_row(row)
+    }
+  }
+
+  writer.take_text()
 }

@@ -27,3 +27,13 @@ test "any text is either refused, or gives each animal a cell for each column" (
   herd = read("Tag,Sex\n{text}") catch _ { return }
   expect herd.animals.all(animal => animal.cells.size == herd.columns.size)
 }
+
+test "a list that's written reads back" {
+  note = each("", "thin, lame; old", "6\" horn", "\"Red\" cow", "a\tb", "two\nlines", "a, \"b\"")
+  rows: List<List<Text>> = [["1", note], ["", "x"]]
+  expect read(write(["Tag", "Note, if any"], rows)).animals.map(it => copy it.cells) == rows
+}
+
+test "clearing an animal's cells doesn't drop it from the herd" {
+  expect read(write(["Tag", "Sex"], [["", " "]])).animals.size == 1
+}

@@ -4,6 +4,7 @@ import ./herd { key_of }
 import ./outline { Branch, PenId, leftover_pen, pens_used }
 import ./pairs { Pairing }
 import ./pens { Pen }
+import ./rule { Rule }
 
 pub type Seconds = Int where 1 <= it <= 600, "Give from 1 to 600 seconds."
 
@@ -44,4 +45,11 @@ pub fn Plan.pen_named(self, name: Str) -> PenId? {
   }
 
   none
+}
+
+// Until she says otherwise, every calf is meant to stay with its mother.
+pub fn Plan.blank(herd_list: Str) -> Plan {
+  var yard = Map<PenId, Pen>()
+  yard[leftover_pen] = Pen { name: "Leftover pen" }
+  Plan { title: "Fall sort", herd_list, branches: [], pens: yard, pairing: :kept(Rule {}) }
 }

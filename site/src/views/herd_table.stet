@@ -1,0 +1,93 @@
+// The herd list, with each animal's pen.
+import fields
+import extra/data_table { DataTable }
+import ../day
+import ../rules/herd { Animal }
+import ../rules/herd_list
+import ../rules/route { route_of }
+import ./form { FormDialog }
+
+data Entry { position: Int, tag: Text, pen: Text, cells: List<Text> }
+Entry is fields.Fields
+
+fn entry_at(position: Int) -> Entry {
+  animal = day.cattle.animals[position]
+  Entry {
+    position,
+    tag: animal.tag,
+    pen: day.pen_name(day.outcome.ends[position]),
+    cells: animal.cells,
+  }
+}
+
+// The table only knows a record's own fields, so the rancher's columns are named by their numbers.
+live columns = [
+  data_table.column("tag", "Tag", also_shows: ["cells"]),
+  data_table.column("pen", "Ends in", filter: true),
+] + detail_columns()
+
+fn detail_columns() -> List<data_table.Column> {
+  var details = List<data_table.Column>()
+  for at, heading in day.cattle.columns {
+    if at != day.cattle.tag_column {
+      details.push(data_table.column("{at}", heading, has_data: false))
+    }
+  }
+
+  details
+}
+
+pub view HerdTable() {
+  var correcting: Int? = none
+  live entries = List.filled_by(day.cattle.animals.size, at => entry_at(at))
+  live table = data_table.table(@entries, entry => "{entry.position}", @columns)
+
+  <section class="herd">
+    <p class="muted">
+      "Look up where an animal ends, or choose its tag to fill in a missing detail."
+    </p>
+    <DataTable table={@table} label="Animals">
+      view cell(entry, field) {
+        match field {
+          "tag" => <button class="link" on.click={@correcting = entry.position}>{entry.tag}</button>
+          "pen" => <b>{entry.pen}</b>
+          else => if field.to_int() is some(at) { {entry.cells.get(at) else ""} }
+        }
+      }
+    </DataTable>
+  </section>
+  if @correcting is some(position) and day.cattle.animals.get(position) is some(animal) {
+    // The key starts the form over if another tab changes this row.
+    <AnimalDialog
+      key={animal.cells}
+      position={position}
+      animal={animal}
+      on.close={@correcting = none}
+    />
+  }
+}
+
+view AnimalDialog(position: Int, animal: Animal, on.close) {
+  var cells = copy animal.cells
+  live stops = route_of(day.branches, animal).path.map(id => day.branch_name(id))
+
+  fn save() {
+    var rows = day.cattle.animals.map(it => copy it.cells)
+    rows[position] = @cells
+    text = herd_list.write(day.cattle.columns, rows)
+    if @cells != animal.cells {
+      day.change("Corrected {animal.tag}", it => it.herd_list = copy text)
+    }
+  }
+
+  <FormDialog title="Tag {animal.tag}" problem={none} on.save={save()} on.close={on.close()}>
+    <p class="route muted">
+      {(["Whole herd"] + @stops + [day.pen_name(route.pen_for(day.branches, animal))]).join(" → ")}
+    </p>
+    <div class="cells">
+      for at, _ in @cells key at {
+        <label>{day.cattle.columns.get(at) else ""} <input value={edit @cells[at]}/></label>
+      }
+    </div>
+  </FormDialog>
+}

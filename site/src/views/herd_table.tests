@@ -1,0 +1,28 @@
+import test_tabs { css, open_tab, wait }
+import ../steps { all, figure, fullness }
+
+with test_tabs
+
+test "filling in a missing detail takes an animal out of the leftover pen, and saves a sort" {
+  tab = open_tab("/")
+  tab.click("Herd")
+  tab.type(css(".herd input[type=search]"), "647")
+  wait(1s)
+  expect all(tab, "tbody b") == "Leftover pen"
+  tab.click("647")
+  expect all(tab, ".route") == "Whole herd → Calves → Leftover pen"
+  tab.type("Sex", "Steer")
+  tab.click("Save")
+  expect all(tab, "tbody b") == "North lot"
+
+  tab.click("Outline")
+  expect fullness(tab).ends_with("53 of 55; 2 head") and figure(tab) == "996"
+}
+
+test "searching for a cow finds her calf too" {
+  tab = open_tab("/")
+  tab.click("Herd")
+  tab.type(css(".herd input[type=search]"), "2439")
+  wait(1s)
+  expect all(tab, "tbody :is(button, b)") == "2439; Loadout; 693; Creek trap"
+}

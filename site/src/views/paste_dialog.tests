@@ -1,0 +1,48 @@
+import test_tabs { css, open_tab }
+import ../rules/fixtures { small_list }
+import ../steps { all, choose, complaint, figure, fullness, names }
+
+with test_tabs
+
+test "a pasted herd starts in the leftover pen, and is sorted in a few clicks" {
+  tab = open_tab("/")
+  tab.click("Paste your herd")
+  tab.paste("Herd list", small_list.replace(",", "\t"))
+  expect all(tab, ".preview") == "That's 10 head, with tags under Tag and mothers under Dam."
+  tab.click("Use this list")
+  expect fullness(tab) == "10 head" and figure(tab) == "0"
+
+  tab.click("Split by Class")
+  choose(tab, "Cow", "Split by Preg")
+  expect names(tab) == ["Calf", "Cow", "Bred", "Open", "Left over", "Bull"]
+
+  // That's calves from 10, cows from 5, bred from 4 and open from 2.
+  expect figure(tab) == "21"
+  expect all(tab, "[role=tree] .note .flag")
+    == "splits 5 pairs; splits 2 pairs; splits 1 pair; splits 2 pairs"
+
+  for _ in 0..3 { tab.click("Undo") }
+  expect figure(tab) == "1,049"
+}
+
+test "a list that can't be read is refused, and what was typed is kept" {
+  tab = open_tab("/")
+  tab.click("Paste your herd")
+  tab.paste("Herd list", "Tag,Weight\n1,1,250")
+  tab.click("Use this list")
+  expect complaint(tab).starts_with("Line 2 has more cells")
+  expect tab.value("Herd list") == "Tag,Weight\n1,1,250"
+  tab.click("Cancel")
+  expect figure(tab) == "1,049"
+}
+
+test "an outline that's kept flags the columns that the new list lacks" {
+  tab = open_tab("/")
+  tab.click("Paste your herd")
+  tab.paste("Herd list", "Tag,Class,Sex,Age,Preg,Late\n1,calf,heifer,0,,\n2,bull,,3,,")
+  tab.click("Keep the present outline and pens")
+  tab.click("Use this list")
+  expect all(tab, "[role=tree] .flag") == "the list has no weight; the list has no weight"
+  expect all(tab, "aside .checks li")
+    == "Pairs aren't checked, since the list has no Dam or Mother column.; 1 left over from Heifers, missing weight: 1."
+}
