@@ -26,6 +26,7 @@ h1 { font-size: 1.9rem; font-weight: 400; line-height: 1.1; overflow-wrap: anywh
 .desk > :global(.outline) { grid-area: outline; }
 .desk > :global(.score) { grid-area: score; padding-top: 0.9rem; }
 aside { grid-area: side; display: grid; align-content: start; gap: 1rem; padding-top: 1rem; }
+.pairs { margin: 0.4rem 0 0 -0.5rem; }
 
 @media (width < 62rem) {
   .desk { grid-template: "score" "outline" "side" / minmax(0, 1fr); }

@@ -1,4 +1,5 @@
 import icons { Icon }
+import widgets/dialog
 import widgets/shortcuts
 import widgets/tabs
 import ./day
@@ -6,6 +7,7 @@ import ./views/checks { Checks }
 import ./views/herd_table { HerdTable }
 import ./views/paste_dialog { PasteDialog }
 import ./views/score { Score }
+import ./views/settings { SettingsDialog }
 import ./views/tree { OutlineTree }
 import ./views/yard { Pens }
 
@@ -23,6 +25,7 @@ table Sheet | label: Str {
 
 var sheet = Sheet.outline
 var is_pasting = false
+var shows_settings = false
 
 view Page() {
   var listener = shortcuts.Listener()
@@ -62,6 +65,8 @@ view Page() {
     if @is_pasting {
       <PasteDialog on.save={@sheet = :outline} on.close={@is_pasting = false}/>
     }
+    if @shows_settings { <SettingsDialog on.close={@shows_settings = false}/> }
+    <dialog.ConfirmDialog/>
   </div>
 }
 
@@ -73,6 +78,9 @@ view Desk() {
       <section aria-label="Warnings">
         <h2 class="caption">"Before morning"</h2>
         <Checks most_tags={6}/>
+        <button class="ghost small pairs" on.click={@shows_settings = true}>
+          <Icon name={icons.link}/>"Choose which pairs stay together"
+        </button>
       </section>
       <Pens/>
     </aside>
@@ -99,6 +107,7 @@ view Tools() {
     >
       <Icon name={icons.redo_2}/>
     </button>
+    <button class="ghost" on.click={@shows_settings = true}>"Settings"</button>
     <button on.click={@is_pasting = true}>"Paste your herd"</button>
   </div>
 }
