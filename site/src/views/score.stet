@@ -1,6 +1,9 @@
 // The figure to beat.
 import ../day
+import ../rules/search { Search, Shorter, shorter }
 import ../rules/wording
+
+type Rival = searching | unbeaten | found(Shorter)
 
 pub view Score() {
   live a_head = F64(day.passes) / F64(max(day.outcome.flow.head, 1))
@@ -10,5 +13,50 @@ pub view Score() {
     <p class="cost muted">
       "{@a_head.to_fixed(1)} a head, or about {wording.time_at_gate(day.passes, day.plan.seconds_a_pass)} at the gate"
     </p>
+    <BestOrder/>
   </section>
+}
+
+view BestOrder() {
+  var rival = Rival.searching
+
+  // A long outline is searched in slices, so that the page keeps answering.
+  task look {
+    restart on day.branches, day.cattle
+
+    @rival = :searching
+    var hunt = Search(day.branches, day.cattle.animals), rested = Clock.monotonic()
+    while not hunt.is_done() {
+      hunt.take_turn()
+      if Clock.monotonic() - rested > 30ms {
+        await sleep(1ms)
+        rested = Clock.monotonic()
+      }
+    }
+
+    @rival =
+      shorter(day.branches, hunt.best, day.cattle.animals).map(it => Rival.found(it)) else :unbeaten
+  }
+
+  <div class="rival" tabindex="-1">
+    match @rival {
+      :searching => <p class="muted">"Looking for a shorter order…"</p>
+      :unbeaten => if day.passes > 0 {
+        <p class="unbeaten">"No single move fills these same pens in fewer passes."</p>
+      }
+      :found(order) => {
+        <p>
+          "The same pens can be filled in "
+          <b>{order.passes.with_commas()}</b>
+          ". Can you find how?"
+        </p>
+        <button
+          class="small"
+          on.click={day.change("Reordered", it => it.branches = copy order.branches)}
+        >
+          "Show me"
+        </button>
+      }
+    }
+  </div>
 }

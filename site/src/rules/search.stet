@@ -1,0 +1,131 @@
+// Looks for an order that fills the same pens in fewer passes. It moves one branch at a time to
+// its best place until none gains by moving, so it may stop short of the very best order.
+import ./flow { flow_of, passes_to_cut }
+import ./herd { Animal }
+import ./moves { Move, Place, moved, take_out }
+import ./outline { Branch, BranchId, PenId, flatten, leftover_pen }
+import ./route { ends_in, pen_for }
+import ./rule { Verdict }
+
+pub data Shorter { branches: List<Branch>, passes: Int }
+
+// The search only proposes an order. This decides, by sending the real herd through it.
+pub fn shorter(current: [Branch], proposed: [Branch], animals: [Animal]) -> Shorter? {
+  claim if result is some(found) {
+    every animal in animals { ends_in(found.branches, animal) == ends_in(current, animal) }
+  }
+
+  if animals.any(animal => pen_for(proposed, animal) != pen_for(current, animal)) { return none }
+  passes = flow_of(proposed, animals).passes()
+  if passes < flow_of(current, animals).passes() {
+    Shorter { branches: proposed, passes }
+  } else {
+    none
+  }
+}
+
+// Animals that every branch judges alike travel together in any order, so they're tried as one.
+type Group { head: Int, pen: PenId, verdicts: Map<BranchId, Verdict> }
+
+pub type Search {
+  pub readonly best: List<Branch>,
+  passes: Int,
+  groups: List<Group>,
+  // The branches take turns, and `idle_turns` counts those since one last moved.
+  turns: Deque<BranchId>,
+  idle_turns: Int = 0,
+}
+
+pub fn Search.new(branches: [Branch], animals: [Animal]) -> Search {
+  all = flatten(branches)
+  var groups = Map<List<Verdict>, Group>(), turns = Deque<BranchId>()
+  for branch in all { turns.push_back(branch.id) }
+  for animal in animals {
+    answers = all.map(branch => branch.rule.judge(animal))
+    if edit groups.get(answers) is some(group) {
+      group.head += 1
+    } else {
+      verdicts = Map.of(all, branch => (branch.id, branch.rule.judge(animal)))
+      groups[answers] = Group { head: 1, pen: pen_for(branches, animal), verdicts }
+    }
+  }
+
+  Search {
+    best: branches,
+    passes: flow_of(branches, animals).passes(),
+    groups: groups.values(),
+    turns,
+  }
+}
+
+pub fn Search.is_done(self) -> Bool { @idle_turns >= @turns.size }
+
+// Tries the next branch in every place.
+pub fn Search.take_turn(edit self) {
+  id = @turns.pop_front() else return
+  @turns.push_back(id)
+  @idle_turns += 1
+  start = copy @best
+  for to in places_in(start, none) {
+    order = moved(start, Move { id, to }) else continue
+    passes = @passes_in(order) else continue
+    if passes < @passes { (@best, @passes, @idle_turns) = (order, passes, 0) }
+  }
+
+  if @idle_turns == 0 { @drop_emptied(start) }
+}
+
+// Removes a branch whose last line has just moved out, unless it still does some work.
+fn Search.drop_emptied(edit self, before: [Branch]) {
+  for branch in flatten(before).filter(it => it.below().size == 1) {
+    var order = copy @best
+    removed = take_out(edit order, branch.id) else continue
+    if not removed.below().is_empty() { continue }
+    passes = @passes_in(order) else continue
+    if passes <= @passes { (@best, @passes) = (order, passes) }
+  }
+}
+
+fn Search.passes_in(self, order: [Branch]) -> Int? {
+  passes_for(order, @groups, List.filled_by(@groups.size, at => at))
+}
+
+fn places_in(branches: [Branch], parent: BranchId?) -> List<Place> {
+  var places: List<Place> = [Place { parent }]
+  for branch in branches { places.push(Place { parent, before: branch.id }) }
+  for branch in branches {
+    if branch.next is :sorts(below) { places.append(places_in(below, branch.id)) }
+  }
+
+  places
+}
+
+// `bunch` has positions in `groups`. Returns none if any of them would end in another pen.
+fn passes_for(branches: [Branch], groups: [Group], bunch: [Int]) -> Int? {
+  var cuts = List.filled(branches.size, List<Int>())
+  for member in bunch {
+    if groups[member].taker(branches) is some(at) {
+      cuts[at].push(member)
+    } else if groups[member].pen != leftover_pen {
+      return none
+    }
+  }
+
+  var standing = bunch.sum(member => groups[member].head), passes = 0
+  for at, cut in cuts {
+    head = cut.sum(member => groups[member].head)
+    passes += passes_to_cut(head, standing)
+    standing -= head
+    match branches[at].next {
+      :pen(pen) => if cut.any(member => groups[member].pen != pen) { return none }
+      :sorts(below) => passes += try passes_for(below, groups, cut)
+    }
+  }
+
+  passes
+}
+
+fn Group.taker(self, branches: [Branch]) -> Size? {
+  at = try branches.find_where(branch => @verdicts.get(branch.id) != :no)
+  if @verdicts.get(branches[at].id) == :yes { at } else { none }
+}
