@@ -43,3 +43,9 @@ h2.caption {
   color: var(--red);
   font-weight: 700;
 }
+
+@page { margin: 14mm; }
+
+@media print {
+  :root { --background: white; --hairline-color: #aaa; }
+}

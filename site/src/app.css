@@ -31,3 +31,11 @@ aside { grid-area: side; display: grid; align-content: start; gap: 1rem; padding
 @media (width < 62rem) {
   .desk { grid-template: "score" "outline" "side" / minmax(0, 1fr); }
 }
+
+.paper { display: none; }
+
+@media print {
+  .page { padding: 0; }
+  .paper { display: block; }
+  main, .tools, header > :global([role="tablist"]) { display: none; }
+}

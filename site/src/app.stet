@@ -4,6 +4,7 @@ import widgets/shortcuts
 import widgets/tabs
 import ./day
 import ./views/checks { Checks }
+import ./views/crew_sheet { CrewSheet }
 import ./views/herd_table { HerdTable }
 import ./views/paste_dialog { PasteDialog }
 import ./views/score { Score }
@@ -21,6 +22,7 @@ const commands: List<shortcuts.Command<Shortcut>> = [
 table Sheet | label: Str {
   outline   | "Outline"
   herd      | "Herd"
+  crew      | "Crew sheet"
 }
 
 var sheet = Sheet.outline
@@ -59,9 +61,12 @@ view Page() {
         match @sheet {
           :outline => <Desk/>
           :herd => <HerdTable key={day.cattle.columns}/>
+          :crew => <CrewSheet/>
         }
       </tabs.Panel>
     </main>
+    // Paper always gets the crew sheet, whichever tab is open.
+    <div class="paper"><CrewSheet/></div>
     if @is_pasting {
       <PasteDialog on.save={@sheet = :outline} on.close={@is_pasting = false}/>
     }
@@ -109,5 +114,6 @@ view Tools() {
     </button>
     <button class="ghost" on.click={@shows_settings = true}>"Settings"</button>
     <button on.click={@is_pasting = true}>"Paste your herd"</button>
+    <button class="primary" on.click={Window.print()}>"Print"</button>
   </div>
 }

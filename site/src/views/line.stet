@@ -44,7 +44,7 @@ pub view LineText(line: Line, ...span) {
 }
 
 // Warnings come first, since the end of a long note is cut off.
-view Note(line: Line) {
+pub view Note(line: Line) {
   live parted = day.partings
     .filter(it => line.is_end_of(it.calves) or line.is_end_of(it.mothers))
     .sum(it => it.pairs.size)

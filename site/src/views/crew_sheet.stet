@@ -1,0 +1,72 @@
+// The sheet that's printed for the crew: the sorts in order, and then the tags for each pen.
+import ../day
+import ../rules/lines { Line }
+import ../rules/outline { leftover_pen }
+import ../rules/pens { Load }
+import ../rules/wording { listed, time_at_gate }
+import ./checks { Checks }
+import ./line { Note }
+import ./yard { Fullness }
+
+// Every tag is listed under its pen, so a warning needn't run on past this many.
+const most_tags = 30
+
+pub view CrewSheet() {
+  <article class="crew">
+    <p class="totals">
+      "{day.outcome.flow.head.with_commas()} head · "
+      "{day.all_lines.count(it => it.step is not none).with_noun("sort", "sorts")} · "
+      "{day.passes.with_commas()} gate passes · about {time_at_gate(day.passes, day.plan.seconds_a_pass)}"
+    </p>
+    <h2 class="caption">"Watch for"</h2>
+    <Checks most_tags={most_tags}/>
+    <h2 class="caption">"At the gate, from the top down"</h2>
+    <ol>
+      for it in day.all_lines key it.id() { <Order line={it}/> }
+    </ol>
+    <section class="tally">
+      <h2 class="caption">"Who ends in each pen"</h2>
+      for load in day.loads {
+        if load.id == leftover_pen or not load.members.is_empty() { <PenTags load={load}/> }
+      }
+    </section>
+  </article>
+}
+
+view Order(line: Line) {
+  <li>
+    <span class="tick">
+      if line.step is some(step) { "{step}" }
+    </span>
+    <div class="order" style.padding-left="{line.depth * 4}%">
+      <span class="sentence">
+        if line.step is not none {
+          "Run {line.standing}, and sort {line.head} " <b>{line.name}</b> " from {line.cut_from}"
+        } else if line.head == 0 {
+          <b>{line.name}</b> ": none today"
+        } else {
+          <b>{line.name}</b> ": the {line.head} still standing"
+        }
+      </span>
+      <span><Note line={line}/> <HoldBack line={line}/></span>
+    </div>
+    if line.pen is some(pen) { <span class="into">"→ {day.pen_name(pen)}"</span> }
+  </li>
+}
+
+view HoldBack(line: Line) {
+  if line.branch is not none { return }
+
+  held = day.leftovers.filter(it => it.within == line.parent).flat_map(it => copy it.members)
+
+  <small class="held">". Hold back {listed(day.cattle.tags_of(held), most_tags)}."</small>
+}
+
+view PenTags(load: Load) {
+  <div class="pen-tags">
+    <h3>{load.pen.name} <Fullness load={load}/></h3>
+    <ul>
+      for i, tag in day.cattle.tags_of(load.members) key i { <li>{tag}</li> }
+    </ul>
+  </div>
+}

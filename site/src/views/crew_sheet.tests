@@ -1,0 +1,30 @@
+import test_tabs { css, open_tab, role }
+import ../steps { all, choose }
+
+with test_tabs
+
+test "the crew sheet gives the sorts in order, and every tag once" {
+  tab = open_tab("/")
+  tab.click("Crew sheet")
+  expect all(tab, "main .totals") == "206 head · 10 sorts · 1,049 gate passes · about 4 h 23 min"
+  orders = tab.texts(css("main .sentence"))
+  expect orders[..2]
+    == ["Run 206, and sort 4 Bulls from Cows and Calves", "Run 202, and sort 104 Cows from Calves"]
+  expect orders[7] == "Calves: the 98 still standing"
+  expect all(tab, "main .into").starts_with("→ Bull pen; → Loadout; → Loadout; → Creek trap")
+  expect all(tab, "main .held") == ". Hold back 1821, 2113.; . Hold back 647."
+
+  tags = tab.texts(css("main .pen-tags li"))
+  expect tags.size == 206 and Set.of(tags).size == 206
+  expect tags[..4] == ["B7", "B9", "B12", "B14"] and tags[203..] == ["647", "1821", "2113"]
+}
+
+test "printing from the outline gives the up-to-date crew sheet, with its warnings" {
+  tab = open_tab("/")
+  choose(tab, "Bulls", "Move down")
+  expect tab.is_visible("Print") and not tab.is_visible(css(".totals"))
+  tab.set_printing(true)
+  expect all(tab, ".totals").contains("949 gate passes")
+  expect tab.is_visible("Loadout is overfull by 2 head.")
+  expect not tab.is_visible("Print") and not tab.is_visible(css("[role=tree]"))
+}
