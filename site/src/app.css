@@ -32,6 +32,11 @@ aside { grid-area: side; display: grid; align-content: start; gap: 1rem; padding
   .desk { grid-template: "score" "outline" "side" / minmax(0, 1fr); }
 }
 
+@media (width < 40rem) {
+  header > :global([role="tablist"]) { order: 1; width: 100%; }
+  .tools { flex-wrap: wrap; }
+}
+
 .paper { display: none; }
 
 @media print {

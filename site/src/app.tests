@@ -1,4 +1,4 @@
-import test_tabs { css, open_tab }
+import test_tabs { css, open_blank_tab, open_tab, wait }
 import ./steps { all, choose, figure, hold_above, names, news, row }
 
 with test_tabs
@@ -78,4 +78,36 @@ test "two tabs share one plan, and neither can undo the other's work" {
   choose(second, "Heifers", "Move down")
   expect figure(first) == "934" and figure(second) == "934"
   expect first.is_disabled("Undo")
+}
+
+test "a line's bar shows the bunch at the gate, and the part that's sorted off" {
+  tab = open_tab("/")
+  heifers = "[role=treeitem][aria-level='2'][aria-expanded]"
+
+  // The 4 bulls, 104 cows and 8 late calves are done, which leaves 90 standing.
+  expect tab.attribute(css("{heifers} .bar"), "viewBox") == "0 0 206 10"
+  expect tab.attribute(css("{heifers} .bar path"), "d") == "M116 5h90m0 -3v6"
+  expect tab.attribute(css("{heifers} .bar rect"), "x") == "116"
+  expect tab.attribute(css("{heifers} .bar rect"), "width") == "37"
+}
+
+test "on a phone every sheet fits, and a finger can drag a branch" {
+  tab = open_blank_tab()
+  tab.add_touch_screen()
+  tab.resize(360, 900)
+  tab.visit("/")
+  tab.finger_down(row("Cows"), 5.0, 5.0)
+  wait(1s)
+  tab.finger_move(row("Bulls"), 5.0, 1.0)
+  tab.finger_up()
+  expect figure(tab) == "949"
+  for label in ["Herd", "Crew sheet", "Outline"] {
+    tab.tap(label)
+    expect not tab.overflows_horizontally(css("html"))
+  }
+}
+
+test "whatever is clicked, the page goes on" {
+  set_time_limit(3m)
+  open_tab("/").run_random_steps(80)
 }

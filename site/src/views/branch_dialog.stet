@@ -61,7 +61,7 @@ pub view BranchDialog(target: Target, on.save: BranchId, on.close) {
   >
     <label>"Name" <input value={edit @name} placeholder={@suggested}/></label>
     <RuleFields
-      legend="Cut out the animals that fit all of these"
+      legend="Sort off the animals that fit all of these"
       if_empty="With no conditions, it takes all that are left."
       clauses={edit @clauses}
     />

@@ -69,6 +69,7 @@ path { fill: none; stroke: var(--faint); vector-effect: non-scaling-stroke; }
     column-gap: 0.3rem;
   }
 
-  .caption .pen { display: none; }
+  .caption { letter-spacing: 0; }
+  .from, .caption .pen { display: none; }
   .overfull { padding: 0; text-align: right; }
 }

@@ -1,6 +1,6 @@
 .outline {
-  --buttons-width: 4rem;
-  --indent: 1.5rem;
+  --buttons-width: 4.4rem;
+  --indent: 1.75rem;
   --gutter: 1.4rem;
   container-type: inline-size;
 }
@@ -13,18 +13,19 @@
   font: inherit;
 }
 
-/* A hairline runs down from each branch above the row. */
+/* A hairline runs down from each branch above the row. The widget indents by 16px a level itself. */
 .outline :global(.tree-row) {
   position: relative;
   height: 2.65rem;
-  padding: 0 var(--buttons-width) 0 calc(var(--gutter) + var(--depth) * var(--indent));
+  padding: 0 var(--buttons-width) 0 calc(var(--gutter) + var(--depth) * (var(--indent) - 16px));
   border-bottom: var(--hairline);
   border-radius: 0;
   background: repeating-linear-gradient(to right, var(--hairline-color) 0 1px, transparent 1px var(--indent))
-    calc(var(--gutter) + 0.5rem) 0 / calc(var(--depth) * var(--indent)) 100% no-repeat border-box;
+    calc(var(--gutter) + 0.8rem) 0 / calc(var(--depth) * var(--indent)) 100% no-repeat border-box;
   color: inherit;
   font-weight: 400;
   cursor: grab;
+  scroll-margin-top: 3rem;
 }
 
 .outline :global(.tree-row:is(:hover, [aria-selected="true"].is-current)) { background-color: var(--wash); }
@@ -38,11 +39,11 @@
   margin-inline-start: var(--gutter);
 }
 
-.outline :global(.tree-buttons button) { width: 2rem; height: 2rem; background: none; }
+.outline :global(.tree-buttons button) { width: 2rem; height: 2rem; background: none; color: var(--faint); }
 .outline :global(.tree-text) { white-space: nowrap; }
 
 @media (width < 34rem) {
-  .outline { --buttons-width: 2rem; --indent: 0.8rem; --gutter: 1.2rem; }
+  .outline { --buttons-width: 2rem; --indent: 16px; --gutter: 1.2rem; }
   .outline :global(.tree-buttons .edit) { display: none; }
 }
 

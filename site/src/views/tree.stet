@@ -81,7 +81,7 @@ view News() {
   <p class="news" role="status">
     if day.news.is_empty() {
       <span class="muted">
-        "Each line is cut from the bunch still standing. Drag one, or press Alt+Shift and an arrow, to try another order."
+        "Each line is sorted off the bunch still standing. Drag one, or press Alt+Shift and an arrow, to try another order."
       </span>
     } else {
       {day.news}
@@ -108,7 +108,7 @@ view Additions() {
   <div class="additions row">
     if day.branches.is_empty() {
       <p>
-        "There are no sorts yet. Make the first cut, and then split any branch further from its ⋯ menu."
+        "There are no sorts yet. Make the first one, and then split any branch further from its ⋯ menu."
       </p>
       for split in splits_of(day.cattle) {
         <button on.click={split_by(none, split)}>"Split by {split.column}"</button>
