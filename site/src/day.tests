@@ -1,0 +1,27 @@
+import test_tabs { open_tab }
+import ./rules/edits { split, splits_of }
+import ./steps { all, figure, row }
+
+with test_tabs
+
+// Returns 3,000 head, split ten ways and then each of those five ways.
+fn large_plan() -> Plan {
+  rows = List.filled_by(3000, at => "{at},brand {at % 10},grade {at / 10 % 5},{at / 2}")
+  var large = Plan.blank("Tag,Brand,Grade,Dam\n{rows.join("\n")}")
+  everyone = herd_list.read(large.herd_list)
+  split(edit large, none, splits_of(everyone)[0].ways)
+  for id in 1..=10 { split(edit large, id, splits_of(everyone)[1].ways) }
+  large
+}
+
+test "a large ranch is counted and rearranged" {
+  set_time_limit(3m)
+  tab = open_tab("/")
+  tab.store(:local, "sorting-day", saved_text(large_plan()))
+
+  // That's 300 × (10 + 9 + … + 2), and then ten times 60 × (5 + 4 + 3 + 2).
+  expect figure(tab) == "24,600"
+  tab.click(row("Brand 0"))
+  for _ in 0..5 { tab.press("alt+shift+down") }
+  expect all(tab, ".news") == "Moved Brand 0: as many passes, and every animal keeps its pen."
+}
