@@ -57,6 +57,7 @@ view Page() {
       <Tools/>
     </header>
     <main>
+      <StorageTrouble/>
       <tabs.Panel id="sheets">
         match @sheet {
           :outline => <Desk/>
@@ -73,6 +74,16 @@ view Page() {
     if @shows_settings { <SettingsDialog on.close={@shows_settings = false}/> }
     <dialog.ConfirmDialog/>
   </div>
+}
+
+view StorageTrouble() {
+  if day.is_unsaved {
+    <p class="flag" role="alert">
+      "This browser isn't saving the plan. Print it before you leave."
+    </p>
+  } else if day.is_unreadable {
+    <p class="flag" role="alert">"Your saved plan couldn't be read, so this is the sample."</p>
+  }
 }
 
 view Desk() {

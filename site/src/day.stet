@@ -6,7 +6,7 @@ import ./rules/herd_list
 import ./rules/lines { lines_of }
 import ./rules/moves { Move }
 import ./rules/outline { BranchId, PenId }
-import ./rules/pairs { pairs_in }
+import ./rules/pairs { pairs_in, repeated_tags }
 import ./rules/pens { Outcome }
 import ./rules/plan { Plan, saved_text }
 import ./rules/sample { sample_plan }
@@ -17,6 +17,7 @@ live store = storage.slot(
   "sorting-day",
   sample_plan(),
   to_text: saved_text,
+  shows_notice: false,
   on.outside_change: forget_history(),
 )
 
@@ -26,17 +27,28 @@ var history = undo.History<Plan>.new(max_steps: 200)
 pub var news = ""
 
 pub live plan = @store.value
+pub live is_unreadable = @store.is_unreadable
+pub live is_unsaved = @store.has_failed
 
 // These stand alone so that a change to one part of the plan doesn't rework the others.
 live list = @plan.herd_list
 pub live branches = @plan.branches
 live yard = @plan.pens
+live pairing = @plan.pairing
 
 // A list is read before it's saved, so this fails only if the saved text has been tampered with.
 pub live cattle = herd_list.read(@list) catch _ { Herd {} }
 pub live outcome = Outcome(@branches, @yard, @cattle.animals)
 pub live passes = @outcome.flow.passes()
 pub live all_lines = lines_of(@branches, @outcome.flow)
+
+// The leftover pen is listed last.
+pub live loads = @outcome.loads.values().sorted_by(load => load.id == outline.leftover_pen)
+
+pub live bonds = pairs_in(@cattle, @pairing)
+pub live repeated = repeated_tags(@cattle)
+pub live partings = warnings.partings(@branches, @cattle, @bonds.kept, @outcome.ends)
+pub live leftovers = warnings.leftovers(@branches, @cattle, @outcome.ends)
 
 pub fn pen_name(id: PenId) -> Text { @outcome.loads.get(id)?.pen.name else "Unnamed pen" }
 
@@ -85,11 +97,3 @@ pub fn move_branch(move: Move) {
   after = moves.moved(@branches, move) else return
   change("Moved {branch_name(move.id)}", it => it.branches = copy after)
 }
-
-// The leftover pen is listed last.
-pub live loads = @outcome.loads.values().sorted_by(load => load.id == outline.leftover_pen)
-
-live pairing = @plan.pairing
-pub live bonds = pairs_in(@cattle, @pairing)
-pub live partings = warnings.partings(@branches, @cattle, @bonds.kept, @outcome.ends)
-pub live leftovers = warnings.leftovers(@branches, @cattle, @outcome.ends)

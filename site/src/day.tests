@@ -25,3 +25,19 @@ test "a large ranch is counted and rearranged" {
   for _ in 0..5 { tab.press("alt+shift+down") }
   expect all(tab, ".news") == "Moved Brand 0: as many passes, and every animal keeps its pen."
 }
+
+test "a damaged save isn't passed off as her plan" {
+  tab = open_tab("/")
+  tab.store(:local, "sorting-day", "\{")
+  tab.reload()
+  expect tab.is_visible("Your saved plan couldn't be read, so this is the sample.")
+}
+
+test "a change that can't be saved is still made, with a warning" {
+  tab = open_tab("/")
+  tab.set_storage_full(true)
+  tab.click(row("Bulls"))
+  tab.press("alt+shift+down")
+  expect figure(tab) == "949"
+  expect tab.is_visible("This browser isn't saving the plan. Print it before you leave.")
+}

@@ -45,6 +45,11 @@ fn mothers_by_tag(herd: Herd) -> Map<Text, List<Size>> {
   wearers
 }
 
+// Returns the first animal to wear each tag that's listed twice, as when a row is pasted again.
+pub fn repeated_tags(herd: Herd) -> List<Int> {
+  mothers_by_tag(herd).values().filter(wearers => wearers.size > 1).map(wearers => Int(wearers[0]))
+}
+
 fn word_in(animal: Animal, column: Size?) -> Text? {
   :word(key, _) = Detail.of(animal.cells[try column]) else return none
   key

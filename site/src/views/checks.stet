@@ -17,6 +17,12 @@ pub view Checks(most_tags: Size) {
       tags = day.cattle.tags_of(day.bonds.motherless.map(it => Int(it)))
       <li><b>"No mother in the list"</b> " for {listed(tags, most_tags)}."</li>
     }
+    if not day.repeated.is_empty() {
+      <li>
+        <b>"Listed more than once"</b>
+        ", and counted each time: {listed(day.cattle.tags_of(day.repeated), most_tags)}."
+      </li>
+    }
     for i, held in day.leftovers key i { <HeldItem held={held} most_tags={most_tags}/> }
   </ul>
 }

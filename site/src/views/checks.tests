@@ -28,3 +28,15 @@ test "animals that no branch takes are left over" {
   expect all(tab, "aside .checks li").contains("52 left over from Calves, no branch fits")
   expect fullness(tab).ends_with("0 of 55; 55 head")
 }
+
+test "a repeated tag and a missing mother are pointed out, but not a calf with its mother's tag" {
+  tab = open_tab("/")
+  tab.click("Paste your herd")
+  tab.paste("Herd list", "Tag,Dam\n1,\n1,1\n2,\n2,\n3,77")
+  tab.click("Use this list")
+  expect tab.texts(css("aside .checks li"))[..3] == [
+    "1 pair stays together, and none is split.",
+    "No mother in the list for 3.",
+    "Listed more than once, and counted each time: 2.",
+  ]
+}
