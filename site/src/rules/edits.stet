@@ -1,6 +1,6 @@
 // Adding, changing and removing branches.
 import unicode
-import ./herd { Herd }
+import ./herd { Herd, key_of }
 import ./moves { Place, put_in, take_out }
 import ./outline { Branch, BranchId, Next, PenId }
 import ./pens { Pen }
@@ -10,6 +10,9 @@ import ./rule { Rule }
 
 // A column with more words than this, such as one of notes, isn't offered to split by.
 const most_ways = 12
+
+// In a column that has only one of these, a blank means "no". Elsewhere it's a missing detail.
+const ticks: List<Text> = ["x", "y", "yes", "true", "1", "*", "✓"]
 
 pub type Target = existing(BranchId) | added(Place)
 pub type Onward = to_pen(PenId) | to_new_pen | sort_again
@@ -82,20 +85,23 @@ pub fn splits_of(bunch: Herd) -> List<Split> {
   splits
 }
 
-// Words are cut out largest first, which takes the fewest passes. Numbers are split in the middle.
 fn ways_by(column: Str, bunch: Herd) -> List<Way> {
-  rules: List<Rule> = if bunch.median_of(column) is some(middle) {
-    [Rule.of(column, :at_least(middle)), Rule.of(column, :under(middle))]
-  } else {
-    bunch.words_in(column).sorted_by(word => -word.head).map(word => Rule.word(column, word.text))
+  useful = rules_by(column, bunch).filter(rule => bunch.animals.any(it => rule.judge(it) == :yes))
+  useful.map(rule => Way { name: name_for(rule), rule })
+}
+
+// Words are cut out largest first, which takes the fewest passes. Numbers are split in the middle.
+fn rules_by(column: Str, bunch: Herd) -> List<Rule> {
+  words = bunch.words_in(column)
+  if words is [only] and ticks.has(key_of(only.text)) {
+    return [Rule.of(column, :unmarked), Rule.of(column, :marked)]
   }
 
-  // A lone word among blanks is a mark, such as an x under Cull.
-  marks: List<Rule> = [Rule.of(column, :unmarked), Rule.of(column, :marked)]
-  useful = (if rules.size == 1 { marks } else { rules }).filter(
-    rule => bunch.animals.any(it => rule.judge(it) == :yes)
-  )
-  useful.map(rule => Way { name: name_for(rule), rule })
+  if bunch.median_of(column) is some(middle) and words.size > 2 {
+    return [Rule.of(column, :at_least(middle)), Rule.of(column, :under(middle))]
+  }
+
+  words.sorted_by(word => -word.head).map(word => Rule.word(column, word.text))
 }
 
 // Sorts an ending further, or starts an empty outline, with a new pen for each way.

@@ -42,3 +42,7 @@ test "removing a branch removes what's under it, but keeps a pen that has been g
   _ = write_branch(edit day, :added(Place {}), "Steer", Rule {}, :to_new_pen)
   expect pen_names(day).ends_with("Steer pen, Steer pen 2")
 }
+
+test "a split never takes a missing detail for an answer" {
+  expect splits_of(herd_list.read("Tag,Preg\n1,bred\n2,")).is_empty()
+}
