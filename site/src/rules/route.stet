@@ -19,6 +19,9 @@ pub fn taker(branches: [Branch], animal: Animal) -> Size? {
 pub fn pen_for(branches: [Branch], animal: Animal) -> PenId {
   claim result == ends_in(branches, animal)
 
+  // No animal is put in a pen, such as the one for the truck, unless it surely belongs there.
+  claim result == leftover_pen or belongs_in(branches, animal, result)
+
   at = taker(branches, animal) else return leftover_pen
   match branches[at].next {
     :pen(pen) => pen
@@ -33,6 +36,16 @@ pub spec fn ends_in(branches: [Branch], animal: Animal) -> PenId {
   match branches[at].next {
     :pen(pen) => pen
     :sorts(below) => ends_in(below, animal)
+  }
+}
+
+// Whether there's a way down to the pen on which the animal plainly fits every rule.
+spec fn belongs_in(branches: [Branch], animal: Animal, pen: PenId) -> Bool {
+  any branch in branches {
+    branch.rule.judge(animal) == :yes and match branch.next {
+      :pen(own) => own == pen
+      :sorts(below) => belongs_in(below, animal, pen)
+    }
   }
 }
 
