@@ -36,6 +36,7 @@ fn sort_bunch(branches: [Branch], animals: [Animal], bunch: [Int]) -> Flow {
 
   var standing: List<Int> = bunch, below = List<Flow>()
   for at, branch in branches {
+    // Each animal has either been cut out already, or is still standing.
     invariant bunch.size == below.sum(it => it.head) + standing.size
     invariant every member in standing {
       0 <= member < animals.size and (taker(branches, animals[member]) else at) >= at

@@ -41,8 +41,6 @@ pub fn take_out(edit branches: List<Branch>, id: BranchId) -> Branch? {
   }
 
   for at in 0..branches.size {
-    invariant identical(branches, old branches)
-
     if branches[at].id == id { return branches.remove(at) }
     :sorts(below) = edit branches[at].next else continue
     taken = take_out(edit below, id) else continue

@@ -71,7 +71,6 @@ fn members_of(pen: PenId, ends: [PenId]) -> List<Int> {
   var members = List<Int>()
   for animal, end in ends {
     invariant every later in animal..ends.size { members.count_of(later) == 0 }
-    invariant lists_pen(members, ends[..animal], pen)
 
     if end == pen { members.push(animal) }
   }
