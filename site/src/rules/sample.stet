@@ -24,7 +24,7 @@ pub fn sample_plan() -> Plan {
   pens[leftover_pen] = Pen { name: "Leftover pen" }
   for yard in Yard.all { pens[yard.id()] = Pen { name: yard.title, room: yard.room } }
   Plan {
-    title: "Fall sort, Willow Creek",
+    title: "Fall sort on a sample ranch",
     herd_list: herd_file.utf8_lossy(),
     branches: [branch(1, "Bulls", Rule.word("Class", "bull"), into(:bulls)), cows(), calves()],
     pens,

@@ -3,7 +3,7 @@
   flex: 1;
   grid-template:
     "words pen      head bar passes"
-    "note  overfull head bar passes" / minmax(0, 1fr) 7.5rem 2.75rem 8.5rem 3.25rem;
+    "note  overfull .    .   ." / minmax(0, 1fr) 7.5rem 2.75rem 8.5rem 3.25rem;
   align-items: center;
   column-gap: 0.9rem;
   min-width: 0;
@@ -54,7 +54,7 @@ path { fill: none; stroke: var(--faint); vector-effect: non-scaling-stroke; }
   .line {
     grid-template:
       "words pen      head passes"
-      "note  overfull head passes" / minmax(0, 1fr) 7.5rem 2.75rem 3.25rem;
+      "note  overfull .    ." / minmax(0, 1fr) 7.5rem 2.75rem 3.25rem;
   }
 
   .bar { display: none; }
