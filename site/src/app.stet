@@ -2,6 +2,7 @@ import icons { Icon }
 import widgets/dialog
 import widgets/shortcuts
 import widgets/tabs
+import widgets/tooltips
 import ./day
 import ./views/checks { Checks }
 import ./views/crew_sheet { CrewSheet }
@@ -73,6 +74,7 @@ view Page() {
     }
     if @shows_settings { <SettingsDialog on.close={@shows_settings = false}/> }
     <dialog.ConfirmDialog/>
+    <tooltips.Tooltips/>
   </div>
 }
 
@@ -108,7 +110,7 @@ view Tools() {
     <button
       class="ghost icon"
       aria-label="Undo"
-      title="Undo"
+      data-tip="Undo"
       disabled={not day.can_undo}
       on.click={day.undo_change()}
     >
@@ -117,7 +119,7 @@ view Tools() {
     <button
       class="ghost icon"
       aria-label="Redo"
-      title="Redo"
+      data-tip="Redo"
       disabled={not day.can_redo}
       on.click={day.redo_change()}
     >
