@@ -10,6 +10,10 @@ test "head counts and passes flow down the sample outline" {
   expect tab.texts(css("[role=tree] .passes")).join(" ")
     == "206 202 104 93 86 80 – – 98 90 37 – 53 –"
   expect tab.texts(css(".whole .passes")) == ["1,049"]
+  expect all(tab, "[role=tree] .step:not(:empty)") == "1; 2; 3; 4; 5; 6; 7; 8; 9; 10"
+  expect all(tab, "[role=tree] .pen").replace("→ ", "")
+    == "Bull pen; Loadout; Loadout; Creek trap; Hay meadow; Leftover pen; "
+      + "Creek trap; Barn lot; South lot; North lot; Leftover pen"
 }
 
 test "a dragged branch carries everything under it, and the figure follows" {

@@ -64,3 +64,12 @@ test "a branch that another tab removes isn't brought back by an open dialog" {
   first.click("Save")
   expect not names(first).has("Bulls")
 }
+
+test "a branch that's added inside another comes last there, and doesn't take the held cows" {
+  tab = open_tab("/")
+  choose(tab, "Cows", "Add a branch inside")
+  tab.click("Remove condition 1")
+  expect all(tab, ".preview").starts_with("It takes 0 of the 2 head")
+  tab.click("Save")
+  expect names(tab)[5..8] == ["Bred cows", "The rest", "Left over"]
+}

@@ -11,6 +11,7 @@ test "the crew sheet gives the sorts in order, and every tag once" {
   expect orders[..2]
     == ["Run 206, and sort 4 Bulls from Cows and Calves", "Run 202, and sort 104 Cows from Calves"]
   expect orders[7] == "Calves: the 98 still standing"
+  expect tab.attribute(css("main ol > li:nth-child(11) .order"), "style") == "padding-left: 8%;"
   expect all(tab, "main .into").starts_with("→ Bull pen; → Loadout; → Loadout; → Creek trap")
   expect all(tab, "main .held") == ". Hold back 1821, 2113.; . Hold back 647."
 

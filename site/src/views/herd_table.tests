@@ -25,4 +25,6 @@ test "searching for a cow finds her calf too" {
   tab.type(css(".herd input[type=search]"), "2439")
   wait(1s)
   expect all(tab, "tbody :is(button, b)") == "2439; Loadout; 693; Creek trap"
+  expect all(tab, "thead th") == "Tag; Ends in; Class; Sex; Age; Weight; Preg; Late; Dam"
+  expect all(tab, "tbody tr:last-child > *") == "693; Creek trap; calf; steer; 0; 215; ; x; 2439"
 }
