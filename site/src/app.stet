@@ -86,6 +86,11 @@ view StorageTrouble() {
   } else if day.is_unreadable {
     <p class="flag" role="alert">"Your saved plan couldn't be read, so this is the sample."</p>
   }
+  if day.list_problem is some(problem) {
+    <p class="flag" role="alert">
+      "Your saved herd list needs mending, under Paste your herd. {problem}"
+    </p>
+  }
 }
 
 view Desk() {

@@ -36,8 +36,15 @@ pub live branches = @plan.branches
 live yard = @plan.pens
 live pairing = @plan.pairing
 
-// A list is read before it's saved, so this fails only if the saved text has been tampered with.
+// A list is read before it's saved, but an older page may have taken one that's now refused.
 pub live cattle = herd_list.read(@list) catch _ { Herd {} }
+
+pub live list_problem = if @cattle.animals.is_empty() {
+  herd_list.problem_with(@list)
+} else {
+  none
+}
+
 pub live outcome = Outcome(@branches, @yard, @cattle.animals)
 pub live passes = @outcome.flow.passes()
 pub live all_lines = lines_of(@branches, @outcome.flow)

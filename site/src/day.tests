@@ -41,3 +41,16 @@ test "a change that can't be saved is still made, with a warning" {
   expect figure(tab) == "949"
   expect tab.is_visible("This browser isn't saving the plan. Print it before you leave.")
 }
+
+test "a saved list that's now refused isn't passed off as an empty herd, and can be mended" {
+  tab = open_tab("/")
+  dittoed = "Tag,Sex\n1,steer\n2,\"\n3,\""
+  tab.store(:local, "sorting-day", saved_text(Plan.blank(dittoed)))
+  expect all(tab, "main > [role=alert]").contains("under Paste your herd. Line 3 can't be read.")
+  tab.click("Paste your herd")
+  tab.click("Edit the present list")
+  expect tab.value("Herd list") == dittoed
+  tab.type("Herd list", dittoed.replace("\"", "steer"))
+  tab.click("Use this list")
+  expect all(tab, ".whole .head") == "3" and all(tab, "main > [role=alert]") == ""
+}

@@ -47,6 +47,12 @@ pub fn read(text: Str) -> Herd fails ListError {
   herd
 }
 
+// Returns why the list is refused, if it is.
+pub fn problem_with(text: Str) -> Text? {
+  _ = read(text) catch e { return e.message() }
+  none
+}
+
 type Line { number: Int, cells: List<Text> }
 
 fn read_lines(text: Str) -> List<Line> fails ListError {
@@ -61,11 +67,32 @@ fn read_lines(text: Str) -> List<Line> fails ListError {
     csv.repair(text, separator, csv.Leniency { quotes: :allow_stray, trim_around_quotes: true })
   var reader = csv.reader(repaired, separator), lines = List<Line>()
   while (reader.next() catch e { fail ListError.bad_quotes(e.line) }) {
+    width = lines.first()?.cells.size else reader.row.size
+    if may_have_run_together(reader.row, separator, width) {
+      fail ListError.bad_quotes(reader.line)
+    }
+
     cells = reader.row.map(cell => Text(unicode.trim(cell)))
     if cells.any(cell => not cell.is_empty()) { lines.push(Line { number: reader.line, cells }) }
   }
 
   lines
+}
+
+// Two stray quotation marks make one cell of all that's between them, even of other animals' lines.
+// So a row may only go on past a line's end if it looks just like one with a wrapped note.
+fn may_have_run_together(row: [Text], separator: csv.Separator, width: Size) -> Bool {
+  if row.any(cell => was_ditto_mark(cell, separator)) { return true }
+  row.any(cell => is_wrapped(cell) and (cell.has(separator) or row.size != width or width == 1))
+}
+
+fn is_wrapped(cell: Str) -> Bool { cell.has('\n') or cell.has('\r') }
+
+// A quotation mark that's alone in its cell is read as opening one, which starts where it ended.
+fn was_ditto_mark(cell: Str, separator: csv.Separator) -> Bool {
+  first =
+    cell.bytes.first_where(byte => byte == separator or byte is not ' ' | '\t') else return false
+  first == separator or first is '\n' | '\r'
 }
 
 // Rules find a column by its heading, so each needs one of its own.

@@ -37,3 +37,104 @@ test "a list that's written reads back" {
 test "clearing an animal's cells doesn't drop it from the herd" {
   expect read(write(["Tag", "Sex"], [["", " "]])).animals.size == 1
 }
+
+test "quotation marks that would run two animals or two cells together are refused" {
+  rows = each(
+    "1,\"\n2,\"",
+    "1,\",\",bred",
+    "1,\"lame\n2,thin\n3,horn 6\"",
+    "1,,,\"lame\n2\",,,",
+    "\"\n\"",
+  )
+  list = "Tag,Note,Sex,Preg\n{rows}\n9,thin".replace(",", each(",", "\t", ";"))
+  expect read(list.replace("\n", each("\n", "\r\n", "\r"))) fails ListError.bad_quotes(2)
+  expect read("Tag\n\"1\n2\"\n3") fails ListError.bad_quotes(2)
+}
+
+test "a heading or a note that's wrapped in its cell is still one cell" {
+  herd = read("\"Ear\ntag\"\tNote\n1\t\"thin, lame\r\nold\"\n2\t")
+  expect herd.animals.map(it => copy it.cells) == [["1", "thin, lame\r\nold"], ["2", ""]]
+}
+
+// Cells are drawn from the marks that mean something to a reader of lists.
+table Piece | text: Str {
+  word      | "red"
+  quote     | "\""
+  inches    | "6\""
+  space     | " "
+  comma     | ","
+  semicolon | ";"
+  bar       | "|"
+  hash      | "#"
+  backslash | "\\"
+  tab       | "\t"
+  new_line  | "\n"
+}
+
+table Between | text: Str {
+  commas      | ","
+  tabs        | "\t"
+  semicolons  | ";"
+}
+
+type Cell = List<Piece> where it.size <= 3
+type Rows = List<(Cell, Cell)> where 1 <= it.size <= 5
+
+fn text_of(cell: Cell) -> Text { cell.map(piece => piece.text).join("") }
+fn in_quotes(cell: Str) -> Text { "\"{cell.replace("\"", "\"\"")}\"" }
+
+// Types each row on one line with no quoting, with its tag between two other cells.
+fn expect_an_animal_a_line(rows: [(Text, Text)], between: Between) {
+  var typed = List<List<Text>>()
+  for tag, (left, right) in rows {
+    cells: List<Text> = [left, "{tag}", right]
+    typed.push(cells.map(cell => cell.replace(between.text, "").replace("\n", "")))
+  }
+
+  lines = typed.map(row => row.join(between.text)).join("\n")
+  opens_quote = typed.any(row => row.any(cell => cell.trim().starts_with("\"")))
+  herd = read("{["Brand", "Tag", "Note"].join(between.text)}\n{lines}") catch _ {
+    expect opens_quote
+    return
+  }
+
+  expect herd.animals.size == rows.size
+  if not opens_quote {
+    expect herd.animals.map(it => copy it.cells) == typed.map(row => row.map(it => Text(it.trim())))
+  }
+}
+
+test "each typed line is one animal, unless a quotation mark gets the list refused" (
+  rows: Rows,
+  between: Between,
+) {
+  expect_an_animal_a_line(rows.map(it => (text_of(it.0), text_of(it.1))), between)
+}
+
+test "no way of putting quotation marks in two rows loses one" {
+  marks: List<Text> = ["", "\"", "\"\"", "\"red", "6\"", " \" "]
+  rows = marks.flat_map(left => marks.map(right => (copy left, copy right)))
+  between = each(Between.commas, :tabs)
+  for first in rows {
+    for second in rows { expect_an_animal_a_line([first, second], between) }
+  }
+}
+
+test "each row of a spreadsheet is one animal with its own cells, or the list is refused" (
+  rows: Rows,
+  between: Between,
+) {
+  cells: List<List<Text>> = rows.map(it => [text_of(it.0), "7", text_of(it.1)])
+  lines = cells.map(row => row.map(it => in_quotes(it)).join(between.text)).join("\r\n")
+  herd = read("{["Brand", "Tag", "Note"].join(between.text)}\r\n{lines}") catch _ {
+    // Only a cell that stray marks could also have made is a reason to refuse.
+    expect cells.flat_map(row => row).any(cell => {
+      bare = cell.replace(between.text, "¦").replace(" ", "").replace("\t", "")
+      bare.starts_with("¦") or bare.starts_with("\n") or (bare.contains("¦") and bare.has('\n'))
+    })
+
+    return
+  }
+
+  expect herd.animals.map(it => copy it.cells) == cells.map(row => row.map(it => Text(it.trim())))
+}
