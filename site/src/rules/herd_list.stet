@@ -26,15 +26,21 @@ const mother_headings: List<Text> = [
 ]
 
 // Every line that says anything becomes an animal, or else the whole list is refused.
-pub fn read(text: Str) -> Herd fails ListError {
-  lines = read_lines(text)
+pub fn read(text: Str) -> Herd fails ListError { herd_of(read_lines(text)) }
+
+fn herd_of(lines: [Line]) -> Herd fails ListError {
+  // Each line under the headings is one animal, in the same order.
+  claim if succeeds {
+    result.animals.size == lines.size - 1 and every at, animal in result.animals {
+      animal.cells.size == result.columns.size and has_cells_of(animal, lines[at + 1])
+    }
+  }
+
   if lines.size < 2 { fail ListError.empty }
 
   columns = name_columns(lines[0].cells)
   tag_column = find_column(columns, tag_headings)
-  if tag_column is none and lines[0].cells[0].bytes.any(byte => byte.is_digit()) {
-    fail ListError.no_headings
-  }
+  if tag_column is none and looks_like_tag(columns[0]) { fail ListError.no_headings }
 
   var herd = Herd {
     columns,
@@ -54,6 +60,13 @@ pub fn problem_with(text: Str) -> Text? {
 }
 
 type Line { number: Int, cells: List<Text> }
+
+// No cell is lost, made up or put under another heading.
+spec fn has_cells_of(animal: Animal, line: Line) -> Bool {
+  every at in 0..max(animal.cells.size, line.cells.size) {
+    (animal.cells.get(at) else "") == (line.cells.get(at) else "")
+  }
+}
 
 fn read_lines(text: Str) -> List<Line> fails ListError {
   // A spreadsheet pastes tabs, whatever commas its cells may have.
@@ -99,12 +112,19 @@ fn was_ditto_mark(cell: Str, separator: csv.Separator) -> Bool {
 fn name_columns(headings: [Text]) -> List<Text> {
   var names = List<Text>(), keys = Set<Text>()
   for at, heading in headings {
-    var name: Text = if heading.is_empty() { "Column {at + 1}" } else { heading }
+    var name: Text = if heading.is_empty() { stand_in_heading(at) } else { heading }
     while not keys.add(key_of(name)) { name += " again" }
     names.push(name)
   }
 
   names
+}
+
+fn stand_in_heading(at: Size) -> Text { "Column {at + 1}" }
+
+// A list that has been written back has a stand-in, with its digit, where a heading was blank.
+fn looks_like_tag(first_heading: Str) -> Bool {
+  first_heading != stand_in_heading(0) and first_heading.bytes.any(byte => byte.is_digit())
 }
 
 // Only letters are compared, so that "Ear tag #" is found.
@@ -115,6 +135,10 @@ fn find_column(columns: [Text], wanted: [Text]) -> Size? {
 }
 
 fn read_animal(line: Line, keys: [Text], tag_column: Size) -> Animal fails ListError {
+  claim if succeeds {
+    result.cells.size == keys.size and has_cells_of(result, line)
+  }
+
   // An extra cell usually means that the others have slid under the wrong headings.
   if line.cells.size > keys.size and line.cells[keys.size..].any(cell => not cell.is_empty()) {
     fail ListError.too_many_cells(line.number)
@@ -135,15 +159,25 @@ fn read_animal(line: Line, keys: [Text], tag_column: Size) -> Animal fails ListE
 // Writes a list that `read` takes back. Tabs keep it fit to paste into a spreadsheet too.
 pub fn write(columns: [Text], rows: [List<Text>]) -> Text {
   var writer = csv.Writer.for_programs('\t', line_ending: :lf)
-  writer.write_row(columns)
+
+  // `read` has to guess the separator unless the very first line has a tab.
+  if columns.size < 2 or is_wrapped(columns[0]) { writer.write_row(["", ""]) }
+  writer.write_row(columns.map(heading => tidied(heading, columns.size)))
   for row in rows {
     // A line with nothing on it would be skipped, and its animal lost.
     if row.all(cell => key_of(cell).is_empty()) {
       writer.write_row(["?"])
     } else {
-      writer.write_row(row)
+      writer.write_row(row.map(cell => tidied(cell, columns.size)))
     }
   }
 
   writer.take_text()
+}
+
+// Removes the white space that `read` would take for a sign of stray quotation marks.
+fn tidied(cell: Str, width: Size) -> Text {
+  trimmed = unicode.trim(cell)
+  if width == 1 { return trimmed.replace("\r", " ").replace("\n", " ") }
+  if is_wrapped(trimmed) { trimmed.replace("\t", " ") } else { trimmed }
 }

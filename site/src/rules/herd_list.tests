@@ -138,3 +138,40 @@ test "each row of a spreadsheet is one animal with its own cells, or the list is
 
   expect herd.animals.map(it => copy it.cells) == cells.map(row => row.map(it => Text(it.trim())))
 }
+
+fn rewritten(herd: Herd) -> Herd {
+  read(write(herd.columns, herd.animals.map(it => copy it.cells)))
+}
+
+test "a list of one column, or with no first heading, outlasts a correction" {
+  herd = read(each("Tag\n\"1,2\"\n\"3;4\"", "\"Tag; old\"\n1", ",Sex\n1,steer"))
+  expect rewritten(herd) == herd
+  expect read(write(["Tag"], [[","], ["1\n2"]])).animals.map(it => it.tag) == [",", "1 2"]
+}
+
+test "a cell that would look like stray quotation marks is tidied as it's written" {
+  herd = read(write(["Tag", "Note"], [["1", "\tthin"], ["2", "thin\tlame\nold"]]))
+  expect herd.animals.map(it => copy it.cells[1]) == ["thin", "thin lame\nold"]
+}
+
+test "whatever is typed in a correction, the list is still read, with every animal" (
+  headings: (Cell, Cell),
+  rows: Rows,
+  is_one_column: Bool,
+) {
+  top = [headings.0, headings.1].map(it => in_quotes(text_of(it)))
+  columns = read("{if is_one_column { top[0] } else { top.join(",") }}\n1").columns catch _ {
+    return
+  }
+
+  cells: List<List<Text>> =
+    rows.map(it => List.filled_by(columns.size, at => text_of(if at == 0 { it.0 } else { it.1 })))
+  herd = read(write(columns, cells))
+  expect herd.columns.size == columns.size and herd.animals.size == rows.size
+  for at, row in cells {
+    if row.all(cell => cell.is_blank()) { continue }
+    for column, cell in row {
+      expect herd.animals[at].cells[column].words().list() == cell.words().list()
+    }
+  }
+}
