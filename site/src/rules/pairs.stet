@@ -19,13 +19,49 @@ fn Pairing.keeps(self, calf: Animal) -> Bool { self is :kept(rule) and rule.judg
 
 // If two cows wear the tag that a calf names, it's paired with both.
 pub fn pairs_in(herd: Herd, pairing: Pairing) -> Pairs {
+  // No pair is dropped, made up or counted twice.
+  claim every pair: Pair {
+    result.kept.count_of(pair) == Int(stay_together(herd, pairing, pair))
+  }
+
+  claim every calf: Size {
+    result.motherless.has(calf) == is_motherless(herd, pairing, calf)
+  }
+
+  // No calf that needs its mother goes unmentioned, and none passes for its own mother.
+  claim every calf in 0..herd.animals.size {
+    if needs_mother(herd, pairing, calf) {
+      result.motherless.has(calf) or any pair in result.kept { pair.calf == calf }
+    }
+  }
+
+  claim every pair in result.kept { pair.calf != pair.mother }
+
   wearers = mothers_by_tag(herd)
   var pairs = Pairs {}
   for calf, animal in herd.animals {
+    invariant every pair: Pair {
+      pairs.kept.count_of(pair) == Int(pair.calf < calf and stay_together(herd, pairing, pair))
+    }
+
+    invariant every other: Size {
+      pairs.motherless.has(other) == (other < calf and is_motherless(herd, pairing, other))
+    }
+
     tag = word_in(animal, herd.mother_column) else continue
     if not pairing.keeps(animal) { continue }
     if wearers.get(tag) is some(mothers) {
-      for mother in mothers { pairs.kept.push(Pair { calf, mother }) }
+      prove is_mother(herd, mothers[0], calf)
+      spec earlier = pairs.kept
+      for done, mother in mothers {
+        invariant every pair: Pair {
+          pairs.kept.count_of(pair)
+            == earlier.count_of(pair)
+              + (if pair.calf == calf { mothers[..done].count_of(pair.mother) } else { 0 })
+        }
+
+        pairs.kept.push(Pair { calf, mother })
+      }
     } else {
       pairs.motherless.push(calf)
     }
@@ -36,8 +72,22 @@ pub fn pairs_in(herd: Herd, pairing: Pairing) -> Pairs {
 
 // Many ranches give a calf its mother's number, so an animal that names its own tag is left out.
 fn mothers_by_tag(herd: Herd) -> Map<Text, List<Size>> {
+  claim every tag: Text {
+    every at: Size {
+      (result.get(tag) else []).count_of(at) == Int(wears(herd, at, tag))
+    }
+  }
+
+  claim every _, mothers in result { not mothers.is_empty() }
+
   var wearers = Map<Text, List<Size>>()
   for at, animal in herd.animals {
+    invariant every worn: Text {
+      every cow: Size {
+        (wearers.get(worn) else []).count_of(cow) == Int(cow < at and wears(herd, cow, worn))
+      }
+    }
+
     tag = word_in(animal, herd.tag_column) else continue
     if word_in(animal, herd.mother_column) != tag { wearers.get_or_insert(tag, []).push(at) }
   }
@@ -62,4 +112,37 @@ pub fn apart(pairs: [Pair], ends: [PenId]) -> List<Pair> {
   }
 
   pairs.filter(pair => ends[pair.calf] != ends[pair.mother])
+}
+
+// The rest of this file gives the claims their words.
+
+pub spec fn stay_together(herd: Herd, pairing: Pairing, pair: Pair) -> Bool {
+  needs_mother(herd, pairing, pair.calf) and is_mother(herd, pair.mother, pair.calf)
+}
+
+spec fn is_motherless(herd: Herd, pairing: Pairing, calf: Int) -> Bool {
+  needs_mother(herd, pairing, calf)
+    and every mother in 0..herd.animals.size { not is_mother(herd, mother, calf) }
+}
+
+// Whether the animal names a mother, and isn't surely being weaned.
+spec fn needs_mother(herd: Herd, pairing: Pairing, calf: Int) -> Bool {
+  word_at(herd, calf, herd.mother_column) is not none and match pairing {
+    :all_weaned => false
+    :kept(rule) => rule.judge(herd.animals[calf]) is :yes | :cannot_tell
+  }
+}
+
+spec fn is_mother(herd: Herd, mother: Int, calf: Int) -> Bool {
+  word_at(herd, calf, herd.mother_column) is some(tag) and wears(herd, mother, tag)
+}
+
+// Whether the tag is the animal's own, and not just borrowed from its mother.
+spec fn wears(herd: Herd, at: Int, tag: Str) -> Bool {
+  word_at(herd, at, herd.tag_column) == tag and word_at(herd, at, herd.mother_column) != tag
+}
+
+spec fn word_at(herd: Herd, row: Int, column: Size?) -> Text? {
+  cell = try (try herd.animals.get(row)).cells.get(try column)
+  if Detail.of(cell) is :word(key, _) { key } else { none }
 }

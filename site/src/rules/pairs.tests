@@ -30,3 +30,31 @@ test "a pair that meets again in one pen isn't apart" {
   // Steer 13 and his open mother both go to the sale pen.
   expect apart(pairs_in(herd, :kept(Rule {})).kept, ends).map(pair => pair.calf) == [4, 5, 7, 8]
 }
+
+// `number` is which tag is meant, or 0 for none.
+table Tag | text: Str | number: Int {
+  blank   | ""        | 0
+  unsure  | "?"       | 0
+  small   | "7a"      | 1
+  capital | " 7A"     | 1
+  prefix  | "7"       | 2
+  longer  | "77"      | 3
+}
+
+test "a pasted list's pairs are those that its tags say" (rows: List<(Tag, Tag)>) {
+  if rows.is_empty() { return }
+  var expected = Pairs {}
+  for calf, (_, dam) in rows {
+    if dam.number == 0 { continue }
+    for mother, (tag, granddam) in rows {
+      if tag.number == dam.number and granddam.number != dam.number {
+        expected.kept.push(Pair { calf, mother })
+      }
+    }
+
+    if expected.kept.last()?.calf != calf { expected.motherless.push(calf) }
+  }
+
+  lines = rows.map(((tag, dam)) => "{dam.text},red,{tag.text}")
+  expect pairs_of("Mother,Hide,Ear tag\n{lines.join("\n")}") == expected
+}
