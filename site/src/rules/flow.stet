@@ -1,7 +1,7 @@
 // Head counts as they flow down the outline, and the gate passes that they cost.
 import ./herd { Animal }
 import ./outline { Branch, PenId, leftover_pen }
-import ./route { ends_in, taker }
+import ./route { ends_in, taker, takes }
 
 // The counts of a branch, or of the whole herd. An ending has a `pen`. Any other has a Flow for
 // each branch `below` it, and the number that are `left` when those have all been cut out.
@@ -17,19 +17,25 @@ pub type Flow {
 pub fn flow_of(branches: [Branch], animals: [Animal]) -> Flow {
   claim result.head == animals.size and result.pen is none
 
+  // Each line's count is of just the animals that go that way.
+  claim is_flow_of(result, branches, animals)
+
   // The counts that reach a pen are those of the animals that end there.
   claim every pen: PenId {
     delivered(result, pen)
       == range_list(0, animals.size).count(it => ends_in(branches, animals[it]) == pen)
   }
 
-  sort_bunch(branches, animals, List.filled_by(animals.size, at => at))
+  everyone: List<Int> = List.filled_by(animals.size, at => at)
+  prove identical(picked(animals, everyone), animals)
+  sort_bunch(branches, animals, everyone)
 }
 
 // A bunch is a list of positions in `animals`.
 fn sort_bunch(branches: [Branch], animals: [Animal], bunch: [Int]) -> Flow {
   proved require every member in bunch { 0 <= member < animals.size }
   claim result.head == bunch.size and result.pen is none
+  claim is_flow_of(result, branches, picked(animals, bunch))
   claim every pen: PenId {
     delivered(result, pen) == bunch.count(it => ends_in(branches, animals[it]) == pen)
   }
@@ -46,6 +52,17 @@ fn sort_bunch(branches: [Branch], animals: [Animal], bunch: [Int]) -> Flow {
       below.sum(it => delivered(it, pen))
           + standing.count(it => ends_in(branches, animals[it]) == pen)
         == bunch.count(it => ends_in(branches, animals[it]) == pen)
+    }
+
+    invariant below.size == at and every done, counts in below {
+      is_count_of(counts, branches[done], taken_by(branches, done, picked(animals, bunch)))
+    }
+
+    invariant every later in at..branches.size {
+      identical(
+        taken_by(branches, later, picked(animals, standing)),
+        taken_by(branches, later, picked(animals, bunch)),
+      )
     }
 
     (cut, rest) = cut_out(branches, at, animals, standing)
@@ -77,8 +94,25 @@ fn cut_out(
         + result.1.count(it => ends_in(branches, animals[it]) == pen)
   }
 
+  claim are_parted(
+    branches,
+    at,
+    picked(animals, bunch),
+    picked(animals, result.0),
+    picked(animals, result.1),
+  )
+
   var cut = List<Int>(), rest = List<Int>()
   for done, member in bunch {
+    invariant every it in cut { 0 <= it < animals.size }
+    invariant every it in rest { 0 <= it < animals.size }
+    invariant are_parted(
+      branches,
+      at,
+      picked(animals, bunch[..done]),
+      picked(animals, cut),
+      picked(animals, rest),
+    )
     invariant every pen: PenId {
       bunch[..done].count(it => ends_in(branches, animals[it]) == pen)
         == bound_for(branches[at], animals, cut, pen)
@@ -89,6 +123,46 @@ fn cut_out(
   }
 
   (cut, rest)
+}
+
+spec fn picked(animals: [Animal], bunch: [Int]) -> [Animal] {
+  require every member in bunch { 0 <= member < animals.size }
+
+  bunch.map(member => animals[member])
+}
+
+// `cut` is what the branch at `at` takes, and `rest` still has all that the others take.
+spec fn are_parted(
+  branches: [Branch],
+  at: Int,
+  bunch: [Animal],
+  cut: [Animal],
+  rest: [Animal],
+) -> Bool {
+  identical(cut, taken_by(branches, at, bunch)) and every later in at + 1..branches.size {
+    identical(taken_by(branches, later, rest), taken_by(branches, later, bunch))
+  }
+}
+
+pub spec fn taken_by(branches: [Branch], at: Int, bunch: [Animal]) -> [Animal] {
+  bunch.filter(animal => takes(branches, at, animal))
+}
+
+// Whether the counts have the outline's shape, and each is of the animals that its branch takes.
+pub spec fn is_flow_of(flow: Flow, branches: [Branch], bunch: [Animal]) -> Bool {
+  flow.head == bunch.size
+    and flow.pen is none
+    and flow.below.size == branches.size
+    and every at, branch in branches {
+      is_count_of(flow.below[at], branch, taken_by(branches, at, bunch))
+    }
+}
+
+pub spec fn is_count_of(flow: Flow, branch: Branch, taken: [Animal]) -> Bool {
+  match branch.next {
+    :pen(pen) => flow.head == taken.size and flow.pen == pen and flow.below.is_empty()
+    :sorts(below) => is_flow_of(flow, below, taken)
+  }
 }
 
 // How many of the animals that a branch has taken will end in `pen`.

@@ -1,6 +1,6 @@
 // The pens, and who ends in each.
 import json { Json }
-import ./flow { Flow, delivered }
+import ./flow { Flow, delivered, is_flow_of }
 import ./herd { Animal }
 import ./outline { Branch, PenId }
 import ./route { ends_in, pen_for }
@@ -36,6 +36,7 @@ pub type Outcome {
   claim every id, load in @loads { load.members.size == delivered(@flow, id) }
 
 pub fn Outcome.new(branches: [Branch], pens: Map<PenId, Pen>, animals: [Animal]) -> Outcome {
+  claim is_flow_of(result.flow, branches, animals)
   claim result.ends == animals.map(animal => ends_in(branches, animal))
   claim every id, pen in pens { result.loads.get(id) is some(load) and load.pen == pen }
 

@@ -29,6 +29,12 @@ pub fn pen_for(branches: [Branch], animal: Animal) -> PenId {
   }
 }
 
+// Whether the branch at `at` is the one that ought to take the animal.
+pub spec fn takes(branches: [Branch], at: Int, animal: Animal) -> Bool {
+  branches.find_where(branch => branch.rule.judge(animal) != :no) == at
+    and branches[at].rule.judge(animal) == :yes
+}
+
 // Where an animal ought to end. The claims about pens and about head counts both go by this.
 pub spec fn ends_in(branches: [Branch], animal: Animal) -> PenId {
   at = branches.find_where(branch => branch.rule.judge(animal) != :no) else return leftover_pen
