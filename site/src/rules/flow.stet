@@ -11,6 +11,7 @@ pub type Flow {
   pub readonly below: List<Flow> = [],
   pub readonly left: Int = 0,
 }
+  claim @head >= 0 and @left >= 0 and (@pen is none or @below.is_empty())
   // Each branch's count equals the sum beneath it.
   claim if @pen is none { @head == @below.sum(it => it.head) + @left }
 
@@ -177,6 +178,8 @@ spec fn bound_for(branch: Branch, animals: [Animal], bunch: [Int], pen: PenId) -
 
 // Adds up the counts of every line that ends in `pen`.
 pub spec fn delivered(flow: Flow, pen: PenId) -> Int {
+  claim 0 <= result <= flow.head
+
   if flow.pen is some(own) {
     return if own == pen { flow.head } else { 0 }
   }
@@ -192,11 +195,40 @@ pub fn passes_to_cut(head: Int, standing: Int) -> Int {
 
 // The figure to beat: how many times animals go through a gate altogether.
 pub fn Flow.passes(self) -> Int {
+  claim result == passes_in(self)
+
+  // Sorting is never free. If the herd ends in several pens, all of it has been through the gate.
+  claim result >= 0
+  claim every pen: PenId {
+    if 0 < delivered(self, pen) < @head { result >= @head }
+  }
+
   var standing = @head, total = 0
-  for cut in @below {
+  for at, cut in @below {
+    invariant standing == @head - @below[..at].sum(it => it.head)
+    invariant total == passes_above(self, at)
+    invariant total >= 0
+    invariant total >= @head
+      or ((standing == 0 or standing == @head) and every pen: PenId {
+        @below[..at].sum(it => delivered(it, pen)) == 0
+          or (standing == 0 and @below[..at].sum(it => delivered(it, pen)) == @head)
+      })
+
     total += passes_to_cut(cut.head, standing) + cut.passes()
     standing -= cut.head
   }
 
   total
+}
+
+pub spec fn passes_in(flow: Flow) -> Int { passes_above(flow, flow.below.size) }
+
+// The passes of a bunch's first `count` branches, and of all the sorts under those.
+pub spec fn passes_above(flow: Flow, count: Int) -> Int {
+  if not 0 < count <= flow.below.size { return 0 }
+  at = count - 1
+  standing = flow.head - flow.below[..at].sum(it => it.head)
+  passes_above(flow, at)
+    + (if 0 < flow.below[at].head < standing { standing } else { 0 })
+    + passes_above(flow.below[at], flow.below[at].below.size)
 }

@@ -1,6 +1,7 @@
 // The pens, and who ends in each.
 import json { Json }
-import ./flow { Flow, delivered, is_flow_of }
+import ./flow { Flow, delivered, is_flow_of, passes_in }
+import ./gate { gate_passes }
 import ./herd { Animal }
 import ./outline { Branch, PenId }
 import ./route { ends_in, pen_for }
@@ -37,6 +38,10 @@ pub type Outcome {
 
 pub fn Outcome.new(branches: [Branch], pens: Map<PenId, Pen>, animals: [Animal]) -> Outcome {
   claim is_flow_of(result.flow, branches, animals)
+  claim passes_in(result.flow) == gate_passes(branches, animals) by {
+    gate.passes_match_the_gate(result.flow, branches, animals)
+  }
+
   claim result.ends == animals.map(animal => ends_in(branches, animal))
   claim every id, pen in pens { result.loads.get(id) is some(load) and load.pen == pen }
 

@@ -1,6 +1,7 @@
 // Looks for an order that fills the same pens in fewer passes. It moves one branch at a time to
 // its best place until none gains by moving, so it may stop short of the very best order.
 import ./flow { flow_of, passes_to_cut }
+import ./gate { gate_passes, passes_match_the_gate }
 import ./herd { Animal }
 import ./moves { Move, Place, moved, take_out }
 import ./outline { Branch, BranchId, PenId, flatten, leftover_pen }
@@ -15,13 +16,17 @@ pub fn shorter(current: [Branch], proposed: [Branch], animals: [Animal]) -> Shor
     every animal in animals { ends_in(found.branches, animal) == ends_in(current, animal) }
   }
 
-  if animals.any(animal => pen_for(proposed, animal) != pen_for(current, animal)) { return none }
-  passes = flow_of(proposed, animals).passes()
-  if passes < flow_of(current, animals).passes() {
-    Shorter { branches: proposed, passes }
-  } else {
-    none
+  claim if result is some(found) {
+    found.passes == gate_passes(found.branches, animals)
+      and found.passes < gate_passes(current, animals)
   }
+
+  if animals.any(animal => pen_for(proposed, animal) != pen_for(current, animal)) { return none }
+  (before, after) = (flow_of(current, animals), flow_of(proposed, animals))
+  proof passes_match_the_gate(before, current, animals)
+  proof passes_match_the_gate(after, proposed, animals)
+  passes = after.passes()
+  if passes < before.passes() { Shorter { branches: proposed, passes } } else { none }
 }
 
 // Animals that every branch judges alike travel together in any order, so they're tried as one.
