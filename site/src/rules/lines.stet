@@ -1,5 +1,5 @@
 // The outline and its counts, laid out as the lines that are read down the page.
-import ./flow { Flow, passes_to_cut }
+import ./flow { Flow, delivered, passes_above, passes_in, passes_to_cut }
 import ./outline { Branch, BranchId, PenId, leftover_pen }
 import ./route { Route }
 import ./rule { Rule }
@@ -26,7 +26,11 @@ pub fn Line.id(self) -> Text {
   if @branch is some(id) { "{id}" } else { "left-{@parent else 0}" }
 }
 
-pub fn Line.passes(self) -> Int { passes_to_cut(@head, @standing) }
+pub fn Line.passes(self) -> Int {
+  claim result == cost_of(figures_on(self))
+
+  passes_to_cut(@head, @standing)
+}
 
 pub fn Line.is_end_of(self, route: Route) -> Bool {
   @branch == route.ending() and (@branch is not none or @parent == route.path.last())
@@ -34,17 +38,31 @@ pub fn Line.is_end_of(self, route: Route) -> Bool {
 
 // `flow` has to be that of these branches.
 pub fn lines_of(branches: [Branch], flow: Flow) -> List<Line> {
+  claim result.map(line => figures_on(line)) == listing(branches, flow, none)
+
+  // What's read down the page adds up to the figure to beat, and to each pen's count.
+  claim adds_up(result.map(line => figures_on(line)), flow)
+
   var lines = bunch_lines(branches, flow, none), step = 0
+  spec unnumbered = lines
   for edit line in lines {
+    invariant lines.size == unnumbered.size
+      and every at, it in lines { figures_on(it) == figures_on(unnumbered[at]) }
+
     if line.passes() == 0 { continue }
     step += 1
     line.step = step
   }
 
+  prove identical(lines.map(line => figures_on(line)), unnumbered.map(line => figures_on(line)))
   lines
 }
 
 fn bunch_lines(branches: [Branch], flow: Flow, above: read Line?) -> List<Line> {
+  require flow.pen is none and flow.below.size == branches.size
+  claim result.map(line => figures_on(line)) == listing(branches, flow, above?.branch)
+  claim adds_up(result.map(line => figures_on(line)), flow)
+
   var lines = List<Line>()
   var rest = Line {
     branch: none,
@@ -58,6 +76,15 @@ fn bunch_lines(branches: [Branch], flow: Flow, above: read Line?) -> List<Line> 
   }
 
   for at, branch in branches {
+    spec so_far = lines.map(it => figures_on(it))
+
+    invariant so_far == first_lines(branches, flow, above?.branch, at)
+    invariant figures_on(rest) == left_over(flow, above?.branch, at)
+    invariant so_far.sum(it => cost_of(it)) == passes_above(flow, at)
+    invariant every pen: PenId {
+      so_far.sum(it => head_for(it, pen)) == flow.below[..at].sum(it => delivered(it, pen))
+    }
+
     cut = flow.below[at]
     var line = Line {
       ..rest,
@@ -91,4 +118,68 @@ fn name_the_rest(branches: [Branch], flow: Flow, cut: Size) -> Text {
     1 | 2 => names.join(" and ")
     else => "the rest"
   }
+}
+
+// The rest of this file gives the claims their words.
+
+spec data Figures { branch: BranchId?, parent: BranchId?, pen: PenId?, head: Int, standing: Int }
+
+spec fn figures_on(line: Line) -> Figures {
+  Figures {
+    branch: line.branch,
+    parent: line.parent,
+    pen: line.pen,
+    head: line.head,
+    standing: line.standing,
+  }
+}
+
+// Each branch has a line with its own count, followed by those under it. Any leftovers come last.
+spec fn listing(branches: [Branch], flow: Flow, parent: BranchId?) -> [Figures] {
+  first_lines(branches, flow, parent, branches.size) + last_line(flow, parent)
+}
+
+spec fn first_lines(branches: [Branch], flow: Flow, parent: BranchId?, count: Int) -> [Figures] {
+  if not 0 < count <= branches.size or count > flow.below.size { return [] }
+  at = count - 1
+  cut = flow.below[at]
+  id = branches[at].id
+  own = Figures { ..left_over(flow, parent, at), branch: id, pen: cut.pen, head: cut.head }
+  under = if cut.pen is none {
+    sorts = if branches[at].next is :sorts(below) {
+      first_lines(below, cut, id, below.size)
+    } else {
+      []
+    }
+
+    sorts + last_line(cut, id)
+  } else {
+    []
+  }
+
+  first_lines(branches, flow, parent, at) + [own] + under
+}
+
+spec fn last_line(flow: Flow, parent: BranchId?) -> [Figures] {
+  if flow.left > 0 { [left_over(flow, parent, flow.below.size)] } else { [] }
+}
+
+spec fn left_over(flow: Flow, parent: BranchId?, cuts: Int) -> Figures {
+  require 0 <= cuts <= flow.below.size
+
+  standing = flow.head - flow.below[..cuts].sum(it => it.head)
+  Figures { branch: none, parent, pen: leftover_pen, head: flow.left, standing }
+}
+
+spec fn adds_up(lines: [Figures], flow: Flow) -> Bool {
+  lines.sum(it => cost_of(it)) == passes_in(flow)
+    and every pen: PenId { lines.sum(it => head_for(it, pen)) == delivered(flow, pen) }
+}
+
+spec fn cost_of(line: Figures) -> Int {
+  if 0 < line.head < line.standing { line.standing } else { 0 }
+}
+
+spec fn head_for(line: Figures, pen: PenId) -> Int {
+  if line.pen == pen { line.head } else { 0 }
 }
