@@ -62,13 +62,17 @@ pub type Stop = penned | missing(columns: List<Text>) | unclaimed
 pub data Route { path: List<BranchId>, stop: Stop }
 
 pub fn route_of(branches: [Branch], animal: Animal) -> Route {
+  claim is_route_of(result, branches, animal)
+
   at = taker(branches, animal) else return Route { path: [], stop: why_held(branches, animal) }
   var route = match branches[at].next {
     :pen(_) => Route { path: [], stop: :penned }
     :sorts(below) => route_of(below, animal)
   }
 
+  spec onward = route.path
   route.path.insert(0, branches[at].id)
+  prove route.path[1..] == onward and takes(branches, at, animal)
   route
 }
 
@@ -78,7 +82,48 @@ pub fn Route.ending(self) -> BranchId? {
 }
 
 fn why_held(branches: [Branch], animal: Animal) -> Stop {
+  proved require taker(branches, animal) is none
+  claim is_held_for(result, branches, animal)
+
   unsure =
     branches.first_where(branch => branch.rule.judge(animal) == :cannot_tell) else return :unclaimed
   :missing(unsure.rule.missing_from(animal))
+}
+
+// Whether it's the way that the animal goes, and comes out at the pen that the animal ends in.
+pub spec fn is_route_of(route: Route, branches: [Branch], animal: Animal) -> Bool {
+  pen = ends_in(branches, animal)
+  goes_by(route.path, route.stop, branches, animal) and match route.ending() {
+    some(id) => route.path.last() == id and has_ending(branches, id, pen)
+    none => pen == leftover_pen and route.stop != :penned
+  }
+}
+
+spec fn goes_by(path: [BranchId], stop: Stop, branches: [Branch], animal: Animal) -> Bool {
+  if path.is_empty() { return is_held_for(stop, branches, animal) }
+  any at, branch in branches {
+    branch.id == path[0] and takes(branches, at, animal) and match branch.next {
+      :pen(_) => path.size == 1 and stop == :penned
+      :sorts(below) => goes_by(path[1..], stop, below, animal)
+    }
+  }
+}
+
+spec fn has_ending(branches: [Branch], id: BranchId, pen: PenId) -> Bool {
+  any branch in branches {
+    match branch.next {
+      :pen(own) => branch.id == id and own == pen
+      :sorts(below) => has_ending(below, id, pen)
+    }
+  }
+}
+
+// Either every branch turns the animal down, or the first that doesn't lacks just these columns.
+spec fn is_held_for(stop: Stop, branches: [Branch], animal: Animal) -> Bool {
+  at = branches.find_where(it => it.rule.judge(animal) != :no) else return stop == :unclaimed
+  stop is :missing(columns) and not columns.is_empty() and every column: Text {
+    columns.has(column) == any it in branches[at].rule.conditions {
+      it.column == column and it.judge(animal) == :cannot_tell
+    }
+  }
 }

@@ -59,6 +59,11 @@ pub fn Rule.judge(self, animal: Animal) -> Verdict {
 
 // Returns the columns that the rule asks about, and in which the animal has nothing to go by.
 pub fn Rule.missing_from(self, animal: Animal) -> List<Text> {
+  claim every column: Text {
+    result.has(column)
+      == any it in @conditions { it.column == column and it.judge(animal) == :cannot_tell }
+  }
+
   unanswered = @conditions.filter(condition => condition.judge(animal) == :cannot_tell)
   Set.of(unanswered.map(condition => condition.column)).keys()
 }

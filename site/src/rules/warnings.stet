@@ -2,15 +2,32 @@
 import ./herd { Herd }
 import ./outline { Branch, BranchId, PenId, leftover_pen }
 import ./pairs { Pair, apart }
-import ./route { Route, Stop, route_of }
+import ./route { Route, Stop, is_route_of, route_of }
 
 // Pairs that end up apart, and whose calves all go one way and mothers another.
 pub data Parting { calves: Route, mothers: Route, pairs: List<Pair> = [] }
 
 // `ends` has each animal's pen under these branches.
 pub fn partings(branches: [Branch], herd: Herd, kept: [Pair], ends: [PenId]) -> List<Parting> {
+  // Each pair that's apart is in one warning, and no other pair is in any.
+  claim every pair: Pair {
+    result.sum(it => it.pairs.count_of(pair))
+      == if ends.get(pair.calf) == ends.get(pair.mother) { 0 } else { kept.count_of(pair) }
+  }
+
+  claim every parting in result { is_true_parting(parting, branches, herd) }
+
   var found = Map<(Route, Route), Parting>()
-  for pair in apart(kept, ends) {
+  split = apart(kept, ends)
+  for done, pair in split {
+    invariant every other: Pair {
+      found.values().sum(it => it.pairs.count_of(other)) == split[..done].count_of(other)
+    }
+
+    invariant every routes, parting in found {
+      routes == (parting.calves, parting.mothers) and is_true_parting(parting, branches, herd)
+    }
+
     calves = route_of(branches, herd.animals[pair.calf])
     mothers = route_of(branches, herd.animals[pair.mother])
     found.get_or_insert((calves, mothers), Parting { calves, mothers }).pairs.push(pair)
@@ -23,8 +40,25 @@ pub fn partings(branches: [Branch], herd: Herd, kept: [Pair], ends: [PenId]) -> 
 pub data Held { within: BranchId?, stop: Stop, members: List<Int> = [] }
 
 pub fn leftovers(branches: [Branch], herd: Herd, ends: [PenId]) -> List<Held> {
+  // Each animal in the leftover pen is given one reason, and no other animal is given any.
+  claim every member: Int {
+    result.sum(it => it.members.count_of(member))
+      == Int(member < herd.animals.size and ends.get(member) == leftover_pen)
+  }
+
+  claim every held in result { is_true_reason(held, branches, herd) }
+
   var found = Map<(BranchId?, Stop), Held>()
   for member, animal in herd.animals {
+    invariant every other: Int {
+      found.values().sum(it => it.members.count_of(other))
+        == Int(other < member and ends.get(other) == leftover_pen)
+    }
+
+    invariant every reason, group in found {
+      reason == (group.within, group.stop) and is_true_reason(group, branches, herd)
+    }
+
     if ends[member] != leftover_pen { continue }
     way = route_of(branches, animal)
     held = Held { within: way.path.last(), stop: way.stop }
@@ -40,4 +74,25 @@ pub fn Held.reason(self) -> Text {
     :unclaimed => "no branch fits"
     :penned => "sent here"
   }
+}
+
+// Whether all of its calves, and all of its mothers, go the ways that it says.
+spec fn is_true_parting(parting: Parting, branches: [Branch], herd: Herd) -> Bool {
+  not parting.pairs.is_empty() and every pair in parting.pairs {
+    goes(herd, pair.calf, parting.calves, branches)
+      and goes(herd, pair.mother, parting.mothers, branches)
+  }
+}
+
+// Whether all of its animals stop where it says, and for its reason.
+spec fn is_true_reason(held: Held, branches: [Branch], herd: Herd) -> Bool {
+  not held.members.is_empty() and every member in held.members {
+    any way: Route {
+      goes(herd, member, way, branches) and way.path.last() == held.within and way.stop == held.stop
+    }
+  }
+}
+
+spec fn goes(herd: Herd, member: Int, way: Route, branches: [Branch]) -> Bool {
+  herd.animals.get(member) is some(animal) and is_route_of(way, branches, animal)
 }

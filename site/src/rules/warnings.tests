@@ -30,3 +30,16 @@ test "each pair that's apart is warned of once, on the two lines where they end"
     }
   }
 }
+
+test "each leftover line is explained by just as many animals as it counts" (
+  twigs: List<Twig>,
+  marks: List<(Mark, Mark)>,
+) {
+  (branches, herd) = (drawn_outline(twigs), drawn_herd(marks))
+  found = leftovers(branches, herd, herd.animals.map(it => route.pen_for(branches, it)))
+  for line in lines_of(branches, flow_of(branches, herd.animals)) {
+    if line.pen != leftover_pen { continue }
+    within = if line.branch is none { line.parent } else { line.branch }
+    expect found.filter(it => it.within == within).sum(it => it.members.size) == line.head
+  }
+}
