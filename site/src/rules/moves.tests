@@ -39,3 +39,5 @@ test "a move is refused only if it's into a pen, into itself or of nothing" {
   is_possible = parent is 1 | 3 | 6 and not inside.any(it => it.id == parent)
   expect (after(id, parent, none) is not none) == is_possible
 }
+
+test "a branch that's put ahead of itself isn't sent to the end" { expect after(2, 1, 2) is none }

@@ -59,3 +59,24 @@ pub fn unused_id(branches: [Branch]) -> BranchId {
 pub fn pens_used(branches: [Branch]) -> List<PenId> {
   flatten(branches).filter_map(branch => if branch.next is :pen(id) { some(id) } else { none })
 }
+
+// No two branches, at any depth, have the same id.
+pub spec fn has_own_ids(branches: [Branch]) -> Bool {
+  every id: BranchId { id_count(branches, id) <= 1 }
+}
+
+// Counts the branches at any depth that have this id.
+pub spec fn id_count(branches: [Branch], id: BranchId) -> Int {
+  claim result >= 0
+
+  branches.sum(branch => id_count_in(branch, id))
+}
+
+pub spec fn id_count_in(branch: Branch, id: BranchId) -> Int {
+  claim result >= Int(branch.id == id)
+
+  Int(branch.id == id) + match branch.next {
+    :pen(_) => 0
+    :sorts(below) => below.sum(it => id_count_in(it, id))
+  }
+}
