@@ -1,6 +1,7 @@
 // The plan, which is saved in the browser, and all that follows from it.
 import storage
 import extra/undo
+import ./rules/edits
 import ./rules/herd { Herd }
 import ./rules/herd_list
 import ./rules/lines { lines_of }
@@ -32,7 +33,7 @@ pub live is_unsaved = @store.has_failed
 
 // These stand alone so that a change to one part of the plan doesn't rework the others.
 live list = @plan.herd_list
-pub live branches = @plan.branches
+pub live branches = @plan.outline.branches
 live yard = @plan.pens
 live pairing = @plan.pairing
 
@@ -101,6 +102,5 @@ fn forget_history() {
 }
 
 pub fn move_branch(move: Move) {
-  after = moves.moved(@branches, move) else return
-  change("Moved {branch_name(move.id)}", it => it.branches = copy after)
+  change("Moved {branch_name(move.id)}", it => edits.move_branch(edit it, move))
 }

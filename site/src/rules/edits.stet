@@ -1,8 +1,8 @@
-// Adding, changing and removing branches.
+// Adding, changing, moving and removing branches.
 import unicode
 import ./herd { Herd, key_of }
-import ./moves { Place, put_in, take_out }
-import ./outline { Branch, BranchId, Next, PenId }
+import ./moves { Move, Place, moved, put_in, take_out }
+import ./outline { Branch, BranchId, Next, Outline, PenId }
 import ./pens { Pen }
 import ./plan { Plan }
 import ./route { route_of }
@@ -25,20 +25,23 @@ pub fn write_branch(
   rule: Rule,
   onward: Onward,
 ) -> BranchId {
-  id = if target is :existing(own) { own } else { outline.unused_id(day.branches) }
-  next: Next = match onward {
-    :to_pen(pen) => :pen(pen)
-    :to_new_pen => :pen(add_pen_for(edit day, name))
-    :sort_again =>
-      :sorts(if outline.find(day.branches, id) is some(was) { was.below() } else { [] })
+  id = if target is :existing(own) { own } else { outline.unused_id(day.outline.branches) }
+  pen: PenId? = match onward {
+    :to_pen(chosen) => chosen
+    :to_new_pen => add_pen_for(edit day, name)
+    :sort_again => none
   }
 
-  branch = Branch { id, name, rule, next }
+  var branches = copy day.outline.branches
   match target {
-    :existing(_) => outline.update(edit day.branches, branch)
-    :added(place) => _ = put_in(edit day.branches, branch, place)
+    :existing(_) => outline.update(edit branches, id, name, rule, pen)
+    :added(place) => {
+      next: Next = if pen is some(own) { :pen(own) } else { :sorts([]) }
+      _ = put_in(edit branches, Branch { id, name, rule, next }, place)
+    }
   }
 
+  day.outline = Outline(branches)
   id
 }
 
@@ -59,8 +62,18 @@ fn drop_pen_for(edit day: Plan, branch: Branch) {
   if pen.room is none and pen.name.starts_with("{branch.name} pen") { day.remove_pen(id) }
 }
 
+pub fn move_branch(edit day: Plan, move: Move) {
+  claim if moved(old day.outline.branches, move) returns after {
+    day.outline.branches == (after else old day.outline.branches)
+  }
+
+  day.outline = Outline(moved(day.outline.branches, move) else return)
+}
+
 pub fn remove_branch(edit day: Plan, id: BranchId) {
-  removed = take_out(edit day.branches, id) else return
+  var branches = copy day.outline.branches
+  removed = take_out(edit branches, id) else return
+  day.outline = Outline(branches)
   for branch in outline.flatten([removed]) { drop_pen_for(edit day, branch) }
 }
 
@@ -107,7 +120,7 @@ fn rules_by(column: Str, bunch: Herd) -> List<Rule> {
 // Sorts an ending further, or starts an empty outline, with a new pen for each way.
 pub fn split(edit day: Plan, within: BranchId?, ways: [Way]) {
   if within is some(id) {
-    branch = outline.find(day.branches, id) else return
+    branch = outline.find(day.outline.branches, id) else return
     _ = write_branch(edit day, :existing(id), branch.name, branch.rule, :sort_again)
     drop_pen_for(edit day, branch)
   }

@@ -1,12 +1,12 @@
-import ./fixtures { small_herd, small_list }
+import ./fixtures { ending, fork, small_herd, small_list, small_outline }
 import ./herd_list
 
 fn empty_plan() -> Plan {
-  Plan { title: "", herd_list: small_list, branches: [], pens: Map(), pairing: :all_weaned }
+  Plan { title: "", herd_list: small_list, outline: Outline([]), pens: Map(), pairing: :all_weaned }
 }
 
 fn split_by(edit day: Plan, within: BranchId?, column: Str) {
-  splits = splits_of(bunch_in(day.branches, small_herd(), within))
+  splits = splits_of(bunch_in(day.outline.branches, small_herd(), within))
   split(
     edit day,
     within,
@@ -20,7 +20,7 @@ test "splitting by a column makes a branch and a pen for each word, largest firs
   var day = empty_plan()
   split_by(edit day, none, "Class")
   split_by(edit day, 1, "Sex")
-  expect outline.flatten(day.branches).map(it => copy it.name)
+  expect outline.flatten(day.outline.branches).map(it => copy it.name)
     == ["Calf", "Steer", "Heifer", "Cow", "Bull"]
   expect pen_names(day) == "Cow pen, Bull pen, Steer pen, Heifer pen"
 }
@@ -37,7 +37,7 @@ test "removing a branch removes what's under it, but keeps a pen that has been g
   split_by(edit day, 1, "Sex")
   day.pens[day.pen_named("Steer pen") else 0] = Pen { name: "Steer pen", room: 9 }
   remove_branch(edit day, 1)
-  expect day.branches.size == 2 and pen_names(day) == "Cow pen, Bull pen, Steer pen"
+  expect day.outline.branches.size == 2 and pen_names(day) == "Cow pen, Bull pen, Steer pen"
 
   _ = write_branch(edit day, :added(Place {}), "Steer", Rule {}, :to_new_pen)
   expect pen_names(day).ends_with("Steer pen, Steer pen 2")
@@ -45,4 +45,15 @@ test "removing a branch removes what's under it, but keeps a pen that has been g
 
 test "a split never takes a missing detail for an answer" {
   expect splits_of(herd_list.read("Tag,Preg\n1,bred\n2,")).is_empty()
+}
+
+test "rewriting a branch changes just that one, and only a pen removes what's under it" {
+  var day = Plan { ..empty_plan(), outline: Outline.checked(small_outline()) else panic("ids") }
+  _ = write_branch(edit day, :existing(3), "safe", Rule.word("Preg", "safe"), :to_pen(7))
+  _ = write_branch(edit day, :existing(1), "dam", Rule.word("Class", "dam"), :sort_again)
+  _ = write_branch(edit day, :existing(4), "calf", Rule.word("Class", "calf"), :to_pen(8))
+  expect day.outline.branches == [
+    fork(1, "Class", "dam", [ending(2, "Preg", "open", 1), ending(3, "Preg", "safe", 7)]),
+    ending(4, "Class", "calf", 8),
+  ]
 }

@@ -1,7 +1,7 @@
 // All that the rancher has written down. Everything else on the page is worked out from this.
 import json { Json }
 import ./herd { key_of }
-import ./outline { Branch, PenId, leftover_pen, pens_used }
+import ./outline { Outline, PenId, leftover_pen, pens_used }
 import ./pairs { Pairing }
 import ./pens { Pen }
 import ./rule { Rule }
@@ -12,13 +12,13 @@ pub type Seconds = Int where 1 <= it <= 600, "Give from 1 to 600 seconds."
 pub data Plan {
   title: Text,
   herd_list: Text,
-  branches: List<Branch>,
+  outline: Outline,
   pens: Map<PenId, Pen>,
   pairing: Pairing,
   seconds_a_pass: Seconds = 15,
 }
 
-pub Plan is Json
+pub Plan is Json { outline as "branches" }
 
 pub fn saved_text(plan: Plan) -> Text {
   json.encode_deep(plan) catch _ { panic("the outline is nested too deeply to save") }
@@ -26,13 +26,13 @@ pub fn saved_text(plan: Plan) -> Text {
 
 // An ending may name a pen that a saved plan has lost, and a new pen mustn't inherit its animals.
 pub fn Plan.add_pen(edit self, take pen: Pen) -> PenId {
-  id = ((@pens.keys() + pens_used(@branches)).max() else leftover_pen) + 1
+  id = ((@pens.keys() + pens_used(@outline.branches)).max() else leftover_pen) + 1
   @pens[id] = pen
   id
 }
 
 pub fn Plan.needs_pen(self, id: PenId) -> Bool {
-  id == leftover_pen or pens_used(@branches).has(id)
+  id == leftover_pen or pens_used(@outline.branches).has(id)
 }
 
 pub fn Plan.remove_pen(edit self, id: PenId) {
@@ -51,5 +51,5 @@ pub fn Plan.pen_named(self, name: Str) -> PenId? {
 pub fn Plan.blank(herd_list: Str) -> Plan {
   var yard = Map<PenId, Pen>()
   yard[leftover_pen] = Pen { name: "Leftover pen" }
-  Plan { title: "Fall sort", herd_list, branches: [], pens: yard, pairing: :kept(Rule {}) }
+  Plan { title: "Fall sort", herd_list, outline: Outline([]), pens: yard, pairing: :kept(Rule {}) }
 }

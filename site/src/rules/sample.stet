@@ -1,5 +1,5 @@
 // A made-up ranch. Its plan is in the order that first came to mind, so there's something to mend.
-import ./outline { Branch, Next, PenId, leftover_pen }
+import ./outline { Branch, Next, Outline, PenId, leftover_pen }
 import ./pens { Pen }
 import ./plan { Plan }
 import ./rule { Rule }
@@ -26,11 +26,13 @@ pub fn sample_plan() -> Plan {
   Plan {
     title: "Fall sort on a sample ranch",
     herd_list: herd_file.utf8_lossy(),
-    branches: [branch(1, "Bulls", Rule.word("Class", "bull"), into(:bulls)), cows(), calves()],
+    outline: Outline([bulls(), cows(), calves()]),
     pens,
     pairing: :kept(Rule.of("Late", :marked)),
   }
 }
+
+fn bulls() -> Branch { branch(1, "Bulls", Rule.word("Class", "bull"), into(:bulls)) }
 
 fn cows() -> Branch {
   branch(

@@ -4,20 +4,22 @@ import ./flow { flow_of, passes_to_cut }
 import ./gate { gate_passes, passes_match_the_gate }
 import ./herd { Animal }
 import ./moves { Move, Place, moved, take_out }
-import ./outline { Branch, BranchId, PenId, flatten, leftover_pen }
+import ./outline { Branch, BranchId, Outline, PenId, flatten, leftover_pen }
 import ./route { ends_in, pen_for }
 import ./rule { Verdict }
 
-pub data Shorter { branches: List<Branch>, passes: Int }
+pub data Shorter { outline: Outline, passes: Int }
 
 // The search only proposes an order. This decides, by sending the real herd through it.
 pub fn shorter(current: [Branch], proposed: [Branch], animals: [Animal]) -> Shorter? {
   claim if result is some(found) {
-    every animal in animals { ends_in(found.branches, animal) == ends_in(current, animal) }
+    every animal in animals {
+      ends_in(found.outline.branches, animal) == ends_in(current, animal)
+    }
   }
 
   claim if result is some(found) {
-    found.passes == gate_passes(found.branches, animals)
+    found.passes == gate_passes(found.outline.branches, animals)
       and found.passes < gate_passes(current, animals)
   }
 
@@ -26,7 +28,11 @@ pub fn shorter(current: [Branch], proposed: [Branch], animals: [Animal]) -> Shor
   proof passes_match_the_gate(before, current, animals)
   proof passes_match_the_gate(after, proposed, animals)
   passes = after.passes()
-  if passes < before.passes() { Shorter { branches: proposed, passes } } else { none }
+  if passes < before.passes() {
+    Shorter { outline: try Outline.checked(proposed), passes }
+  } else {
+    none
+  }
 }
 
 // Animals that every branch judges alike travel together in any order, so they're tried as one.

@@ -96,8 +96,8 @@ view OnwardField(edit choice: Text, lines_below: Int) {
 fn preview(target: Target, written: Rule, onward: Onward) -> Text {
   var trial = copy day.plan
   id = write_branch(edit trial, target, "", written, onward)
-  counts = flow_of(trial.branches, day.cattle.animals)
-  line = lines_of(trial.branches, counts).first_where(it => it.branch == id)
+  counts = flow_of(trial.outline.branches, day.cattle.animals)
+  line = lines_of(trial.outline.branches, counts).first_where(it => it.branch == id)
     else return "Its place in the outline has been removed in another tab."
   "It takes {line.head.with_commas()} of the {line.standing.with_commas()} head that reach it, and the day comes to {counts.passes().with_commas()} passes."
 }

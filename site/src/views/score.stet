@@ -52,7 +52,7 @@ view BestOrder() {
         </p>
         <button
           class="small"
-          on.click={day.change("Reordered", it => it.branches = copy order.branches)}
+          on.click={day.change("Reordered", it => it.outline = copy order.outline)}
         >
           "Show me"
         </button>
