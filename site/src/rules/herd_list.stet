@@ -36,6 +36,15 @@ fn herd_of(lines: [Line]) -> Herd fails ListError {
     }
   }
 
+  // A rule about a column sees the animal's own cell under that heading.
+  claim if succeeds {
+    every animal in result.animals {
+      every at, column in result.columns {
+        animal.details.get(key_of(column)) == Detail.of(animal.cells[at])
+      }
+    }
+  }
+
   if lines.size < 2 { fail ListError.empty }
 
   columns = name_columns(lines[0].cells)
@@ -110,8 +119,14 @@ fn was_ditto_mark(cell: Str, separator: csv.Separator) -> Bool {
 
 // Rules find a column by its heading, so each needs one of its own.
 fn name_columns(headings: [Text]) -> List<Text> {
+  claim every at, name in result {
+    every earlier in 0..at { key_of(result[earlier]) != key_of(name) }
+  }
+
   var names = List<Text>(), keys = Set<Text>()
   for at, heading in headings {
+    invariant every it in names { keys.has(key_of(it)) }
+
     var name: Text = if heading.is_empty() { stand_in_heading(at) } else { heading }
     while not keys.add(key_of(name)) { name += " again" }
     names.push(name)
@@ -135,6 +150,14 @@ fn find_column(columns: [Text], wanted: [Text]) -> Size? {
 }
 
 fn read_animal(line: Line, keys: [Text], tag_column: Size) -> Animal fails ListError {
+  proved require every at, key in keys {
+    every earlier in 0..at { keys[earlier] != key }
+  }
+
+  claim if succeeds {
+    every at, key in keys { result.details.get(key) == Detail.of(result.cells[at]) }
+  }
+
   claim if succeeds {
     result.cells.size == keys.size and has_cells_of(result, line)
   }

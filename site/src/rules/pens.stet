@@ -21,7 +21,16 @@ pub fn Load.is_overfull(self) -> Bool {
   @over_by() > 0
 }
 
-pub fn Load.over_by(self) -> Int { max(0, @members.size - (@pen.room else return 0)) }
+pub fn Load.over_by(self) -> Int {
+  // Taking that many out leaves an overfull pen just full.
+  claim if @pen.room is some(room) and @members.size > room {
+    @members.size - result == room
+  } else {
+    result == 0
+  }
+
+  max(0, @members.size - (@pen.room else return 0))
+}
 
 // How the day ends. `ends` has each animal's pen, in the order of the herd's list.
 pub type Outcome {

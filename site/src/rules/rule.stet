@@ -45,6 +45,23 @@ pub fn Condition.judge(self, animal: Animal) -> Verdict {
     (result != :cannot_tell) == (@check is :marked | :unmarked)
   }
 
+  // An animal that's just at a limit is "at least" that, and not "under" it.
+  claim if animal.details.get(@column) is some(:word(key, number)) {
+    (result == :yes) == match @check {
+      :one_of(words) => words.has(key)
+      :none_of(words) => not words.has(key)
+      :under(limit) => number is some(it) and it < limit
+      :at_least(limit) => number is some(it) and it >= limit
+      :marked => true
+      :unmarked => false
+    }
+  }
+
+  // No animal is held back whose detail is there.
+  claim if animal.details.get(@column) is some(:word(_, number)) {
+    (result == :cannot_tell) == (number is none and @check is :under(_) | :at_least(_))
+  }
+
   @check.judge(animal.details.get(@column) else return :cannot_tell)
 }
 
