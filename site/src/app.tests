@@ -29,6 +29,19 @@ test "a dragged branch carries everything under it, and the figure follows" {
   expect news(tab) == "Moved Calves: 94 passes fewer, and every animal keeps its pen."
 }
 
+test "a branch that's dragged into another bunch lands where it's dropped" {
+  tab = open_tab("/")
+  tab.resize(1280, 1400)
+  hold_above(tab, "Heifers", "Old cows")
+  tab.pointer_up()
+  expect names(tab)[1..7].join(", ")
+    == "Cows, Open cows, Heifers, Replacements, Sale heifers, Old cows"
+  expect all(tab, "[aria-level='3'] .name") == "Replacements; Sale heifers"
+
+  // No cow is a heifer, and the 37 heifer calves join the one that was left over.
+  expect tab.texts(css("[role=tree] .head")).join(" ") == "4 104 11 0 0 0 7 6 78 2 98 8 52 38"
+}
+
 test "a drag that's canceled, into itself or of a leftover line changes nothing" {
   tab = open_tab("/")
   before = names(tab)

@@ -1,4 +1,4 @@
-import ./fixtures { Mark, Twig, drawn_herd, drawn_outline, small_herd, small_outline }
+import ./fixtures { Mark, Twig, drawn_herd, drawn_outline, ending, small_herd, small_outline }
 import ./flow { flow_of }
 import ./lines { lines_of }
 
@@ -8,6 +8,12 @@ test "leftovers are gathered by where and why they stop" {
   found = leftovers(small_outline(), herd, ends)
   expect found.map(it => "{it.within else 0} {it.reason()}: {herd.tags_of(it.members).join(" ")}")
     == ["1 missing preg: 4", "0 no branch fits: 90"]
+}
+
+test "an animal that a branch sends to the leftover pen isn't said to be missing anything" {
+  (branches, herd) = ([ending(1, "Class", "bull", leftover_pen)], small_herd())
+  found = leftovers(branches, herd, herd.animals.map(it => route.pen_for(branches, it)))
+  expect found.map(it => "{it.members.size} {it.reason()}") == ["9 no branch fits", "1 sent here"]
 }
 
 test "each pair that's apart is warned of once, on the two lines where they end" (

@@ -28,3 +28,15 @@ test "searching for a cow finds her calf too" {
   expect all(tab, "thead th") == "Tag; Ends in; Class; Sex; Age; Weight; Preg; Late; Dam"
   expect all(tab, "tbody tr:last-child > *") == "693; Creek trap; calf; steer; 0; 215; ; x; 2439"
 }
+
+test "a correction keeps the whole herd, even if the list's first heading was blank" {
+  tab = open_tab("/")
+  tab.click("Paste your herd")
+  tab.paste("Herd list", "\tSex\n601\tsteer\n602\t")
+  tab.click("Use this list")
+  tab.click("Herd")
+  tab.click("602")
+  tab.type("Sex", "heifer")
+  tab.click("Save")
+  expect all(tab, "tbody tr > *") == "601; Leftover pen; steer; 602; Leftover pen; heifer"
+}

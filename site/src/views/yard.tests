@@ -43,3 +43,16 @@ test "a pen needs a name of its own and a sensible room, and only an unused one 
   open_pen(tab, "Loadout")
   expect not tab.is_visible("Remove this pen")
 }
+
+test "the leftover pen is flagged like any other, on the page and for the crew" {
+  tab = open_tab("/")
+  open_pen(tab, "Leftover pen")
+  tab.type("Head it holds", "0")
+  tab.click("Save")
+  expect all(tab, "[role=tree] .left-over .overfull") == "overfull by 3; overfull by 3"
+  tab.click("Crew sheet")
+  expect tab.texts(css("main .checks li"))[..2]
+    == ["Leftover pen is overfull by 3 head.", "Loadout is overfull by 2 head."]
+  expect all(tab, "main .pen-tags .fullness:has(.flag)")
+    == "2 too many · 18 of 16; 3 too many · 3 of 0"
+}
