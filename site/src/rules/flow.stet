@@ -27,9 +27,7 @@ pub fn flow_of(branches: [Branch], animals: [Animal]) -> Flow {
       == range_list(0, animals.size).count(it => ends_in(branches, animals[it]) == pen)
   }
 
-  everyone: List<Int> = List.filled_by(animals.size, at => at)
-  prove identical(picked(animals, everyone), animals)
-  sort_bunch(branches, animals, everyone)
+  sort_bunch(branches, animals, List.filled_by(animals.size, at => at))
 }
 
 // A bunch is a list of positions in `animals`.

@@ -44,17 +44,12 @@ pub fn lines_of(branches: [Branch], flow: Flow) -> List<Line> {
   claim adds_up(result.map(line => figures_on(line)), flow)
 
   var lines = bunch_lines(branches, flow, none), step = 0
-  spec unnumbered = lines
   for edit line in lines {
-    invariant lines.size == unnumbered.size
-      and every at, it in lines { figures_on(it) == figures_on(unnumbered[at]) }
-
     if line.passes() == 0 { continue }
     step += 1
     line.step = step
   }
 
-  prove identical(lines.map(line => figures_on(line)), unnumbered.map(line => figures_on(line)))
   lines
 }
 

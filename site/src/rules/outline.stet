@@ -44,7 +44,6 @@ fn renumber(edit branches: List<Branch>, first: BranchId) -> BranchId {
 
   var free = first
   for at in 0..branches.size {
-    invariant free >= first and branches.size == (old branches).size
     invariant every id: BranchId { id_count(branches[..at], id) == Int(first <= id < free) }
 
     branches[at].id = free
@@ -91,9 +90,6 @@ pub fn update(edit branches: List<Branch>, id: BranchId, name: Str, rule: Rule, 
   claim every other: BranchId { id_count(branches, other) <= id_count(old branches, other) }
 
   for at in 0..branches.size {
-    invariant branches.size == (old branches).size
-    invariant every other: BranchId { id_count(branches, other) <= id_count(old branches, other) }
-
     if branches[at].id == id {
       next: Next = if pen is some(own) { :pen(own) } else { :sorts(branches[at].below()) }
       branches[at] = Branch { id, name, rule: copy rule, next }

@@ -25,8 +25,10 @@ pub fn shorter(current: [Branch], proposed: [Branch], animals: [Animal]) -> Shor
 
   if animals.any(animal => pen_for(proposed, animal) != pen_for(current, animal)) { return none }
   (before, after) = (flow_of(current, animals), flow_of(proposed, animals))
-  proof passes_match_the_gate(before, current, animals)
+
+  // Both figures are what a counter on the gate would show.
   proof passes_match_the_gate(after, proposed, animals)
+  proof passes_match_the_gate(before, current, animals)
   passes = after.passes()
   if passes < before.passes() {
     Shorter { outline: try Outline.checked(proposed), passes }
