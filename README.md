@@ -22,24 +22,30 @@ The brief leaves these open, so they're this page's choices.
 - A gate sorts two ways. Branches at one indent are sorted off one bunch from the top down, and each costs a pass for every animal still standing. One that takes all of them, or none, costs nothing.
 - An animal goes with the first branch that it fits. If a branch can't tell, because a cell is blank or has a mark such as "?", the animal stands through that bunch's later sorts and ends in the leftover pen. So does one that no branch fits. A missing detail that no branch needs holds nobody back, and a blank is an answer to "is marked" and "is blank".
 - Several endings may share a pen, and a pair that meets again in one isn't split. A new plan keeps every pair together, and so does a pair rule that can't judge the calf.
+- A calf is paired with every animal that wears the tag that it names. One that names its own tag is taken for a calf with its mother's number, and never for a mother, even if she has since calved.
+- The list's first row is its headings. A list is refused if quotation marks may have run rows together, as ditto marks do. A quoted cell may go on over several lines, as a wrapped note does, if it has no separator in it and its row has a cell for each of two or more headings. Stray marks that happen to make just that shape, which takes a row with cells left off, can't be told from such a note.
 - The time at the gate is just the passes times a pace, which starts at a guess of 15 seconds.
 
 ## The rules that it keeps
 
-These are in site/src/rules, and are proved for every herd and outline.
+These are in site/src/rules, and are proved for every herd and outline. They're about the answers that are given, so none says that the page can't panic or run slowly.
 
-| Proved | Only tested |
+| Proved | Where that stops, and is only tested |
 |-|-|
-| Every animal is listed in exactly one pen, and a pen's count is the sum of the outline's counts that end there. | Reading the pasted list into animals. |
-| An animal ends in the leftover pen unless it plainly fits every rule on a way down to its pen. No condition is answered from a missing detail. | Which cells count as missing, and comparing words and numbers. |
-| Each branch's count equals the sum beneath it, with its leftovers, and the top's is the whole herd. | Laying those counts out as lines. |
-| A moved branch arrives with all that was under it. No line is lost, repeated or changed, and every other line keeps its parent. | That it lands where it was dropped, and that a possible move isn't refused. |
-| A pen is flagged exactly when it has more head than room. | Drawing the flag. |
-| Of the pairs meant to stay together, exactly those in different pens are found to be apart. | Matching calves to mothers, and putting the warning on the right lines. |
+| Unless the list is refused, each row under the headings is one animal. No cell is lost or put under another heading, and a rule sees the animal's own cell. | Cutting the text into rows and cells, that a good list is accepted, and writing it back after a correction. These are tested on drawn lists full of quotes and separators. |
+| Every animal is listed in exactly one pen, and a pen's count is the sum of the lines that end there. | Turning that list into tags. |
+| An animal ends in the leftover pen unless it plainly fits every rule on a way down to its pen. No condition is answered from a missing detail, and words and limits are compared as they read. | Which cells count as missing, which spellings are one word, and reading a number from a cell. |
+| Each line's count is of just the animals that its branch takes. It equals the sum beneath it, with its leftovers, and the top's is the whole herd. | A line's words, indent, step number and bar. |
+| The figure to beat is what a counter on the gate would show, by the rules above, and the lines' passes add up to it. A herd that ends in several pens costs at least a pass a head. | The time at the gate, and the sentence on what a change cost. |
+| A moved branch lands at the place that was asked for, with all that was under it. No line is lost, repeated or changed, and the others keep their parents and their order. A move is refused only if the branch or its new parent has gone, or if it's into a pen, into itself or ahead of itself. | Turning a drag, a key or a menu item into that place. |
+| No two branches in a plan have the same id, whatever edits it. | That adding, rewriting, splitting or removing a branch does what was asked. |
+| A pen is flagged exactly when it has more head than room, and by the right number. | Drawing the flag. |
+| The pairs meant to stay together are exactly those that the tags and Settings give, each once. A calf that should stay with the mother that it names is either paired or reported as having none in the list. | Finding the columns for tags and mothers, and the warning of repeated tags. |
+| Each such pair that ends in two pens is in one warning, and no other pair is in any. Each animal in the leftover pen is given one reason. Both name the way that the animal really goes, which comes out at its pen, and a reason names just the details that held it. | Putting a warning or a reason beside the right lines, and its wording. |
 
-That a shorter order leaves every animal in its pen, and takes fewer passes, is checked on every call before it's offered. The search moves one branch at a time, so a still shorter order may exist.
+Two things are checked as the page runs. Before a shorter order is offered, every call checks that it leaves each animal in its pen, takes fewer passes and repeats no id. Those checks are proved, but the search isn't, and a still shorter order may exist. A saved plan's ids are checked as it's read, and it's renumbered if one repeats.
 
-The count of passes is only tested, by hand and against a plain model of a counter on the gate. Editing, saving, undo and all that the page draws are only tested too.
+Passing the present herd and outline to these rules (site/src/day.stet), saving, undo and all that the page draws are only tested.
 
 ## Stet's parts
 
