@@ -1,4 +1,6 @@
 import ./fixtures { ending, small_herd, small_outline }
+import ./herd_list
+import ./rule { Rule }
 
 test "a route says which branches take an animal, and why it stops" {
   routes = small_herd().animals.map(animal => route_of(small_outline(), animal))
@@ -10,4 +12,10 @@ test "a route says which branches take an animal, and why it stops" {
 test "a cow that may be bred doesn't fall through to the sale pen" {
   branches = [ending(1, "Preg", "bred", 1), ending(2, "Class", "cow", 2)]
   expect small_herd().animals[..4].map(cow => pen_for(branches, cow)) == [1, 1, 2, leftover_pen]
+}
+
+test "a cow whose check is missing or in doubt isn't shipped as one that isn't bred" {
+  cows = herd_list.read("Tag,Preg\n1,open\n2,???\n3,—\n4,NA\n5,#REF!\n6,bred?").animals
+  truck = Branch { id: 1, name: "Ship", rule: Rule.of("Preg", :none_of(["bred"])), next: :pen(1) }
+  expect cows.map(cow => pen_for([truck], cow)) == [1, 0, 0, 0, 0, 0]
 }
