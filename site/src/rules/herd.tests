@@ -27,3 +27,31 @@ test "only a column of mostly numbers has a median" {
   expect herd.median_of("Weight") == 500
   expect herd.median_of("Note") is none
 }
+
+table Stroke | text: Str {
+  question   | "?"
+  hyphen     | "-"
+  en_dash    | "–"
+  em_dash    | "—"
+  underline  | "_"
+  dot        | "."
+  ellipsis   | "…"
+  space      | " "
+}
+
+test "no run of dashes, dots and question marks is an answer" (strokes: List<Stroke>) {
+  expect Detail.of(strokes.map(it => it.text).join("")) is :blank | :unsure
+}
+
+test "nothing that's written with a question mark is an answer" (before: Text, after: Text) {
+  expect Detail.of("{before}?{after}") == :unsure
+}
+
+test "a spreadsheet's error, or a way of writing that it isn't known, is no answer" {
+  cell = each("#N/A", "#REF!", "#VALUE!", "#DIV/0!", "#NAME?", "#ERROR!", "NA", "n.a.", "Unk.")
+  expect Detail.of(cell) == :unsure
+}
+
+test "a tick, a brand or a tag is an answer, whatever marks it has" {
+  expect Detail.of(each("*", "✓", "+", "!", "-K", "14-2", "#14", "540#", "N")) is :word(_, _)
+}
