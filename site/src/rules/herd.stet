@@ -18,7 +18,7 @@ pub data Herd {
   animals: List<Animal> = [],
 }
 
-const unsure_marks: List<Text> = ["?", "??", "-", "--", "n/a", "#n/a", "unk", "unknown", "tbd"]
+const placeholders: List<Text> = ["na", "n/a", "#n/a", "unk", "unknown", "tbd"]
 const weight_units: List<Text> = ["lbs", "lb", "kg", "#"]
 
 // Headings, tags and words are compared by their keys, so that "Steer" and " steer" are the same.
@@ -27,8 +27,28 @@ pub fn key_of(text: Str) -> Text { unicode.name_key(text) }
 pub fn Detail.of(cell: Str) -> Detail {
   key = key_of(cell)
   if key.is_empty() { return :blank }
-  if unsure_marks.has(key) { return :unsure }
+  if says_nothing(key) or is_in_doubt(key) { return :unsure }
   :word(key, whole_number(key))
+}
+
+// A tag that's in doubt, such as "14?", is still looked for, so that its calf isn't passed over.
+pub fn tag_key(cell: Str) -> Text? {
+  key = key_of(cell)
+  if says_nothing(key) { none } else { key }
+}
+
+fn says_nothing(key: Str) -> Bool {
+  if placeholders.has(key.replace(".", "")) { return true }
+  for mark in key.chars {
+    if not "?-–—_.… ".contains("{mark}") { return false }
+  }
+
+  true
+}
+
+// That's a guess such as "bred?", or a spreadsheet's error such as "#REF!".
+fn is_in_doubt(key: Str) -> Bool {
+  key.contains("?") or (key.starts_with("#") and key.ends_with("!"))
 }
 
 // Reads "540", "1,250 lb" or "549.5". Limits are whole numbers, so rounding down never moves an

@@ -1,6 +1,6 @@
 // Calves and their mothers.
 import json { Json }
-import ./herd { Animal, Detail, Herd }
+import ./herd { Animal, Herd, tag_key }
 import ./outline { PenId }
 import ./rule { Rule }
 
@@ -100,10 +100,7 @@ pub fn repeated_tags(herd: Herd) -> List<Int> {
   mothers_by_tag(herd).values().filter(wearers => wearers.size > 1).map(wearers => Int(wearers[0]))
 }
 
-fn word_in(animal: Animal, column: Size?) -> Text? {
-  :word(key, _) = Detail.of(animal.cells[try column]) else return none
-  key
-}
+fn word_in(animal: Animal, column: Size?) -> Text? { tag_key(animal.cells[try column]) }
 
 // `ends` has each animal's pen.
 pub fn apart(pairs: [Pair], ends: [PenId]) -> List<Pair> {
@@ -143,6 +140,5 @@ spec fn wears(herd: Herd, at: Int, tag: Str) -> Bool {
 }
 
 spec fn word_at(herd: Herd, row: Int, column: Size?) -> Text? {
-  cell = try (try herd.animals.get(row)).cells.get(try column)
-  if Detail.of(cell) is :word(key, _) { key } else { none }
+  tag_key(try (try herd.animals.get(row)).cells.get(try column))
 }

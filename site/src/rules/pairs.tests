@@ -16,6 +16,10 @@ test "a calf whose mother isn't listed is reported, and one with two candidates 
   expect pairs.motherless == [3, 4]
 }
 
+test "a calf whose mother's tag is in doubt is reported" {
+  expect pairs_of("Tag,Dam\n14,\n1,14?\n2,#REF!\n3,—").motherless == [1, 2]
+}
+
 test "only calves that are surely weaned may leave their mothers" {
   list = "Tag,Dam,Wean\n1,,\n2,1,yes\n3,1,no\n4,1,"
   expect pairs_of(list, :kept(Rule.word("Wean", "no"))).kept.map(pair => pair.calf) == [2, 3]
