@@ -1,5 +1,5 @@
 // Steps and questions that the page tests share.
-import test_tabs { BrowserTab, css }
+import test_tabs { BrowserTab, css, open_tab }
 
 pub fn row(name: Str) -> Text { css("[role=tree] .name", text: name) }
 
@@ -26,3 +26,15 @@ pub fn hold_above(tab: BrowserTab, name: Str, other: Str) {
 pub fn fullness(tab: BrowserTab) -> Text { all(tab, ".pens .fullness") }
 pub fn open_pen(tab: BrowserTab, name: Str) { tab.click(css(".pen-row .pen-name", text: name)) }
 pub fn complaint(tab: BrowserTab) -> Text { all(tab, "dialog [role=alert]") }
+
+pub fn paste_herd(tab: BrowserTab, list: Str) {
+  tab.click("Paste your herd")
+  tab.paste("Herd list", list)
+  tab.click("Use this list")
+}
+
+pub fn open_with_herd(list: Str) -> BrowserTab {
+  tab = open_tab("/")
+  paste_herd(tab, list)
+  tab
+}

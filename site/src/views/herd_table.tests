@@ -1,5 +1,5 @@
 import test_tabs { css, open_tab, wait }
-import ../steps { all, figure, fullness }
+import ../steps { all, figure, fullness, open_with_herd }
 
 with test_tabs
 
@@ -39,4 +39,14 @@ test "a correction keeps the whole herd, even if the list's first heading was bl
   tab.type("Sex", "heifer")
   tab.click("Save")
   expect all(tab, "tbody tr > *") == "601; Leftover pen; steer; 602; Leftover pen; heifer"
+}
+
+test "a cow whose cull mark is corrected to no isn't culled" {
+  tab = open_with_herd("Tag,Cull\n1,yes\n2,yes\n3,")
+  tab.click("Split by Cull")
+  tab.click("Herd")
+  tab.click("2")
+  tab.type("Cull", "no")
+  tab.click("Save")
+  expect all(tab, "tbody b") == "Cull pen; Leftover pen; Not cull pen"
 }
