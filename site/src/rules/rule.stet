@@ -18,6 +18,9 @@ pub data Condition { column: Text, check: Check }
 pub data Rule { conditions: List<Condition> = [] }
 pub Rule is Json
 
+// These fill a cell, but are no mark. A spreadsheet pastes an unticked box as FALSE.
+const refusals: List<Text> = ["no", "n", "false", "0", "none"]
+
 pub type Verdict = yes | no | cannot_tell
 
 fn verdict(fits: Bool) -> Verdict {
@@ -52,9 +55,14 @@ pub fn Condition.judge(self, animal: Animal) -> Verdict {
       :none_of(words) => not words.has(key)
       :under(limit) => number is some(it) and it < limit
       :at_least(limit) => number is some(it) and it >= limit
-      :marked => true
+      :marked => not refusals.has(key)
       :unmarked => false
     }
+  }
+
+  // A cow with "no" under Cull is never taken for one that's marked to go.
+  claim if @check == :marked and animal.details.get(@column) is some(:word(key, _)) {
+    if key == "no" or key == "false" { result == :no }
   }
 
   // No animal is held back whose detail is there.
