@@ -22,6 +22,7 @@ The brief leaves these open, so they're this page's choices.
 - A gate sorts two ways. Branches at one indent are sorted off one bunch from the top down, and each costs a pass for every animal still standing. One that takes all of them, or none, costs nothing.
 - An animal goes with the first branch that it fits. If a branch can't tell, because a detail is missing, the animal stands through that bunch's later sorts and ends in the leftover pen. So does one that no branch fits. A missing detail that no branch needs holds nobody back, and a blank is an answer to "is marked" and "is blank".
 - A detail is missing if its cell is blank, has a question mark anywhere, is only dashes or dots, is a spreadsheet's error such as #REF!, or says NA, N/A, unk, unknown or TBD.
+- No, N, FALSE, 0 and none aren't marks. They aren't blanks either, so such an animal needs a branch that takes it, or it's left over.
 - Several endings may share a pen, and a pair that meets again in one isn't split. A new plan keeps every pair together, and so does a pair rule that can't judge the calf.
 - A calf is paired with every animal that wears the tag that it names. One that names its own tag is taken for a calf with its mother's number, and never for a mother, even if she has since calved.
 - The list's first row is its headings. A list is refused if quotation marks may have run rows together, as ditto marks do. A quoted cell may go on over several lines, as a wrapped note does, if it has no separator in it and its row has a cell for each of two or more headings. Stray marks that happen to make just that shape, which takes a row with cells left off, can't be told from such a note.

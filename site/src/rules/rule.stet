@@ -35,7 +35,8 @@ fn Check.judge(self, detail: Detail) -> Verdict {
     (:none_of(words), :word(key, _)) => verdict(not words.has(key))
     (:under(limit), :word(_, some(number))) => verdict(number < limit)
     (:at_least(limit), :word(_, some(number))) => verdict(number >= limit)
-    (:marked, :word(_, _)) | (:unmarked, :blank) => :yes
+    (:marked, :word(key, _)) => verdict(not refusals.has(key))
+    (:unmarked, :blank) => :yes
     (:marked, :blank) | (:unmarked, :word(_, _)) => :no
     else => :cannot_tell
   }
