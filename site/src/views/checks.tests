@@ -1,5 +1,5 @@
-import test_tabs { css, open_tab }
-import ../steps { all, choose, fullness, hold_above }
+import test_tabs { css, open_tab, role }
+import ../steps { all, choose, fullness, hold_above, open_with_herd }
 
 with test_tabs
 
@@ -39,4 +39,19 @@ test "a repeated tag and a missing mother are pointed out, but not a calf with i
     "No mother in the list for 3.",
     "Listed more than once, and counted each time: 2.",
   ]
+}
+
+test "a calf isn't parted in silence from a mother who wears her own dam's number" {
+  tab = open_with_herd("Tag,Class,Lot,Dam\n14,cow,keep,\n14,cow,sell,14\n601,calf,keep,14")
+  tab.click("Settings")
+  tab.click("Add a condition")
+  tab.type("Words 1", "calf")
+  tab.click(role(:option, "calf"))
+  tab.click("Title")
+  tab.click("Save")
+  expect all(tab, "aside .checks li")
+    .starts_with("1 pair stays together, and none is split.; 3 left")
+  tab.click("Split by Lot")
+  expect all(tab, "aside .checks li")
+    == "1 pair may be split, if an animal that wears its dam's number has calved: 601 from 14."
 }
