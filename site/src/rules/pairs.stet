@@ -12,7 +12,9 @@ pub Pairing is Json
 pub data Pair { calf: Size, mother: Size }
 
 // `motherless` has the calves that should stay with a mother whose tag isn't in the list.
-pub data Pairs { kept: List<Pair> = [], motherless: List<Size> = [] }
+// In a `doubtful` pair, the mother wears her own dam's number, so she may only be the calf's
+// sister.
+pub data Pairs { kept: List<Pair> = [], motherless: List<Size> = [], doubtful: List<Pair> = [] }
 
 // A calf that the rule can't judge is kept, since a needless warning costs less than a missed one.
 fn Pairing.keeps(self, calf: Animal) -> Bool { self is :kept(rule) and rule.judge(calf) != :no }
@@ -36,6 +38,12 @@ pub fn pairs_in(herd: Herd, pairing: Pairing) -> Pairs {
   }
 
   claim every pair in result.kept { pair.calf != pair.mother }
+
+  // No animal that could be a calf's mother is overlooked, and no other is suspected.
+  claim every pair: Pair {
+    (result.kept.has(pair) or result.doubtful.has(pair))
+      == (needs_mother(herd, pairing, pair.calf) and names(herd, pair.calf, pair.mother))
+  }
 
   wearers = mothers_by_tag(herd)
   var pairs = Pairs {}
@@ -128,6 +136,13 @@ spec fn needs_mother(herd: Herd, pairing: Pairing, calf: Int) -> Bool {
     :all_weaned => false
     :kept(rule) => rule.judge(herd.animals[calf]) is :yes | :cannot_tell
   }
+}
+
+// Whether the calf gives the other animal's tag as its mother's.
+spec fn names(herd: Herd, calf: Int, other: Int) -> Bool {
+  calf != other
+    and word_at(herd, calf, herd.mother_column) is some(tag)
+    and word_at(herd, other, herd.tag_column) == tag
 }
 
 spec fn is_mother(herd: Herd, mother: Int, calf: Int) -> Bool {
