@@ -7,7 +7,7 @@ import ./rules/herd_list
 import ./rules/lines { lines_of }
 import ./rules/moves { Move }
 import ./rules/outline { BranchId, PenId }
-import ./rules/pairs { pairs_in, repeated_tags }
+import ./rules/pairs { apart, pairs_in, repeated_tags }
 import ./rules/pens { Outcome }
 import ./rules/plan { Plan, saved_text }
 import ./rules/sample { sample_plan }
@@ -56,6 +56,7 @@ pub live loads = @outcome.loads.values().sorted_by(load => load.id == outline.le
 pub live bonds = pairs_in(@cattle, @pairing)
 pub live repeated = repeated_tags(@cattle)
 pub live partings = warnings.partings(@branches, @cattle, @bonds.kept, @outcome.ends)
+pub live maybe_split = apart(@bonds.doubtful, @outcome.ends)
 pub live leftovers = warnings.leftovers(@branches, @cattle, @outcome.ends)
 
 pub fn pen_name(id: PenId) -> Text { @outcome.loads.get(id)?.pen.name else "Unnamed pen" }

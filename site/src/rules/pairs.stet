@@ -45,7 +45,7 @@ pub fn pairs_in(herd: Herd, pairing: Pairing) -> Pairs {
       == (needs_mother(herd, pairing, pair.calf) and names(herd, pair.calf, pair.mother))
   }
 
-  wearers = mothers_by_tag(herd)
+  wearers = wearers_by_tag(herd, :own)
   var pairs = Pairs {}
   for calf, animal in herd.animals {
     invariant every pair: Pair {
@@ -75,29 +75,67 @@ pub fn pairs_in(herd: Herd, pairing: Pairing) -> Pairs {
     }
   }
 
-  pairs
+  Pairs { ..pairs, doubtful: doubtful_pairs(herd, pairing) }
 }
 
-// Many ranches give a calf its mother's number, so an animal that names its own tag is left out.
-fn mothers_by_tag(herd: Herd) -> Map<Text, List<Size>> {
-  claim every tag: Text {
-    every at: Size {
-      (result.get(tag) else []).count_of(at) == Int(wears(herd, at, tag))
+fn doubtful_pairs(herd: Herd, pairing: Pairing) -> List<Pair> {
+  claim every pair: Pair {
+    result.count_of(pair) == Int(is_doubtful(herd, pairing, pair))
+  }
+
+  borrowers = wearers_by_tag(herd, :borrowed)
+  var pairs = List<Pair>()
+  for calf, animal in herd.animals {
+    invariant every pair: Pair {
+      pairs.count_of(pair) == Int(pair.calf < calf and is_doubtful(herd, pairing, pair))
+    }
+
+    tag = word_in(animal, herd.mother_column) else continue
+    if not pairing.keeps(animal) { continue }
+    others = borrowers.get(tag) else continue
+    spec earlier = pairs
+    for done, mother in others {
+      invariant every pair: Pair {
+        pairs.count_of(pair)
+          == earlier.count_of(pair)
+            + (if pair.calf == calf and pair.mother != calf {
+              others[..done].count_of(pair.mother)
+            } else {
+              0
+            })
+      }
+
+      if mother != calf { pairs.push(Pair { calf, mother }) }
     }
   }
 
-  claim every _, mothers in result { not mothers.is_empty() }
+  pairs
+}
+
+// Many ranches give a calf its mother's number. An animal that names its own tag has borrowed it.
+type Wearing = own | borrowed
+
+fn wearers_by_tag(herd: Herd, wearing: Wearing) -> Map<Text, List<Size>> {
+  claim every tag: Text {
+    every at: Size {
+      (result.get(tag) else []).count_of(at) == Int(wears(herd, at, tag, wearing))
+    }
+  }
+
+  claim every _, animals in result { not animals.is_empty() }
 
   var wearers = Map<Text, List<Size>>()
   for at, animal in herd.animals {
     invariant every worn: Text {
       every cow: Size {
-        (wearers.get(worn) else []).count_of(cow) == Int(cow < at and wears(herd, cow, worn))
+        (wearers.get(worn) else []).count_of(cow)
+          == Int(cow < at and wears(herd, cow, worn, wearing))
       }
     }
 
     tag = word_in(animal, herd.tag_column) else continue
-    if word_in(animal, herd.mother_column) != tag { wearers.get_or_insert(tag, []).push(at) }
+    names_itself = word_in(animal, herd.mother_column) == tag
+    if names_itself == (wearing == :borrowed) { wearers.get_or_insert(tag, []).push(at) }
   }
 
   wearers
@@ -105,7 +143,10 @@ fn mothers_by_tag(herd: Herd) -> Map<Text, List<Size>> {
 
 // Returns the first animal to wear each tag that's listed twice, as when a row is pasted again.
 pub fn repeated_tags(herd: Herd) -> List<Int> {
-  mothers_by_tag(herd).values().filter(wearers => wearers.size > 1).map(wearers => Int(wearers[0]))
+  wearers_by_tag(herd, :own)
+    .values()
+    .filter(wearers => wearers.size > 1)
+    .map(wearers => Int(wearers[0]))
 }
 
 fn word_in(animal: Animal, column: Size?) -> Text? { tag_key(animal.cells[try column]) }
@@ -146,12 +187,19 @@ spec fn names(herd: Herd, calf: Int, other: Int) -> Bool {
 }
 
 spec fn is_mother(herd: Herd, mother: Int, calf: Int) -> Bool {
-  word_at(herd, calf, herd.mother_column) is some(tag) and wears(herd, mother, tag)
+  word_at(herd, calf, herd.mother_column) is some(tag) and wears(herd, mother, tag, :own)
 }
 
-// Whether the tag is the animal's own, and not just borrowed from its mother.
-spec fn wears(herd: Herd, at: Int, tag: Str) -> Bool {
-  word_at(herd, at, herd.tag_column) == tag and word_at(herd, at, herd.mother_column) != tag
+spec fn is_doubtful(herd: Herd, pairing: Pairing, pair: Pair) -> Bool {
+  needs_mother(herd, pairing, pair.calf)
+    and names(herd, pair.calf, pair.mother)
+    and not is_mother(herd, pair.mother, pair.calf)
+}
+
+// Whether the animal wears the tag, either as its own or as one borrowed from its mother.
+spec fn wears(herd: Herd, at: Int, tag: Str, wearing: Wearing) -> Bool {
+  word_at(herd, at, herd.tag_column) == tag
+    and (word_at(herd, at, herd.mother_column) == tag) == (wearing == :borrowed)
 }
 
 spec fn word_at(herd: Herd, row: Int, column: Size?) -> Text? {

@@ -53,6 +53,8 @@ test "a pasted list's pairs are those that its tags say" (rows: List<(Tag, Tag)>
     for mother, (tag, granddam) in rows {
       if tag.number == dam.number and granddam.number != dam.number {
         expected.kept.push(Pair { calf, mother })
+      } else if tag.number == dam.number and mother != calf {
+        expected.doubtful.push(Pair { calf, mother })
       }
     }
 

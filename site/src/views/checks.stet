@@ -12,7 +12,11 @@ pub view Checks(most_tags: Size) {
       <li><span class="flag">"{load.pen.name} is overfull"</span> " by {load.over_by()} head."</li>
     }
     for i, parting in day.partings key i { <PartingItem parting={parting} most_tags={most_tags}/> }
-    if day.partings.is_empty() { <li class="muted">{all_together()}</li> }
+    if not day.maybe_split.is_empty() {
+      <DoubtItem pairs={day.maybe_split} most_tags={most_tags}/>
+    } else if day.partings.is_empty() {
+      <li class="muted">{all_together()}</li>
+    }
     if not day.bonds.motherless.is_empty() {
       tags = day.cattle.tags_of(day.bonds.motherless.map(it => Int(it)))
       <li><b>"No mother in the list"</b> " for {listed(tags, most_tags)}."</li>
@@ -41,6 +45,14 @@ view PartingItem(parting: Parting, most_tags: Size) {
     <span class="flag">"{parting.pairs.size.with_noun("pair is", "pairs are")} split"</span>
     ", calf with {bunch_name(parting.calves)} and mother with {bunch_name(parting.mothers)}: "
     "{listed(parting.pairs.map(it => pair_text(it)), most_tags)}."
+  </li>
+}
+
+view DoubtItem(pairs: [Pair], most_tags: Size) {
+  <li>
+    <span class="flag">"{pairs.size.with_noun("pair", "pairs")} may be split"</span>
+    ", if an animal that wears its dam's number has calved: "
+    "{listed(pairs.map(it => pair_text(it)), most_tags)}."
   </li>
 }
 
