@@ -55,3 +55,9 @@ test "a calf isn't parted in silence from a mother who wears her own dam's numbe
   expect all(tab, "aside .checks li")
     == "1 pair may be split, if an animal that wears its dam's number has calved: 601 from 14."
 }
+
+test "calves whose mothers aren't found aren't said to need none" {
+  tab = open_with_herd("Tag,Dam\n014,\n601,14")
+  expect tab.texts(css("aside .checks li"))[..2]
+    == ["No pair could be checked.", "No mother in the list for 601."]
+}
