@@ -61,3 +61,9 @@ test "calves whose mothers aren't found aren't said to need none" {
   expect tab.texts(css("aside .checks li"))[..2]
     == ["No pair could be checked.", "No mother in the list for 601."]
 }
+
+test "no pairs are said to be meant only if no calf names a mother" {
+  (first, second) = (each("", "1", "77"), each("", "77"))
+  tab = open_with_herd("Tag,Dam\n1,\n2,{first}\n3,{second}")
+  expect tab.is_visible("No pairs are meant to stay together.") == (first == "" and second == "")
+}
