@@ -36,7 +36,11 @@ fn all_together() -> Text {
     return "Pairs aren't checked, since the list has no Dam or Mother column."
   }
 
-  if day.bonds.kept.is_empty() { return "No pairs are meant to stay together." }
+  if day.bonds.kept.is_empty() {
+    if day.bonds.motherless.is_empty() { return "No pairs are meant to stay together." }
+    return "No pair could be checked."
+  }
+
   "{day.bonds.kept.size.with_noun("pair stays", "pairs stay")} together, and none is split."
 }
 
