@@ -175,3 +175,12 @@ test "whatever is typed in a correction, the list is still read, with every anim
     }
   }
 }
+
+test "calves aren't listed by their mothers' tags" {
+  expect read("Dam,Calf,Sex\n14,601,steer").animals[0].tag == "601"
+}
+
+test "an ear tag's number isn't passed over for a row's, and Mother ID ties the pairs" {
+  herd = read("ID,Ear Tag No,Mother ID\n1,601,14")
+  expect (herd.tag_column, herd.mother_column) == (1, some(2))
+}
