@@ -45,6 +45,9 @@ fn herd_of(lines: [Line]) -> Herd fails ListError {
     }
   }
 
+  // No animal goes by the cell that names its mother.
+  claim if succeeds { result.mother_column != result.tag_column }
+
   if lines.size < 2 { fail ListError.empty }
 
   columns = name_columns(lines[0].cells)

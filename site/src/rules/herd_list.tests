@@ -184,3 +184,15 @@ test "an ear tag's number isn't passed over for a row's, and Mother ID ties the 
   herd = read("ID,Ear Tag No,Mother ID\n1,601,14")
   expect (herd.tag_column, herd.mother_column) == (1, some(2))
 }
+
+test "the tags and the mothers are found, however their headings end" {
+  ending = each("", " #", " No.", " Num", " Number", " ID")
+  tag = each("Tag", "Ear tag", "Animal tag")
+  mother = each("Dam", "Mother", "Dam tag", "Dam's tag", "Mother's ear tag")
+  herd = read("{mother}{ending},ID,{tag}{ending}\n14,1,601")
+  expect (herd.tag_column, herd.mother_column) == (2, some(0))
+}
+
+test "a column of mothers' tags is preferred to one of their names" {
+  expect read("Tag,Dam,Dam tag\n601,Blackcap,14").mother_column == 2
+}
