@@ -17,13 +17,17 @@ pub fn ListError.message(self) -> Text {
 }
 
 // The likeliest headings come first.
-const tag_headings: List<Text> = [
-  "tag", "eartag", "tagno", "tagnumber", "tagid", "visualid", "vid", "animalid", "id",
-]
+const tag_headings =
+  numbered(["tag", "eartag", "animaltag"]) + ["visualid", "vid", "animalid", "id"]
 
-const mother_headings: List<Text> = [
-  "dam", "damtag", "damid", "damno", "mother", "mothertag", "motherstag", "mom", "mama",
-]
+const mother_words: List<Text> = ["dam", "dams", "mother", "mothers", "mom", "mama"]
+
+const mother_headings =
+  numbered(mother_words.flat_map(word => ["{word}tag", "{word}eartag"])) + numbered(mother_words)
+
+fn numbered(headings: [Text]) -> List<Text> {
+  ["", "no", "num", "number", "id"].flat_map(ending => headings.map(it => "{it}{ending}"))
+}
 
 // Every line that says anything becomes an animal, or else the whole list is refused.
 pub fn read(text: Str) -> Herd fails ListError { herd_of(read_lines(text)) }
@@ -51,13 +55,14 @@ fn herd_of(lines: [Line]) -> Herd fails ListError {
   if lines.size < 2 { fail ListError.empty }
 
   columns = name_columns(lines[0].cells)
-  tag_column = find_column(columns, tag_headings)
-  if tag_column is none and looks_like_tag(columns[0]) { fail ListError.no_headings }
+  (tags, mothers) = (find_column(columns, tag_headings), find_column(columns, mother_headings))
+  if tags is none and looks_like_tag(columns[0]) { fail ListError.no_headings }
 
+  tag_column: Size = tags else if mothers == 0 and columns.size > 1 { 1 } else { 0 }
   var herd = Herd {
     columns,
-    tag_column: tag_column else 0,
-    mother_column: find_column(columns, mother_headings),
+    tag_column,
+    mother_column: if mothers == tag_column { none } else { mothers },
   }
 
   keys = columns.map(column => key_of(column))
