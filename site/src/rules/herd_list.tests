@@ -196,3 +196,12 @@ test "the tags and the mothers are found, however their headings end" {
 test "a column of mothers' tags is preferred to one of their names" {
   expect read("Tag,Dam,Dam tag\n601,Blackcap,14").mother_column == 2
 }
+
+test "a list with no headings doesn't lose its first animal, if the tags come second" {
+  expect read("steer,601\nheifer,602") fails ListError.no_headings
+}
+
+test "headings under a title, or over a second sheet, aren't counted as an animal" {
+  expect read("Fall herd\t\nTag\tSex\n1\tsteer") fails _
+  expect read("Tag,Cull\n14,x\n\nTag,Dam\n601,14") fails _
+}
