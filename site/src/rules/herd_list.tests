@@ -205,3 +205,30 @@ test "headings under a title, or over a second sheet, aren't counted as an anima
   expect read("Fall herd\t\nTag\tSex\n1\tsteer") fails _
   expect read("Tag,Cull\n14,x\n\nTag,Dam\n601,14") fails _
 }
+
+type Layout = plain | headless | titled | two_sheets
+
+test "whichever column is first, a sheet is read with its true head count or refused" {
+  sheet: List<List<Text>> = [
+    [each("Tag", "Ear tag #"), "Sex", "Note"],
+    [each("601", "B12"), "steer", each("", "lame")],
+    ["602", "heifer", "tag"],
+  ]
+
+  first = each(0..3)
+  rows = sheet.map(row => (row[first..] + row[..first]).join("\t"))
+  layout = each(Layout.plain, :headless, :titled, :two_sheets)
+  pasted: List<Text> = match layout {
+    :plain => rows
+    :headless => rows[1..]
+    :titled => ["Fall herd\t\t"] + rows
+    :two_sheets => [rows[0], rows[1], "", rows[0], rows[2]]
+  }
+
+  herd = read(pasted.join("\n")) catch _ {
+    expect layout != :plain
+    return
+  }
+
+  expect herd.animals.size == 2
+}
