@@ -25,7 +25,8 @@ The brief leaves these open, so they're this page's choices.
 - No, N, FALSE, 0 and none aren't marks. They aren't blanks either, so such an animal needs a branch that takes it, or it's left over.
 - Several endings may share a pen, and a pair that meets again in one isn't split. A new plan keeps every pair together, and so does a pair rule that can't judge the calf.
 - A calf is paired with every animal that wears the tag that it names as its own. One that names its own tag has its mother's number, and may be the calf's sister or its mother. So those two aren't counted as a pair, but there's a warning if they end up apart.
-- The list's first row is its headings. A list is refused if quotation marks may have run rows together, as ditto marks do. A quoted cell may go on over several lines, as a wrapped note does, if it has no separator in it and its row has a cell for each of two or more headings. Stray marks that happen to make just that shape, which takes a row with cells left off, can't be told from such a note.
+- The list's first row is its headings. A list is refused if that row has no heading for tags and looks like an animal, or if a later row has a heading such as Tag for its tag. With no heading for tags, the first column that isn't the mothers' is used.
+- A list is refused if quotation marks may have run rows together, as ditto marks do. A quoted cell may go on over several lines, as a wrapped note does, if it has no separator in it and its row has a cell for each of two or more headings. Stray marks that happen to make just that shape, which takes a row with cells left off, can't be told from such a note.
 - The time at the gate is just the passes times a pace, which starts at a guess of 15 seconds.
 
 ## The rules that it keeps

@@ -3,13 +3,19 @@ import csv
 import unicode
 import ./herd { Animal, Detail, Herd, key_of }
 
-pub type ListError = empty | no_headings | bad_quotes(line: Int) | too_many_cells(line: Int)
+pub type ListError =
+  | empty
+  | no_headings
+  | more_headings(line: Int)
+  | bad_quotes(line: Int)
+  | too_many_cells(line: Int)
 
 pub fn ListError.message(self) -> Text {
   match self {
     :empty => "The list needs a line of headings, and then a line for each animal."
     :no_headings =>
-      "The first line looks like an animal. Put headings above it, such as Tag, Class, Sex."
+      "The first line looks like an animal. Begin with headings, and call the column of tags Tag."
+    :more_headings(line) => "Line {line} looks like headings, which go on the first line only."
     :bad_quotes(line) => "Line {line} can't be read. Look for a stray quotation mark."
     :too_many_cells(line) =>
       "Line {line} has more cells than there are headings. Look for a stray comma."
@@ -56,9 +62,16 @@ fn herd_of(lines: [Line]) -> Herd fails ListError {
 
   columns = name_columns(lines[0].cells)
   (tags, mothers) = (find_column(columns, tag_headings), find_column(columns, mother_headings))
-  if tags is none and looks_like_tag(columns[0]) { fail ListError.no_headings }
+  if tags is none
+      and (looks_like_tag(columns[0]) or (mothers is none and columns.any(is_bare_tag))) {
+    fail ListError.no_headings
+  }
 
   tag_column: Size = tags else if mothers == 0 and columns.size > 1 { 1 } else { 0 }
+  if lines[1..].first_where(line => is_heading_line(line, lines[0], tags)) is some(line) {
+    fail ListError.more_headings(line.number)
+  }
+
   var herd = Herd {
     columns,
     tag_column,
@@ -147,7 +160,20 @@ fn stand_in_heading(at: Size) -> Text { "Column {at + 1}" }
 
 // A list that has been written back has a stand-in, with its digit, where a heading was blank.
 fn looks_like_tag(first_heading: Str) -> Bool {
-  first_heading != stand_in_heading(0) and first_heading.bytes.any(byte => byte.is_digit())
+  first_heading != stand_in_heading(0) and has_digit(first_heading)
+}
+
+// That's "601" or "B12", but not a heading such as "205 day weight".
+fn is_bare_tag(cell: Str) -> Bool { has_digit(cell) and not cell.has(' ') }
+
+fn has_digit(cell: Str) -> Bool { cell.bytes.any(byte => byte.is_digit()) }
+
+// A second sheet's headings have "Tag" where a tag should be. If the `top` line has no heading for
+// tags, it may be a title, and then "Tag" is under that or under one of the blanks beside it.
+fn is_heading_line(line: Line, top: Line, tag_column: Size?) -> Bool {
+  at = find_column(line.cells, tag_headings) else return false
+  if has_digit(line.cells[at]) { return false }
+  if tag_column is none { at == 0 or (top.cells.get(at) else "") == "" } else { at == tag_column }
 }
 
 // Only letters are compared, so that "Ear tag #" is found.

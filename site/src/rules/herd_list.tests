@@ -232,3 +232,8 @@ test "whichever column is first, a sheet is read with its true head count or ref
 
   expect herd.animals.size == 2
 }
+
+test "tags that begin with ID, and headings with digits, aren't mistaken for each other" {
+  list = each("Tag,Sex\nID-42,steer", "Calf,205 day weight,State\n1,540,ID", "Cow,2026,Dam\n1,x,")
+  expect read(list).animals.size == 1
+}

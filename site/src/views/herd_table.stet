@@ -71,6 +71,14 @@ view AnimalDialog(position: Int, animal: Animal, on.close) {
   var cells = copy animal.cells
   live stops = route_of(day.branches, animal).path.map(id => day.branch_name(id))
 
+  // A row that the reader refuses would take the whole herd with it.
+  live problem: Str? = if herd_list.problem_with(herd_list.write(day.cattle.columns, [@cells]))
+      is none {
+    none
+  } else {
+    "That reads as a line of headings, and not as an animal."
+  }
+
   fn save() {
     var rows = day.cattle.animals.map(it => copy it.cells)
     rows[position] = @cells
@@ -80,7 +88,7 @@ view AnimalDialog(position: Int, animal: Animal, on.close) {
     }
   }
 
-  <FormDialog title="Tag {animal.tag}" problem={none} on.save={save()} on.close={on.close()}>
+  <FormDialog title="Tag {animal.tag}" problem={@problem} on.save={save()} on.close={on.close()}>
     <p class="route muted">
       {(["Whole herd"] + @stops + [day.pen_name(route.pen_for(day.branches, animal))]).join(" → ")}
     </p>

@@ -1,5 +1,5 @@
 import test_tabs { css, open_tab, wait }
-import ../steps { all, figure, fullness, open_with_herd }
+import ../steps { all, complaint, figure, fullness, open_with_herd }
 
 with test_tabs
 
@@ -49,4 +49,15 @@ test "a cow whose cull mark is corrected to no isn't culled" {
   tab.type("Cull", "no")
   tab.click("Save")
   expect all(tab, "tbody b") == "Cull pen; Leftover pen; Not cull pen"
+}
+
+test "a correction that would get the list refused isn't saved" {
+  tab = open_with_herd("Tag,Sex\n601,steer")
+  tab.click("Herd")
+  tab.click("601")
+  tab.type(css(".cells label:first-child input"), "tag")
+  tab.click("Save")
+  expect complaint(tab) == "That reads as a line of headings, and not as an animal."
+  tab.click("Cancel")
+  expect all(tab, "tbody button") == "601"
 }
