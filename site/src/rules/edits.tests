@@ -57,3 +57,11 @@ test "rewriting a branch changes just that one, and only a pen removes what's un
     ending(4, "Class", "calf", 8),
   ]
 }
+
+test "a pen that she has renamed outlasts its branch, even if she only added to the name" {
+  var day = empty_plan()
+  split_by(edit day, none, "Class")
+  day.pens[3] = Pen { name: "Bull pen by the creek" }
+  remove_branch(edit day, 3)
+  expect pen_names(day) == "Calf pen, Cow pen, Bull pen by the creek"
+}
