@@ -65,3 +65,16 @@ test "a pen that she has renamed outlasts its branch, even if she only added to 
   remove_branch(edit day, 3)
   expect pen_names(day) == "Calf pen, Cow pen, Bull pen by the creek"
 }
+
+test "removing or splitting a branch drops its pen only if she has left that as it was made" {
+  var day = empty_plan()
+  if each(false, true) { _ = day.add_pen(Pen { name: "Calf pen" }) }
+  split_by(edit day, none, "Class")
+  id = outline.pens_used(day.outline.branches)[0]
+  made = copy (day.pens.get(id) else panic("the calves have no pen"))
+  hers = Pen { name: made.name + each("", "s", " B", " 2 north", " #2"), room: each(none, some(9)) }
+  day.pens[id] = copy hers
+
+  if each(false, true) { remove_branch(edit day, 1) } else { split_by(edit day, 1, "Sex") }
+  expect day.pens.values().has(hers) == (hers != made)
+}
