@@ -57,9 +57,14 @@ fn add_pen_for(edit day: Plan, branch_name: Str) -> PenId {
 
 // A pen that was only made for a branch goes with it, unless it has been renamed or given a size.
 fn drop_pen_for(edit day: Plan, branch: Branch) {
-  :pen(id) = branch.next else return
-  pen = day.pens.get(id) else return
-  if pen.room is none and pen.name.starts_with("{branch.name} pen") { day.remove_pen(id) }
+  if pen_made_for(day, branch) is some(id) { day.remove_pen(id) }
+}
+
+fn pen_made_for(day: Plan, branch: Branch) -> PenId? {
+  :pen(id) = branch.next else return none
+  pen = try day.pens.get(id)
+  number = (try pen.name.strip_prefix("{branch.name} pen")).trim()
+  if pen.room is none and number.bytes.all(byte => byte.is_digit()) { id } else { none }
 }
 
 pub fn move_branch(edit day: Plan, move: Move) {
