@@ -1,5 +1,5 @@
 import test_tabs { css, open_tab, role }
-import ../steps { all, choose, complaint, figure, fullness, names, news, row }
+import ../steps { all, choose, complaint, figure, fullness, names, news, open_with_herd, row }
 
 with test_tabs
 
@@ -72,4 +72,15 @@ test "a branch that's added inside another comes last there, and doesn't take th
   expect all(tab, ".preview").starts_with("It takes 0 of the 2 head")
   tab.click("Save")
   expect names(tab)[5..8] == ["Bred cows", "The rest", "Left over"]
+}
+
+test "the crew isn't given the old limit after a split's limit is changed" {
+  tab = open_with_herd("Tag,Weight\n1,400\n2,500\n3,600")
+  tab.click("Split by Weight")
+  choose(tab, "Weight 500 and up", "Edit")
+  tab.type("Number 1", "550")
+  tab.click("Save")
+  tab.click("Crew sheet")
+  expect all(tab, "main ol > li:first-child :is(b, .into)")
+    == "Weight 550 and up; → Weight 550 and up pen"
 }
