@@ -84,3 +84,24 @@ test "the crew isn't given the old limit after a split's limit is changed" {
   expect all(tab, "main ol > li:first-child :is(b, .into)")
     == "Weight 550 and up; → Weight 550 and up pen"
 }
+
+test "a name that the page gave follows any change to the rule, and one that she gave stays" {
+  (typed, kind) = (each("", "Heavies"), each("is under", "is marked", "is blank"))
+  tab = open_with_herd("Tag,Weight\n1,400\n2,500\n3,600")
+
+  // The first branch is edited into the rule that the second is written with.
+  for is_edited in [true, false] {
+    tab.click("Add a branch")
+    tab.type("Name", typed)
+    if is_edited {
+      tab.click("Save")
+      choose(tab, names(tab)[0], "Edit")
+    }
+
+    tab.type("Test 1", kind)
+    tab.click("Save")
+  }
+
+  name = names(tab)[1]
+  expect names(tab)[0] == name and all(tab, ".pen-name") == "{name} pen; {name} pen 2; Leftover pen"
+}
