@@ -28,8 +28,14 @@ pub fn write_branch(
   id = if target is :existing(own) { own } else { outline.unused_id(day.outline.branches) }
   pen: PenId? = match onward {
     :to_pen(chosen) => chosen
-    :to_new_pen => add_pen_for(edit day, name)
+    :to_new_pen => day.add_pen(Pen { name: free_pen_name(day, name) })
     :sort_again => none
+  }
+
+  if outline.find(day.outline.branches, id) is some(was)
+      and pen is some(kept)
+      and was.next == :pen(kept) {
+    rename_pen_for(edit day, was, name)
   }
 
   var branches = copy day.outline.branches
@@ -45,14 +51,24 @@ pub fn write_branch(
   id
 }
 
-fn add_pen_for(edit day: Plan, branch_name: Str) -> PenId {
+fn free_pen_name(day: Plan, branch_name: Str) -> Text {
   var name = "{branch_name} pen", number = 1
   while day.pen_named(name) is not none {
     number += 1
     name = "{branch_name} pen {number}"
   }
 
-  day.add_pen(Pen { name })
+  name
+}
+
+// A pen that was named after a rule, such as "Weight under 500 pen", mustn't go on giving an old
+// one.
+fn rename_pen_for(edit day: Plan, was: Branch, new_name: Str) {
+  if new_name == was.name or not given_name(was).is_empty() { return }
+  id = pen_made_for(day, was) else return
+  if outline.pens_used(day.outline.branches).count(it => it == id) == 1 {
+    day.pens[id] = Pen { name: free_pen_name(day, new_name) }
+  }
 }
 
 // A pen that was only made for a branch goes with it, unless it has been renamed or given a size.
@@ -133,6 +149,11 @@ pub fn split(edit day: Plan, within: BranchId?, ways: [Way]) {
   for way in ways {
     _ = write_branch(edit day, :added(Place { parent: within }), way.name, way.rule, :to_new_pen)
   }
+}
+
+// This is empty if the name is just the one that its rule suggests, which then follows the rule.
+pub fn given_name(branch: Branch) -> Text {
+  if branch.name == name_for(branch.rule) { "" } else { branch.name }
 }
 
 // Names a branch that hasn't been given a name.

@@ -78,3 +78,15 @@ test "removing or splitting a branch drops its pen only if she has left that as 
   if each(false, true) { remove_branch(edit day, 1) } else { split_by(edit day, 1, "Sex") }
   expect day.pens.values().has(hers) == (hers != made)
 }
+
+test "a pen isn't renamed with its branch if it has been given a size, or is shared" {
+  var day = empty_plan()
+  split_by(edit day, none, "Class")
+  day.pens[1] = Pen { name: "Calf pen", room: 9 }
+  _ = write_branch(edit day, :added(Place {}), "Strays", Rule {}, :to_pen(2))
+  for id in 1..=3 {
+    _ = write_branch(edit day, :existing(id), "Stag", Rule {}, :to_pen(id))
+  }
+
+  expect pen_names(day) == "Calf pen, Cow pen, Stag pen"
+}

@@ -1,7 +1,7 @@
 // The dialog that writes one branch.
 import ../day
 import ../rules/draft { Clause, clauses_of, rule_of, unfinished_rule }
-import ../rules/edits { Onward, Target, name_for, write_branch }
+import ../rules/edits { Onward, Target, given_name, name_for, write_branch }
 import ../rules/flow { flow_of }
 import ../rules/lines { lines_of }
 import ../rules/outline { Branch, BranchId }
@@ -33,7 +33,7 @@ fn branch_at(target: Target) -> Branch? {
 }
 
 pub view BranchDialog(target: Target, on.save: BranchId, on.close) {
-  var name: Text = branch_at(target)?.name else ""
+  var name: Text = branch_at(target).map(given_name) else ""
   var clauses: List<Clause> = branch_at(target).map(it => clauses_of(it.rule)) else [new_clause()]
   var choice: Text = branch_at(target).map(choice_for) else new_pen
 
