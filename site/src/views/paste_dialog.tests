@@ -1,6 +1,6 @@
 import test_tabs { css, open_tab }
 import ../rules/fixtures { small_list }
-import ../steps { all, choose, complaint, figure, fullness, names }
+import ../steps { all, choose, complaint, figure, fullness, names, open_pen, paste_herd }
 
 with test_tabs
 
@@ -45,4 +45,13 @@ test "an outline that's kept flags the columns that the new list lacks" {
   expect all(tab, "[role=tree] .flag") == "the list has no weight; the list has no weight"
   expect all(tab, "aside .checks li")
     == "Pairs aren't checked, since the list has no Dam or Mother column.; 1 left over from Heifers, missing weight: 1."
+}
+
+test "a pen that she sets up before pasting her herd isn't thrown out with the sample" {
+  tab = open_tab("/")
+  open_pen(tab, "Loadout")
+  tab.type("Name", "Scale pen")
+  tab.click("Save")
+  paste_herd(tab, small_list)
+  expect tab.texts(css(".pen-name")).has("Scale pen")
 }
