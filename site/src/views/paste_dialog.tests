@@ -55,3 +55,25 @@ test "a pen that she sets up before pasting her herd isn't thrown out with the s
   paste_herd(tab, small_list)
   expect tab.texts(css(".pen-name")).has("Scale pen")
 }
+
+type Work = move | pen | branch | setting
+
+test "a paste keeps the plan after any kind of writing, but not after only trying a move" {
+  set_time_limit(3m)
+  tab = open_tab("/")
+  work = each(Work.move, :pen, :branch, :setting)
+  match work {
+    :move => choose(tab, "Bulls", "Move down")
+    :pen => tab.click("Add a pen")
+    :branch => choose(tab, "Old cows", "Edit")
+    :setting => tab.click("Settings")
+  }
+
+  if work != :move {
+    tab.type(if work == :setting { "Title" } else { "Name" }, "Mine")
+    tab.click("Save")
+  }
+
+  tab.click("Paste your herd")
+  expect tab.is_checked("Keep the present outline and pens") == (work != :move)
+}
