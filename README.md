@@ -12,7 +12,7 @@ A page for planning a day of sorting cattle. Paste a herd list, arrange the gate
 - **Move a branch** by dragging it, with Alt+Shift and an arrow, or from its ⋯ menu. A sentence above the outline says what that cost, and how many animals changed pens. Ctrl+Z undoes any change until the page is reloaded.
 - **Edit a branch** with a double click or its pencil. Its menu adds and removes branches, and splits an ending by a column. Click a pen to name it or say how many it holds. A branch that hasn't been named goes by its rule. A pen that the page made for it follows that name, and is removed with the branch, until it's renamed, given a size or shared.
 - **Show me** takes the shortest order that the page has found for the same pens. It may drop a branch that it has emptied.
-- **Paste your herd** takes rows from a spreadsheet, under any headings. A column headed Dam or Mother ties the pairs, and Settings says which of them stay together. The Herd tab looks animals up and corrects them.
+- **Paste your herd** takes rows from a spreadsheet, under any headings. A column headed Dam or Mother ties the pairs, and Settings says which of them stay together. The outline, pens and settings are kept unless you untick that, or they're only the sample's. The Herd tab looks animals up and corrects them.
 - **Print** gives the crew the warnings, the sorts in order, and the tags for each pen.
 
 ## How it counts

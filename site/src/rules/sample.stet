@@ -1,5 +1,5 @@
 // A made-up ranch. Its plan is in the order that first came to mind, so there's something to mend.
-import ./outline { Branch, Next, Outline, PenId, leftover_pen }
+import ./outline { Branch, Next, Outline, PenId, flatten, leftover_pen }
 import ./pens { Pen }
 import ./plan { Plan }
 import ./rule { Rule }
@@ -30,6 +30,18 @@ pub fn sample_plan() -> Plan {
     pens,
     pairing: :kept(Rule.of("Late", :marked)),
   }
+}
+
+// Trying other orders, or removing a line, writes nothing that would be missed.
+pub fn has_own_work(day: Plan) -> Bool {
+  sample = sample_plan()
+  lines = flatten(sample.outline.branches).map(without_below)
+  Plan { ..day, outline: sample.outline } != sample
+    or flatten(day.outline.branches).any(it => not lines.has(without_below(it)))
+}
+
+fn without_below(line: Branch) -> Branch {
+  if line.next is :sorts(_) { Branch { ..line, next: :sorts([]) } } else { line }
 }
 
 fn bulls() -> Branch { branch(1, "Bulls", Rule.word("Class", "bull"), into(:bulls)) }

@@ -3,7 +3,7 @@ import ../day
 import ../rules/herd { Herd }
 import ../rules/herd_list
 import ../rules/plan { Plan }
-import ../rules/sample { sample_plan }
+import ../rules/sample { has_own_work }
 import ./form { FormDialog }
 
 type Reading = understood(Herd) | refused(Text)
@@ -16,7 +16,7 @@ pub view PasteDialog(on.save, on.close) {
   var text = ""
 
   // The sample's outline is seldom wanted for a real herd, but her own usually is.
-  var keeps_outline = day.plan.herd_list != sample_plan().herd_list
+  var keeps_outline = has_own_work(day.plan)
 
   live reading = reading_of(@text)
   live problem: Text? = if @reading is :refused(why) { why } else { none }
