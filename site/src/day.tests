@@ -1,6 +1,6 @@
 import test_tabs { open_tab }
 import ./rules/edits { split, splits_of }
-import ./steps { all, figure, row }
+import ./steps { all, complaint, figure, open_with_herd, row }
 
 with test_tabs
 
@@ -53,4 +53,17 @@ test "a saved list that's now refused isn't passed off as an empty herd, and can
   tab.type("Herd list", dittoed.replace("\"", "steer"))
   tab.click("Use this list")
   expect all(tab, ".whole .head") == "3" and all(tab, "main > [role=alert]") == ""
+}
+
+test "a list that's left open for editing doesn't wipe out another tab's correction" {
+  (first, second) = (open_with_herd("Tag,Preg\n14,open"), open_tab("/"))
+  first.click("Paste your herd")
+  first.click("Edit the present list")
+  second.click("Herd")
+  second.click("14")
+  second.type("Preg", "bred")
+  second.click("Save")
+  first.click("Use this list")
+  expect all(second, "tbody tr > :last-child") == "bred"
+  expect complaint(first).contains("another tab")
 }
