@@ -1,6 +1,6 @@
-import test_tabs { open_tab }
+import test_tabs { BrowserTab, css, open_tab }
 import ./rules/edits { split, splits_of }
-import ./steps { all, complaint, figure, open_with_herd, row }
+import ./steps { all, choose, complaint, figure, open_pen, open_with_herd, row }
 
 with test_tabs
 
@@ -66,4 +66,36 @@ test "a list that's left open for editing doesn't wipe out another tab's correct
   first.click("Use this list")
   expect all(second, "tbody tr > :last-child") == "bred"
   expect complaint(first).contains("another tab")
+}
+
+type Form = list | settings | pen | branch
+
+fn fill_in(tab: BrowserTab, form: Form, word: Str) {
+  match form {
+    :list => tab.click("Paste your herd")
+    :settings => tab.click("Settings")
+    :pen => open_pen(tab, "Loadout")
+    :branch => choose(tab, "Bulls", "Edit")
+  }
+
+  match form {
+    :list => tab.type("Herd list", "Tag\n{word}")
+    :settings => tab.type("Title", word)
+    :pen | :branch => tab.type("Name", word)
+  }
+}
+
+test "no form saves over another tab's newer work until she has been told" {
+  set_time_limit(3m)
+  form = each(Form.list, :settings, :pen, :branch)
+  (first, second) = (open_tab("/"), open_tab("/"))
+  save = css("dialog .primary")
+  fill_in(first, form, "Older")
+  fill_in(second, form, "Newer")
+  second.click(save)
+
+  for kept in ["Newer", "Older"] {
+    first.click(save)
+    expect first.stored(:local, "sorting-day") is some(text) and text.contains(kept)
+  }
 }
