@@ -61,7 +61,7 @@ test "a branch that another tab removes isn't brought back by an open dialog" {
   choose(first, "Bulls", "Edit")
   choose(second, "Bulls", "Remove")
   expect all(first, ".preview").contains("removed in another tab")
-  first.click("Save")
+  for _ in 0..2 { first.click("Save") }
   expect not names(first).has("Bulls")
 }
 
