@@ -61,7 +61,8 @@ pub fn Condition.judge(self, animal: Animal) -> Verdict {
     }
   }
 
-  // A cow with "no" under Cull is never taken for one that's marked to go.
+  // A cow with nothing or "no" under Cull is never taken for one that's marked to go.
+  claim if animal.details.get(@column) is some(:blank) { (result == :yes) == (@check == :unmarked) }
   claim if @check == :marked and animal.details.get(@column) is some(:word(key, _)) {
     if key == "no" or key == "false" { result == :no }
   }
