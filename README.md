@@ -6,6 +6,19 @@ A page for planning a day of sorting cattle. Paste a herd list, arrange the gate
     stet test           # runs the tests
     stet prove          # proves the claims
 
+## Questions for the owner
+
+The brief doesn't settle these. Each has been tried, and the first four can put an animal in the wrong pen, or leave one out, with no warning. Please answer those before a release.
+
+1. **Should Show me keep each branch inside its own bunch?** It keeps the pens of the herd as it's listed now, and may lift a rule out of its bunch to do so. On the sample, "Sale heifers" then takes anything under 530, so calf 647, corrected afterward to a 500 lb bull, goes with them. Reordering only within each bunch would save fewer passes.
+2. **Should a calf with no mother given be reported?** One with a blank or "?" under Dam is in no pair, and the page still says "none is split". Most cows have a blank there too, so she'd have to say which animals are calves.
+3. **Should doubtful numbers be held back?** "300 kg" is under 500 in a column of pounds, and "1.250" is 1. In a typed list, an unquoted 1,250 becomes two cells if the row has a blank to spare. Holding these back, or refusing uneven rows, would also stop some good lists.
+4. **Should wrapped notes be refused?** Stray quotation marks around rows that have only a tag look just like one, and those animals are lost. Meanwhile a true wrapped note with the separator in it is refused.
+5. **How should the crew tell a cow from a calf with her number?** The sheet prints "14" under both pens. Nor is such a calf's row flagged if it's pasted twice, since it may be a twin.
+6. **Should "no" count as blank?** Today it fits neither "is marked" nor "is blank". And words such as "not checked" are answers, so they fit "isn't bred".
+7. **Should an odd row be refused?** A "Total" row is counted as an animal. So is a line typed with commas into a list that has tabs, as any list does after a correction, and the whole line is its tag.
+8. **Does the plan need a copy outside the browser?** There's no export, and a browser that's killed can lose its last minute. Escape also drops what's in a dialog without asking.
+
 ## Using it
 
 - It opens on a sample ranch with an overfull pen, two split pairs and a wasteful order. One move mends the first two.
@@ -13,6 +26,7 @@ A page for planning a day of sorting cattle. Paste a herd list, arrange the gate
 - **Edit a branch** with a double click or its pencil. Its menu adds and removes branches, and splits an ending by a column. Click a pen to name it or say how many it holds. A branch that hasn't been named goes by its rule. A pen that the page made for it follows that name, and is removed with the branch, until it's renamed, given a size or shared.
 - **Show me** takes the shortest order that the page has found for the same pens. It may drop a branch that it has emptied.
 - **Paste your herd** takes rows from a spreadsheet, under any headings. A column headed Dam or Mother ties the pairs, and Settings says which of them stay together. The outline, pens and settings are kept unless you untick that, or they're only the sample's. The Herd tab looks animals up and corrects them.
+- Tabs of one browser share the plan. A dialog warns before it saves, if another tab has changed the plan since it opened.
 - **Print** gives the crew the warnings, the sorts in order, and the tags for each pen.
 
 ## How it counts
@@ -24,7 +38,7 @@ The brief leaves these open, so they're this page's choices.
 - A detail is missing if its cell is blank, has a question mark anywhere, is only dashes or dots, is a spreadsheet's error such as #REF!, or says NA, N/A, unk, unknown or TBD.
 - No, N, FALSE, 0 and none aren't marks. They aren't blanks either, so such an animal needs a branch that takes it, or it's left over.
 - Several endings may share a pen, and a pair that meets again in one isn't split. A new plan keeps every pair together, and so does a pair rule that can't judge the calf.
-- A calf is paired with every animal that wears the tag that it names as its own. One that names its own tag has its mother's number, and may be the calf's sister or its mother. So those two aren't counted as a pair, but there's a warning if they end up apart.
+- A calf is paired with every animal whose own tag is the one that it names. One that names its own tag has its mother's number, and may be the calf's sister or its mother. So those two aren't counted as a pair, but there's a warning if they end up apart.
 - The list's first row is its headings. A list is refused if that row has no heading for tags and looks like an animal, or if a later row has a heading such as Tag for its tag. With no heading for tags, the first column that isn't the mothers' is used.
 - A list is refused if quotation marks may have run rows together, as ditto marks do. A quoted cell may go on over several lines, as a wrapped note does, if it has no separator in it and its row has a cell for each of two or more headings. Stray marks that happen to make just that shape, which takes a row with cells left off, can't be told from such a note.
 - The time at the gate is just the passes times a pace, which starts at a guess of 15 seconds.
@@ -35,15 +49,15 @@ These are in site/src/rules, and are proved for every herd and outline. They're 
 
 | Proved | Where that stops, and is only tested |
 |-|-|
-| Unless the list is refused, each row under the headings is one animal. No cell is lost or put under another heading, and a rule sees the animal's own cell. | Cutting the text into rows and cells, that a good list is accepted, and writing it back after a correction. These are tested on drawn lists full of quotes and separators. |
+| Unless the list is refused, each row under the headings is one animal. No cell is lost or put under another heading, and a rule sees the animal's own cell. Tags and mothers are never read from one column. | Cutting the text into rows and cells, telling headings from animals, that a good list is accepted, and writing it back after a correction. These are tested on drawn lists full of quotes and separators. |
 | Every animal is listed in exactly one pen, and a pen's count is the sum of the lines that end there. | Turning that list into tags. |
-| An animal ends in the leftover pen unless it plainly fits every rule on a way down to its pen. No condition is answered from a missing detail, and words and limits are compared as they read. | Which cells count as missing, which spellings are one word, and reading a number from a cell. |
+| An animal ends in the leftover pen unless it plainly fits every rule on a way down to its pen. No condition is answered from a missing detail, except that a blank is blank and isn't marked. Words and limits are compared as they read, and "no" is never a mark. | Which cells count as missing, which spellings are one word, and reading a number from a cell. |
 | Each line's count is of just the animals that its branch takes. It equals the sum beneath it, with its leftovers, and the top's is the whole herd. | A line's words, indent, step number and bar. |
 | The figure to beat is what a counter on the gate would show, by the rules above, and the lines' passes add up to it. A herd that ends in several pens costs at least a pass a head. | The time at the gate, and the sentence on what a change cost. |
 | A moved branch lands at the place that was asked for, with all that was under it. No line is lost, repeated or changed, and the others keep their parents and their order. A move is refused only if the branch or its new parent has gone, or if it's into a pen, into itself or ahead of itself. | Turning a drag, a key or a menu item into that place. |
 | No two branches in a plan have the same id, whatever edits it. | That adding, rewriting, splitting or removing a branch does what was asked. |
 | A pen is flagged exactly when it has more head than room, and by the right number. | Drawing the flag. |
-| The pairs meant to stay together are exactly those that the tags and Settings give, each once. A calf that should stay with the mother that it names is either paired or reported as having none in the list. Any other animal with that tag is listed as a possible mother. | Finding the columns for tags and mothers, and the warning of repeated tags. |
+| The pairs meant to stay together are exactly those that the tags and Settings give, each once. A calf that should stay with the mother that it names is either paired or reported as having none in the list. Any other animal with that tag is listed as a possible mother. | Finding the columns for tags and mothers, which cells count as tags, and the warning of repeated tags. |
 | Each such pair that ends in two pens is in one warning, and no other pair is in any. Each animal in the leftover pen is given one reason. Both name the way that the animal really goes, which comes out at its pen, and a reason names just the details that held it. | Putting a warning or a reason beside the right lines, and its wording. |
 
 Two things are checked as the page runs. Before a shorter order is offered, every call checks that it leaves each animal in its pen, takes fewer passes and repeats no id. Those checks are proved, but the search isn't, and a still shorter order may exist. A saved plan's ids are checked as it's read, and it's renumbered if one repeats.
