@@ -1,4 +1,4 @@
-import test_tabs { open_tab }
+import test_tabs { BrowserTab, css, open_tab, wait }
 import ../steps { all, choose, figure, fullness }
 
 with test_tabs
@@ -15,4 +15,29 @@ test "the shorter order that's offered fills the same pens, in the passes that i
   expect all(tab, ".rival") == "No single move fills these same pens in fewer passes."
   tab.click("Undo")
   expect all(tab, ".rival b") == offered
+}
+
+fn correct_647_to_a_light_male(tab: BrowserTab, class: Str) {
+  tab.click("Herd")
+  tab.type(css(".herd input[type=search]"), "647")
+  wait(1s)
+  tab.click("647")
+  tab.type("Class", class)
+  tab.type("Sex", "bull")
+  tab.type("Weight", "500")
+  tab.click("Save")
+  tab.click("Outline")
+}
+
+test "a calf that's corrected to a bull after Show me doesn't go with the sale heifers" {
+  set_time_limit(3m)
+  tab = open_tab("/")
+  tab.click("Show me")
+  correct_647_to_a_light_male(tab, "bull")
+  expect fullness(tab).starts_with("5 of 6;")
+  expect fullness(tab).ends_with("17 of 35; 52 of 55; 2 head")
+
+  correct_647_to_a_light_male(tab, "calf")
+  expect fullness(tab).ends_with("17 of 35; 52 of 55; 3 head")
+  expect all(tab, "aside .checks li").contains("no branch fits: 647.")
 }
