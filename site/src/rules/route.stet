@@ -55,6 +55,14 @@ spec fn belongs_in(branches: [Branch], animal: Animal, pen: PenId) -> Bool {
   }
 }
 
+// Whether the animal plainly fits the branch's rule, and that of each branch that it's under.
+pub spec fn fits_way_to(branches: [Branch], id: BranchId, animal: Animal) -> Bool {
+  any branch in branches {
+    branch.rule.judge(animal) == :yes
+      and (branch.id == id or (branch.next is :sorts(below) and fits_way_to(below, id, animal)))
+  }
+}
+
 // Why an animal goes no further.
 pub type Stop = penned | missing(columns: List<Text>) | unclaimed
 
@@ -63,6 +71,7 @@ pub data Route { path: List<BranchId>, stop: Stop }
 
 pub fn route_of(branches: [Branch], animal: Animal) -> Route {
   claim is_route_of(result, branches, animal)
+  claim every id in result.path { fits_way_to(branches, id, animal) }
 
   at = taker(branches, animal) else return Route { path: [], stop: why_held(branches, animal) }
   var route = match branches[at].next {

@@ -5,7 +5,7 @@ import ./gate { gate_passes, passes_match_the_gate }
 import ./herd { Animal }
 import ./moves { Move, Place, moved, take_out }
 import ./outline { Branch, BranchId, Outline, PenId, flatten, leftover_pen }
-import ./route { ends_in, pen_for }
+import ./route { ends_in, fits_way_to, pen_for }
 import ./rule { Verdict }
 
 pub data Shorter { outline: Outline, passes: Int }
@@ -21,6 +21,16 @@ pub fn shorter(current: [Branch], proposed: [Branch], animals: [Animal]) -> Shor
   claim if result is some(found) {
     found.passes == gate_passes(found.outline.branches, animals)
       and found.passes < gate_passes(current, animals)
+  }
+
+  // No animal, even one that's corrected or added later, can reach a branch unless it fits every
+  // rule that led there before.
+  claim if result is some(found) {
+    every animal: Animal {
+      every id: BranchId {
+        if fits_way_to(found.outline.branches, id, animal) { fits_way_to(current, id, animal) }
+      }
+    }
   }
 
   if animals.any(animal => pen_for(proposed, animal) != pen_for(current, animal)) { return none }

@@ -1,4 +1,5 @@
 import ./fixtures { Mark, Twig, drawn_herd, drawn_outline, small_herd, small_outline }
+import ./rule { Rule }
 
 fn searched(branches: [Branch], animals: [Animal]) -> Search {
   var search = Search(branches, animals)
@@ -31,6 +32,28 @@ test "the search counts as the outline does, and leaves no single move that woul
     for to in places_in(search.best, none) {
       order = moved(search.best, Move { id: branch.id, to }) else continue
       expect shorter(search.best, order, herd.animals) is none
+    }
+  }
+}
+
+// Returns the rules of a branch and of all that it's under.
+fn rules_to(branches: [Branch], id: BranchId) -> List<Rule> {
+  flatten(branches).filter(it => outline.find([it], id) is not none).map(it => copy it.rule)
+}
+
+test "an animal that's added later reaches a branch only if it fits the rules that led there" (
+  twigs: List<Twig>,
+  marks: List<(Mark, Mark)>,
+) {
+  // Each outline starts with a bunch inside a bunch, so that there's something to lift.
+  red = Twig { parent: 0, is_by_face: false, mark: :red, is_negated: false, pen: none }
+  nest: List<Twig> = [red, Twig { ..red, parent: 1, is_by_face: true, is_negated: true }]
+  branches = drawn_outline(nest + twigs[..min(twigs.size, 8)])
+  best = searched(branches, drawn_herd(marks).animals).best
+  every_kind = drawn_herd(Mark.all.flat_map(hide => Mark.all.map(face => (hide, face))))
+  for animal in every_kind.animals {
+    for id in route.route_of(best, animal).path {
+      expect rules_to(branches, id).all(rule => rule.judge(animal) == :yes)
     }
   }
 }
