@@ -10,7 +10,6 @@ A page for planning a day of sorting cattle. Paste a herd list, arrange the gate
 
 The brief doesn't settle these. Each has been tried, and the first four can put an animal in the wrong pen, or leave one out, with no warning. Please answer those before a release.
 
-1. **Should Show me keep each branch inside its own bunch?** It keeps the pens of the herd as it's listed now, and may lift a rule out of its bunch to do so. On the sample, "Sale heifers" then takes anything under 530, so calf 647, corrected afterward to a 500 lb bull, goes with them. Reordering only within each bunch would save fewer passes.
 2. **Should a calf with no mother given be reported?** One with a blank or "?" under Dam is in no pair, and the page still says "none is split". Most cows have a blank there too, so she'd have to say which animals are calves.
 3. **Should doubtful numbers be held back?** "300 kg" is under 500 in a column of pounds, and "1.250" is 1. In a typed list, an unquoted 1,250 becomes two cells if the row has a blank to spare. Holding these back, or refusing uneven rows, would also stop some good lists.
 4. **Should wrapped notes be refused?** Stray quotation marks around rows that have only a tag look just like one, and those animals are lost. Meanwhile a true wrapped note with the separator in it is refused.
@@ -24,7 +23,7 @@ The brief doesn't settle these. Each has been tried, and the first four can put 
 - It opens on a sample ranch with an overfull pen, two split pairs and a wasteful order. One move mends the first two.
 - **Move a branch** by dragging it, with Alt+Shift and an arrow, or from its ⋯ menu. A sentence above the outline says what that cost, and how many animals changed pens. Ctrl+Z undoes any change until the page is reloaded.
 - **Edit a branch** with a double click or its pencil. Its menu adds and removes branches, and splits an ending by a column. Click a pen to name it or say how many it holds. A branch that hasn't been named goes by its rule. A pen that the page made for it follows that name, and is removed with the branch, until it's renamed, given a size or shared.
-- **Show me** takes the shortest order that the page has found for the same pens. It may drop a branch that it has emptied.
+- **Show me** takes the shortest order that the page has found for the same pens. A branch that it lifts out of a bunch takes along, in its own rule, the conditions of each branch that it's no longer under. It may drop a branch that it has emptied. Pens keep their names, and moving by hand changes no rule.
 - **Paste your herd** takes rows from a spreadsheet, under any headings. A column headed Dam or Mother ties the pairs, and Settings says which of them stay together. The outline, pens and settings are kept unless you untick that, or they're only the sample's. The Herd tab looks animals up and corrects them.
 - Tabs of one browser share the plan. A dialog warns before it saves, if another tab has changed the plan since it opened.
 - **Print** gives the crew the warnings, the sorts in order, and the tags for each pen.
@@ -60,7 +59,7 @@ These are in site/src/rules, and are proved for every herd and outline. They're 
 | The pairs meant to stay together are exactly those that the tags and Settings give, each once. A calf that should stay with the mother that it names is either paired or reported as having none in the list. Any other animal with that tag is listed as a possible mother. | Finding the columns for tags and mothers, which cells count as tags, and the warning of repeated tags. |
 | Each such pair that ends in two pens is in one warning, and no other pair is in any. Each animal in the leftover pen is given one reason. Both name the way that the animal really goes, which comes out at its pen, and a reason names just the details that held it. | Putting a warning or a reason beside the right lines, and its wording. |
 
-Two things are checked as the page runs. Before a shorter order is offered, every call checks that it leaves each animal in its pen, takes fewer passes and repeats no id. Those checks are proved, but the search isn't, and a still shorter order may exist. A saved plan's ids are checked as it's read, and it's renumbered if one repeats.
+Two things are checked as the page runs. Before a shorter order is offered, every call checks that it leaves each animal in its pen, takes fewer passes and repeats no id, and that no animal, even one corrected or added later, can reach a branch without fitting every rule that led there before. Those checks are proved, but the search isn't, and a still shorter order may exist. A saved plan's ids are checked as it's read, and it's renumbered if one repeats.
 
 Passing the present herd and outline to these rules (site/src/day.stet), saving, undo and all that the page draws are only tested.
 

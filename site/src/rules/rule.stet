@@ -84,6 +84,36 @@ pub fn Rule.judge(self, animal: Animal) -> Verdict {
   if @conditions.all(condition => condition.judge(animal) == :yes) { :yes } else { :cannot_tell }
 }
 
+// "Is steer or bull" is the same condition as "is bull or steer".
+pub fn Rule.has(self, wanted: Condition) -> Bool {
+  @conditions.any(it => it.column == wanted.column and it.check.is_same_as(wanted.check))
+}
+
+fn Check.is_same_as(self, other: Check) -> Bool {
+  match (self, other) {
+    (:one_of(ours), :one_of(theirs)) | (:none_of(ours), :none_of(theirs)) =>
+      ours.all(word => theirs.has(word)) and theirs.all(word => ours.has(word))
+    else => self == other
+  }
+}
+
+// Adds the other rule's conditions, except those that it has already.
+pub fn Rule.add(edit self, other: Rule) {
+  claim every animal: Animal {
+    (@judge(animal) == :yes) == (old @judge(animal) == :yes and other.judge(animal) == :yes)
+  }
+
+  for done, condition in other.conditions {
+    invariant every animal: Animal {
+      (@judge(animal) == :yes)
+        == (old @judge(animal) == :yes
+          and every it in other.conditions[..done] { it.judge(animal) == :yes })
+    }
+
+    if not @has(condition) { @conditions.push(condition) }
+  }
+}
+
 // Returns the columns that the rule asks about, and in which the animal has nothing to go by.
 pub fn Rule.missing_from(self, animal: Animal) -> List<Text> {
   claim every column: Text {

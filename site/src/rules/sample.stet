@@ -1,4 +1,5 @@
 // A made-up ranch. Its plan is in the order that first came to mind, so there's something to mend.
+import ./lifts { Origins }
 import ./outline { Branch, Next, Outline, PenId, flatten, leftover_pen }
 import ./pens { Pen }
 import ./plan { Plan }
@@ -36,8 +37,16 @@ pub fn sample_plan() -> Plan {
 pub fn has_own_work(day: Plan) -> Bool {
   sample = sample_plan()
   lines = flatten(sample.outline.branches).map(without_below)
+  (was, now) = (Origins(sample.outline.branches), Origins(day.outline.branches))
+  for branch in flatten(day.outline.branches) {
+    // What a branch has taken along from its bunch was written by Show me.
+    taken = was.taken_along(branch.id, now.over(branch.id))
+    var line = without_below(branch)
+    line.rule.conditions.retain(condition => not taken.has(condition))
+    if not lines.has(line) { return true }
+  }
+
   Plan { ..day, outline: sample.outline } != sample
-    or flatten(day.outline.branches).any(it => not lines.has(without_below(it)))
 }
 
 fn without_below(line: Branch) -> Branch {

@@ -3,6 +3,7 @@
 import ./flow { flow_of, passes_to_cut }
 import ./gate { gate_passes, passes_match_the_gate }
 import ./herd { Animal }
+import ./lifts { Origins, asks_as_much }
 import ./moves { Move, Place, moved, take_out }
 import ./outline { Branch, BranchId, Outline, PenId, flatten, leftover_pen }
 import ./route { ends_in, fits_way_to, pen_for }
@@ -10,7 +11,8 @@ import ./rule { Verdict }
 
 pub data Shorter { outline: Outline, passes: Int }
 
-// The search only proposes an order. This decides, by sending the real herd through it.
+// The search only proposes an order. This decides, by its rules and by sending the real herd
+// through it.
 pub fn shorter(current: [Branch], proposed: [Branch], animals: [Animal]) -> Shorter? {
   claim if result is some(found) {
     every animal in animals {
@@ -33,6 +35,7 @@ pub fn shorter(current: [Branch], proposed: [Branch], animals: [Animal]) -> Shor
     }
   }
 
+  if not asks_as_much(proposed, current) { return none }
   if animals.any(animal => pen_for(proposed, animal) != pen_for(current, animal)) { return none }
   (before, after) = (flow_of(current, animals), flow_of(proposed, animals))
 
@@ -51,7 +54,9 @@ pub fn shorter(current: [Branch], proposed: [Branch], animals: [Animal]) -> Shor
 type Group { head: Int, pen: PenId, verdicts: Map<BranchId, Verdict> }
 
 pub type Search {
-  pub readonly best: List<Branch>,
+  // These keep the rules that they began with, however often they move.
+  best: List<Branch>,
+  origins: Origins,
   passes: Int,
   groups: List<Group>,
   // The branches take turns, and `idle_turns` counts those since one last moved.
@@ -75,6 +80,7 @@ pub fn Search.new(branches: [Branch], animals: [Animal]) -> Search {
 
   Search {
     best: branches,
+    origins: Origins(branches),
     passes: flow_of(branches, animals).passes(),
     groups: groups.values(),
     turns,
@@ -82,6 +88,8 @@ pub fn Search.new(branches: [Branch], animals: [Animal]) -> Search {
 }
 
 pub fn Search.is_done(self) -> Bool { @idle_turns >= @turns.size }
+
+pub fn Search.proposal(self) -> List<Branch> { @origins.spelled_out(@best) }
 
 // Tries the next branch in every place.
 pub fn Search.take_turn(edit self) {
@@ -110,7 +118,7 @@ fn Search.drop_emptied(edit self, before: [Branch]) {
 }
 
 fn Search.passes_in(self, order: [Branch]) -> Int? {
-  passes_for(order, @groups, List.filled_by(@groups.size, at => at))
+  @passes_for(order, [], List.filled_by(@groups.size, at => at))
 }
 
 fn places_in(branches: [Branch], parent: BranchId?) -> List<Place> {
@@ -123,32 +131,41 @@ fn places_in(branches: [Branch], parent: BranchId?) -> List<Place> {
   places
 }
 
-// `bunch` has positions in `groups`. Returns none if any of them would end in another pen.
-fn passes_for(branches: [Branch], groups: [Group], bunch: [Int]) -> Int? {
+// The branches are under those in `path`, and `bunch` has positions in `groups`. Returns none if
+// any of them would end in another pen.
+fn Search.passes_for(self, branches: [Branch], path: [BranchId], bunch: [Int]) -> Int? {
+  carried = branches.map(branch => @origins.left_behind(branch.id, path))
   var cuts = List.filled(branches.size, List<Int>())
   for member in bunch {
-    if groups[member].taker(branches) is some(at) {
+    if @groups[member].taker(branches, carried) is some(at) {
       cuts[at].push(member)
-    } else if groups[member].pen != leftover_pen {
+    } else if @groups[member].pen != leftover_pen {
       return none
     }
   }
 
-  var standing = bunch.sum(member => groups[member].head), passes = 0
+  var standing = bunch.sum(member => @groups[member].head), passes = 0
   for at, cut in cuts {
-    head = cut.sum(member => groups[member].head)
+    head = cut.sum(member => @groups[member].head)
     passes += passes_to_cut(head, standing)
     standing -= head
     match branches[at].next {
-      :pen(pen) => if cut.any(member => groups[member].pen != pen) { return none }
-      :sorts(below) => passes += try passes_for(below, groups, cut)
+      :pen(pen) => if cut.any(member => @groups[member].pen != pen) { return none }
+      :sorts(below) => passes += try @passes_for(below, path + [branches[at].id], cut)
     }
   }
 
   passes
 }
 
-fn Group.taker(self, branches: [Branch]) -> Size? {
-  at = try branches.find_where(branch => @verdicts.get(branch.id) != :no)
-  if @verdicts.get(branches[at].id) == :yes { at } else { none }
+// Each branch also asks for all that the branches `carried` with it do.
+fn Group.taker(self, branches: [Branch], carried: [List<BranchId>]) -> Size? {
+  for at, branch in branches {
+    own = @verdicts.get(branch.id)
+    if own == :no or carried[at].any(id => @verdicts.get(id) == :no) { continue }
+    fits = own == :yes and carried[at].all(id => @verdicts.get(id) == :yes)
+    return if fits { at } else { none }
+  }
+
+  none
 }

@@ -8,7 +8,7 @@ fn searched(branches: [Branch], animals: [Animal]) -> Search {
 }
 
 test "the larger bunches are cut first, and a sort that isn't needed is dropped" {
-  best = searched(small_outline(), small_herd().animals).best
+  best = searched(small_outline(), small_herd().animals).proposal()
   expect flatten(best).map(it => copy it.name) == ["calf", "steer", "heifer", "bred", "open"]
 
   // That's calves from 10, steers from 5, bred from 5 and open from 3.
@@ -26,12 +26,13 @@ test "the search counts as the outline does, and leaves no single move that woul
 ) {
   (branches, herd) = (drawn_outline(twigs[..min(twigs.size, 8)]), drawn_herd(marks))
   search = searched(branches, herd.animals)
-  expect search.best == branches
-    or shorter(branches, search.best, herd.animals)?.passes == search.passes
+  expect search.proposal() == branches
+    or shorter(branches, search.proposal(), herd.animals)?.passes == search.passes
   for branch in flatten(search.best) {
     for to in places_in(search.best, none) {
       order = moved(search.best, Move { id: branch.id, to }) else continue
-      expect shorter(search.best, order, herd.animals) is none
+      rival = shorter(branches, search.origins.spelled_out(order), herd.animals) else continue
+      expect rival.passes >= search.passes
     }
   }
 }
@@ -49,7 +50,7 @@ test "an animal that's added later reaches a branch only if it fits the rules th
   red = Twig { parent: 0, is_by_face: false, mark: :red, is_negated: false, pen: none }
   nest: List<Twig> = [red, Twig { ..red, parent: 1, is_by_face: true, is_negated: true }]
   branches = drawn_outline(nest + twigs[..min(twigs.size, 8)])
-  best = searched(branches, drawn_herd(marks).animals).best
+  best = searched(branches, drawn_herd(marks).animals).proposal()
   every_kind = drawn_herd(Mark.all.flat_map(hide => Mark.all.map(face => (hide, face))))
   for animal in every_kind.animals {
     for id in route.route_of(best, animal).path {

@@ -56,24 +56,30 @@ test "a pen that she sets up before pasting her herd isn't thrown out with the s
   expect tab.texts(css(".pen-name")).has("Scale pen")
 }
 
-type Work = move | pen | branch | setting
+type Work = move | show_me | pen | branch | condition | setting
 
 test "a paste keeps the plan after any kind of writing, but not after only trying a move" {
   set_time_limit(3m)
   tab = open_tab("/")
-  work = each(Work.move, :pen, :branch, :setting)
+  work = each(Work.move, :show_me, :pen, :branch, :condition, :setting)
   match work {
     :move => choose(tab, "Bulls", "Move down")
+    :show_me => tab.click("Show me")
     :pen => tab.click("Add a pen")
-    :branch => choose(tab, "Old cows", "Edit")
+    :branch | :condition => choose(tab, "Old cows", "Edit")
     :setting => tab.click("Settings")
   }
 
-  if work != :move {
+  is_writing = work is not :move | :show_me
+  if work == :condition {
+    tab.click("Add a condition")
+    tab.type("Test 2", "is marked")
+    tab.click("Save")
+  } else if is_writing {
     tab.type(if work == :setting { "Title" } else { "Name" }, "Mine")
     tab.click("Save")
   }
 
   tab.click("Paste your herd")
-  expect tab.is_checked("Keep the present outline and pens") == (work != :move)
+  expect tab.is_checked("Keep the present outline and pens") == is_writing
 }

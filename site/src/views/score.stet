@@ -34,8 +34,8 @@ view BestOrder() {
       }
     }
 
-    @rival =
-      shorter(day.branches, hunt.best, day.cattle.animals).map(it => Rival.found(it)) else :unbeaten
+    @rival = shorter(day.branches, hunt.proposal(), day.cattle.animals).map(it => Rival.found(it))
+      else :unbeaten
   }
 
   <div class="rival" tabindex="-1">

@@ -10,8 +10,8 @@ test "the shorter order that's offered fills the same pens, in the passes that i
   tab.click("Show me")
   expect figure(tab) == offered and fullness(tab) == pens
 
-  // That's 206 + 104 + 26 + 15 + 8 to pen the cows, and 102 + 94 + 42 + 25 + 5 for the others.
-  expect offered == "627"
+  // That's 206 + 104 + 26 + 15 + 8 to pen the cows, and 102 + 94 + 42 + 22 + 5 for the others.
+  expect offered == "624"
   expect all(tab, ".rival") == "No single move fills these same pens in fewer passes."
   tab.click("Undo")
   expect all(tab, ".rival b") == offered
@@ -40,4 +40,20 @@ test "a calf that's corrected to a bull after Show me doesn't go with the sale h
   correct_647_to_a_light_male(tab, "calf")
   expect fullness(tab).ends_with("17 of 35; 52 of 55; 3 head")
   expect all(tab, "aside .checks li").contains("no branch fits: 647.")
+}
+
+test "a lifted branch shows what it took along, and one undo puts it all back" {
+  tab = open_tab("/")
+  (lines, pens) = (all(tab, "[role=tree] .line"), all(tab, ".pen-name"))
+  tab.click("Show me")
+  expect tab.texts(css("[role=tree] .note"))[6..11] == [
+    "splits 2 pairs · late is marked, class is calf",
+    "sex is steer, class is calf",
+    "weight 530 or more, sex is heifer, class is calf",
+    "sex is heifer, class is calf",
+    "weight under 530",
+  ]
+  expect all(tab, ".pen-name") == pens
+  tab.click("Undo")
+  expect all(tab, "[role=tree] .line") == lines and tab.is_disabled("Undo")
 }
