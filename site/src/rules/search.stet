@@ -62,6 +62,8 @@ pub type Search {
   // The branches take turns, and `idle_turns` counts those since one last moved.
   turns: Deque<BranchId>,
   idle_turns: Int = 0,
+  // A move by hand takes no conditions along, so it may gain where none of the search's moves do.
+  pub readonly gains_by_hand: Bool = false,
 }
 
 pub fn Search.new(branches: [Branch], animals: [Animal]) -> Search {
@@ -96,10 +98,11 @@ pub fn Search.take_turn(edit self) {
   id = @turns.pop_front() else return
   @turns.push_back(id)
   @idle_turns += 1
-  start = copy @best
+  (start, by_hand) = (copy @best, Origins([]))
   for to in places_in(start, none) {
     order = moved(start, Move { id, to }) else continue
-    passes = @passes_in(order) else continue
+    @gains_by_hand = @gains_by_hand or (@passes_in(order, by_hand) is some(it) and it < @passes)
+    passes = @passes_in(order, @origins) else continue
     if passes < @passes { (@best, @passes, @idle_turns) = (order, passes, 0) }
   }
 
@@ -112,13 +115,13 @@ fn Search.drop_emptied(edit self, before: [Branch]) {
     var order = copy @best
     removed = take_out(edit order, branch.id) else continue
     if not removed.below().is_empty() { continue }
-    passes = @passes_in(order) else continue
+    passes = @passes_in(order, @origins) else continue
     if passes <= @passes { (@best, @passes) = (order, passes) }
   }
 }
 
-fn Search.passes_in(self, order: [Branch]) -> Int? {
-  @passes_for(order, [], List.filled_by(@groups.size, at => at))
+fn Search.passes_in(self, order: [Branch], origins: Origins) -> Int? {
+  passes_for(order, origins, [], @groups, List.filled_by(@groups.size, at => at))
 }
 
 fn places_in(branches: [Branch], parent: BranchId?) -> List<Place> {
@@ -133,25 +136,25 @@ fn places_in(branches: [Branch], parent: BranchId?) -> List<Place> {
 
 // The branches are under those in `path`, and `bunch` has positions in `groups`. Returns none if
 // any of them would end in another pen.
-fn Search.passes_for(self, branches: [Branch], path: [BranchId], bunch: [Int]) -> Int? {
-  carried = branches.map(branch => @origins.left_behind(branch.id, path))
+fn passes_for(branches: [Branch], origins: Origins, path: [BranchId], groups: [Group], bunch: [Int]) -> Int? {
+  carried = branches.map(branch => origins.left_behind(branch.id, path))
   var cuts = List.filled(branches.size, List<Int>())
   for member in bunch {
-    if @groups[member].taker(branches, carried) is some(at) {
+    if groups[member].taker(branches, carried) is some(at) {
       cuts[at].push(member)
-    } else if @groups[member].pen != leftover_pen {
+    } else if groups[member].pen != leftover_pen {
       return none
     }
   }
 
-  var standing = bunch.sum(member => @groups[member].head), passes = 0
+  var standing = bunch.sum(member => groups[member].head), passes = 0
   for at, cut in cuts {
-    head = cut.sum(member => @groups[member].head)
+    head = cut.sum(member => groups[member].head)
     passes += passes_to_cut(head, standing)
     standing -= head
     match branches[at].next {
-      :pen(pen) => if cut.any(member => @groups[member].pen != pen) { return none }
-      :sorts(below) => passes += try @passes_for(below, path + [branches[at].id], cut)
+      :pen(pen) => if cut.any(member => groups[member].pen != pen) { return none }
+      :sorts(below) => passes += try passes_for(below, origins, path + [branches[at].id], groups, cut)
     }
   }
 

@@ -3,7 +3,7 @@ import ../day
 import ../rules/search { Search, Shorter, shorter }
 import ../rules/wording
 
-type Rival = searching | unbeaten | found(Shorter)
+type Rival = searching | unbeaten | only_by_hand | found(Shorter)
 
 pub view Score() {
   live a_head = F64(day.passes) / F64(max(day.outcome.flow.head, 1))
@@ -35,7 +35,7 @@ view BestOrder() {
     }
 
     @rival = shorter(day.branches, hunt.proposal(), day.cattle.animals).map(it => Rival.found(it))
-      else :unbeaten
+      else if hunt.gains_by_hand { :only_by_hand } else { :unbeaten }
   }
 
   <div class="rival" tabindex="-1">
@@ -44,6 +44,9 @@ view BestOrder() {
       :unbeaten => if day.passes > 0 {
         <p class="unbeaten">"No single move fills these same pens in fewer passes."</p>
       }
+      :only_by_hand => <p class="unbeaten">
+        "No single move fills these same pens in fewer passes, unless it changes what a branch means."
+      </p>
       :found(order) => {
         <p>
           "The same pens can be filled in "

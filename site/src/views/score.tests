@@ -1,5 +1,8 @@
 import test_tabs { BrowserTab, css, open_tab, wait }
-import ../steps { all, choose, figure, fullness }
+import ../rules/fixtures { ending, fork }
+import ../rules/outline { Outline }
+import ../rules/plan { Plan, saved_text }
+import ../steps { all, choose, figure, fullness, hold_above, news }
 
 with test_tabs
 
@@ -56,4 +59,20 @@ test "a lifted branch shows what it took along, and one undo puts it all back" {
   expect all(tab, ".pen-name") == pens
   tab.click("Undo")
   expect all(tab, "[role=tree] .line") == lines and tab.is_disabled("Undo")
+}
+
+test "an order isn't called unbeaten if a move by hand, which changes no rule, would beat it" {
+  // Late cows and late calves share a pen, so the cows' branch could take them all at once.
+  cows = fork(1, "Class", "cow", [ending(2, "Lot", "late", 1), ending(3, "Lot", "dry", 2)])
+  calves = fork(4, "Class", "calf", [ending(5, "Size", "small", 1), ending(6, "Size", "big", 3)])
+  list = "Tag,Class,Lot,Size\n1,cow,dry,big\n2,calf,early,big\n"
+    + "x,cow,late,big\nx,calf,late,small\n".repeat(3)
+  outline = Outline.checked([cows, calves]) else panic("an id is repeated")
+  tab = open_tab("/")
+  tab.store(:local, "sorting-day", saved_text(Plan { ..Plan.blank(list), outline }))
+  expect all(tab, ".rival").ends_with("unless it changes what a branch means.")
+  hold_above(tab, "late", "cow")
+  tab.pointer_up()
+  expect news(tab) == "Moved late: 6 passes fewer, and every animal keeps its pen."
+  expect tab.texts(css("[role=tree] .note"))[0] == "lot is late"
 }
