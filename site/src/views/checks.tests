@@ -1,4 +1,4 @@
-import test_tabs { css, open_tab, role }
+import test_tabs { BrowserTab, css, open_tab, role }
 import ../steps { all, choose, fullness, hold_above, open_with_herd }
 
 with test_tabs
@@ -41,14 +41,18 @@ test "a repeated tag and a missing mother are pointed out, but not a calf with i
   ]
 }
 
-test "a calf isn't parted in silence from a mother who wears her own dam's number" {
-  tab = open_with_herd("Tag,Class,Lot,Dam\n14,cow,keep,\n14,cow,sell,14\n601,calf,keep,14")
+fn keep_only_calves(tab: BrowserTab) {
   tab.click("Settings")
   tab.click("Add a condition")
   tab.type("Words 1", "calf")
   tab.click(role(:option, "calf"))
   tab.click("Title")
   tab.click("Save")
+}
+
+test "a calf isn't parted in silence from a mother who wears her own dam's number" {
+  tab = open_with_herd("Tag,Class,Lot,Dam\n14,cow,keep,\n14,cow,sell,14\n601,calf,keep,14")
+  keep_only_calves(tab)
   expect all(tab, "aside .checks li")
     .starts_with("1 pair stays together, and none is split.; 3 left")
   tab.click("Split by Lot")
@@ -66,4 +70,21 @@ test "no pairs are said to be meant only if no calf names a mother" {
   (first, second) = (each("", "1", "77"), each("", "77"))
   tab = open_with_herd("Tag,Dam\n1,\n2,{first}\n3,{second}")
   expect tab.is_visible("No pairs are meant to stay together.") == (first == "" and second == "")
+}
+
+test "a calf with no mother given is named, on the crew sheet too, unless it's weaned" {
+  tab = open_with_herd(
+    "Tag,Class,Dam\n1,cow,\n2,cow,?\n601,calf,1\n602,calf,?\n603,calf,\n604,calf,2"
+  )
+  expect tab.texts(css("aside .checks li"))[1] == "No mother given for 602."
+
+  keep_only_calves(tab)
+  expect tab.texts(css("aside .checks li"))[1] == "No mother given for 602, 603."
+  tab.click("Crew sheet")
+  expect tab.texts(css("main .checks li"))[1] == "No mother given for 602, 603."
+
+  tab.click("Settings")
+  tab.click("Every calf is being weaned")
+  tab.click("Save")
+  expect not all(tab, "main .checks li").contains("No mother given")
 }
