@@ -1,6 +1,6 @@
 // Calves and their mothers.
 import json { Json }
-import ./herd { Animal, Herd, tag_key }
+import ./herd { Animal, Herd, key_of, tag_key }
 import ./outline { PenId }
 import ./rule { Rule }
 
@@ -12,9 +12,10 @@ pub Pairing is Json
 pub data Pair { calf: Size, mother: Size }
 
 // `motherless` has the calves that should stay with a mother whose tag isn't in the list.
+// `untraced` has those that should stay with one, but give no tag for her.
 // In a `doubtful` pair, the mother wears her own dam's number, so she may only be the calf's
 // sister.
-pub data Pairs { kept: List<Pair> = [], motherless: List<Size> = [], doubtful: List<Pair> = [] }
+pub data Pairs { kept: List<Pair> = [], motherless: List<Size> = [], untraced: List<Size> = [], doubtful: List<Pair> = [] }
 
 // A calf that the rule can't judge is kept, since a needless warning costs less than a missed one.
 fn Pairing.keeps(self, calf: Animal) -> Bool { self is :kept(rule) and rule.judge(calf) != :no }
@@ -28,6 +29,20 @@ pub fn pairs_in(herd: Herd, pairing: Pairing) -> Pairs {
 
   claim every calf: Size {
     result.motherless.has(calf) == is_motherless(herd, pairing, calf)
+  }
+
+  claim every calf: Size {
+    result.untraced.has(calf) == is_untraced(herd, pairing, calf)
+  }
+
+  // With every pair kept, an animal with anything under Dam is paired, reported or a mother itself.
+  claim every calf in 0..herd.animals.size {
+    if pairing == :kept(Rule {}) and has_dam_filled(herd, calf) {
+      result.untraced.has(calf)
+        or result.motherless.has(calf)
+        or (any pair in result.kept { pair.calf == calf })
+        or (any other in 0..herd.animals.size { names(herd, other, calf) })
+    }
   }
 
   // No calf that needs its mother goes unmentioned, and none passes for its own mother.
@@ -169,6 +184,27 @@ pub spec fn stay_together(herd: Herd, pairing: Pairing, pair: Pair) -> Bool {
 spec fn is_motherless(herd: Herd, pairing: Pairing, calf: Int) -> Bool {
   needs_mother(herd, pairing, calf)
     and every mother in 0..herd.animals.size { not is_mother(herd, mother, calf) }
+}
+
+// A blank is also what most cows have, so it only counts where a pair rule picks the animal out.
+spec fn is_untraced(herd: Herd, pairing: Pairing, calf: Int) -> Bool {
+  :kept(rule) = pairing else return false
+  animal = herd.animals.get(calf) else return false
+  herd.mother_column is not none
+    and word_at(herd, calf, herd.mother_column) is none
+    and (every other in 0..herd.animals.size { not names(herd, other, calf) })
+    and if has_dam_filled(herd, calf) {
+      rule.judge(animal) is :yes | :cannot_tell
+    } else {
+      rule.conditions.size >= 1 and rule.judge(animal) == :yes
+    }
+}
+
+spec fn has_dam_filled(herd: Herd, row: Int) -> Bool {
+  herd.mother_column is some(column)
+    and herd.animals.get(row) is some(animal)
+    and animal.cells.get(column) is some(cell)
+    and key_of(cell) != ""
 }
 
 // Whether the animal names a mother, and isn't surely being weaned.

@@ -88,3 +88,9 @@ test "a calf with no mother given is named, on the crew sheet too, unless it's w
   tab.click("Save")
   expect not all(tab, "main .checks li").contains("No mother given")
 }
+
+test "whatever is written under Dam, a calf that's in no pair is named" {
+  tab = open_with_herd("Tag,Dam\n1,?\n2,Unknown\n3,n/a\n4,—")
+  expect tab.texts(css("aside .checks li"))[..2]
+    == ["No pair could be checked.", "No mother given for 1, 2, 3, 4."]
+}
