@@ -10,7 +10,6 @@ A page for planning a day of sorting cattle. Paste a herd list, arrange the gate
 
 The brief doesn't settle these. Each has been tried, and the first four can put an animal in the wrong pen, or leave one out, with no warning. Please answer those before a release.
 
-2. **Should a calf with no mother given be reported?** One with a blank or "?" under Dam is in no pair, and the page still says "none is split". Most cows have a blank there too, so she'd have to say which animals are calves.
 3. **Should doubtful numbers be held back?** "300 kg" is under 500 in a column of pounds, and "1.250" is 1. In a typed list, an unquoted 1,250 becomes two cells if the row has a blank to spare. Holding these back, or refusing uneven rows, would also stop some good lists.
 4. **Should wrapped notes be refused?** Stray quotation marks around rows that have only a tag look just like one, and those animals are lost. Meanwhile a true wrapped note with the separator in it is refused.
 5. **How should the crew tell a cow from a calf with her number?** The sheet prints "14" under both pens. Nor is such a calf's row flagged if it's pasted twice, since it may be a twin.
@@ -38,6 +37,7 @@ The brief leaves these open, so they're this page's choices.
 - No, N, FALSE, 0 and none aren't marks. They aren't blanks either, so such an animal needs a branch that takes it, or it's left over.
 - Several endings may share a pen, and a pair that meets again in one isn't split. A new plan keeps every pair together, and so does a pair rule that can't judge the calf.
 - A calf is paired with every animal whose own tag is the one that it names. One that names its own tag has its mother's number, and may be the calf's sister or its mother. So those two aren't counted as a pair, but there's a warning if they end up apart.
+- "No mother given" names each animal that Settings doesn't surely wean, that no other names as its mother, and whose Dam is filled but gives no tag, as with "?". A blank Dam counts too if the animal plainly fits a pair rule that has a condition.
 - The list's first row is its headings. A list is refused if that row has no heading for tags and looks like an animal, or if a later row has a heading such as Tag for its tag. With no heading for tags, the first column that isn't the mothers' is used.
 - A list is refused if quotation marks may have run rows together, as ditto marks do. A quoted cell may go on over several lines, as a wrapped note does, if it has no separator in it and its row has a cell for each of two or more headings. Stray marks that happen to make just that shape, which takes a row with cells left off, can't be told from such a note.
 - The time at the gate is just the passes times a pace, which starts at a guess of 15 seconds.
@@ -56,7 +56,7 @@ These are in site/src/rules, and are proved for every herd and outline. They're 
 | A moved branch lands at the place that was asked for, with all that was under it. No line is lost, repeated or changed, and the others keep their parents and their order. A move is refused only if the branch or its new parent has gone, or if it's into a pen, into itself or ahead of itself. | Turning a drag, a key or a menu item into that place. |
 | No two branches in a plan have the same id, whatever edits it. | That adding, rewriting, splitting or removing a branch does what was asked. |
 | A pen is flagged exactly when it has more head than room, and by the right number. | Drawing the flag. |
-| The pairs meant to stay together are exactly those that the tags and Settings give, each once. A calf that should stay with the mother that it names is either paired or reported as having none in the list. Any other animal with that tag is listed as a possible mother. | Finding the columns for tags and mothers, which cells count as tags, and the warning of repeated tags. |
+| The pairs meant to stay together are exactly those that the tags and Settings give, each once. A calf that should stay with the mother that it names is either paired or reported as having none in the list. Any other animal with that tag is listed as a possible mother. The animals with no mother given are exactly those that the rule above says. | Finding the columns for tags and mothers, which cells count as tags, and the warning of repeated tags. |
 | Each such pair that ends in two pens is in one warning, and no other pair is in any. Each animal in the leftover pen is given one reason. Both name the way that the animal really goes, which comes out at its pen, and a reason names just the details that held it. | Putting a warning or a reason beside the right lines, and its wording. |
 
 Two things are checked as the page runs. Before a shorter order is offered, every call checks that it leaves each animal in its pen, takes fewer passes and repeats no id, and that no animal, even one corrected or added later, can reach a branch without fitting every rule that led there before. Those checks are proved, but the search isn't, and a still shorter order may exist. A saved plan's ids are checked as it's read, and it's renumbered if one repeats.

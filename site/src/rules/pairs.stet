@@ -15,10 +15,20 @@ pub data Pair { calf: Size, mother: Size }
 // `untraced` has those that should stay with one, but give no tag for her.
 // In a `doubtful` pair, the mother wears her own dam's number, so she may only be the calf's
 // sister.
-pub data Pairs { kept: List<Pair> = [], motherless: List<Size> = [], untraced: List<Size> = [], doubtful: List<Pair> = [] }
+pub data Pairs {
+  kept: List<Pair> = [],
+  motherless: List<Size> = [],
+  untraced: List<Size> = [],
+  doubtful: List<Pair> = [],
+}
 
 // A calf that the rule can't judge is kept, since a needless warning costs less than a missed one.
 fn Pairing.keeps(self, calf: Animal) -> Bool { self is :kept(rule) and rule.judge(calf) != :no }
+
+// Most cows have a blank under Dam, so it's only taken for a calf's if a pair rule says so.
+fn Pairing.picks_out(self, animal: Animal) -> Bool {
+  self is :kept(rule) and not rule.conditions.is_empty() and rule.judge(animal) == :yes
+}
 
 // If two cows wear the tag that a calf names, it's paired with both.
 pub fn pairs_in(herd: Herd, pairing: Pairing) -> Pairs {
@@ -90,7 +100,30 @@ pub fn pairs_in(herd: Herd, pairing: Pairing) -> Pairs {
     }
   }
 
-  Pairs { ..pairs, doubtful: doubtful_pairs(herd, pairing) }
+  Pairs {
+    ..pairs,
+    untraced: untraced_calves(herd, pairing),
+    doubtful: doubtful_pairs(herd, pairing),
+  }
+}
+
+fn untraced_calves(herd: Herd, pairing: Pairing) -> List<Size> {
+  claim every calf: Size { result.has(calf) == is_untraced(herd, pairing, calf) }
+
+  column = herd.mother_column else return []
+  dams = Set.of(herd.animals.filter_map(animal => word_in(animal, column)))
+  var calves = List<Size>()
+  for calf, animal in herd.animals {
+    invariant every other: Size {
+      calves.has(other) == (other < calf and is_untraced(herd, pairing, other))
+    }
+
+    if word_in(animal, column) is not none or not pairing.keeps(animal) { continue }
+    if word_in(animal, herd.tag_column) is some(tag) and dams.has(tag) { continue }
+    if key_of(animal.cells[column]) != "" or pairing.picks_out(animal) { calves.push(calf) }
+  }
+
+  calves
 }
 
 fn doubtful_pairs(herd: Herd, pairing: Pairing) -> List<Pair> {
@@ -186,7 +219,6 @@ spec fn is_motherless(herd: Herd, pairing: Pairing, calf: Int) -> Bool {
     and every mother in 0..herd.animals.size { not is_mother(herd, mother, calf) }
 }
 
-// A blank is also what most cows have, so it only counts where a pair rule picks the animal out.
 spec fn is_untraced(herd: Herd, pairing: Pairing, calf: Int) -> Bool {
   :kept(rule) = pairing else return false
   animal = herd.animals.get(calf) else return false

@@ -27,6 +27,13 @@ test "only calves that are surely weaned may leave their mothers" {
   expect pairs_of("Tag,Sex\n1,cow") == Pairs {}
 }
 
+test "a doubtful Dam counts unless the calf is surely weaned, and a blank only if it surely isn't" {
+  list = "Tag,Dam,Wean\n0,?,yes\n1,?,no\n2,?,\n3,,yes\n4,,no\n5,,"
+  kept = Pairing.kept(Rule.word("Wean", "no"))
+  expect pairs_of(list, kept).untraced == [1, 2, 4]
+  expect pairs_of(list.replace("Dam", "Note"), kept) == Pairs {}
+}
+
 test "a pair that meets again in one pen isn't apart" {
   herd = small_herd()
   ends = herd.animals.map(animal => route.pen_for(small_outline(), animal))
@@ -48,7 +55,9 @@ table Tag | text: Str | number: Int {
 test "a pasted list's pairs are those that its tags say" (rows: List<(Tag, Tag)>) {
   if rows.is_empty() { return }
   var expected = Pairs {}
-  for calf, (_, dam) in rows {
+  for calf, (own, dam) in rows {
+    has_calved = own.number != 0 and rows.any(row => row.1.number == own.number)
+    if dam == :unsure and not has_calved { expected.untraced.push(calf) }
     if dam.number == 0 { continue }
     for mother, (tag, granddam) in rows {
       if tag.number == dam.number and granddam.number != dam.number {

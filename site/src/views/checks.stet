@@ -21,6 +21,10 @@ pub view Checks(most_tags: Size) {
       tags = day.cattle.tags_of(day.bonds.motherless.map(it => Int(it)))
       <li><b>"No mother in the list"</b> " for {listed(tags, most_tags)}."</li>
     }
+    if not day.bonds.untraced.is_empty() {
+      tags = day.cattle.tags_of(day.bonds.untraced.map(it => Int(it)))
+      <li><b>"No mother given"</b> " for {listed(tags, most_tags)}."</li>
+    }
     if not day.repeated.is_empty() {
       <li>
         <b>"Listed more than once"</b>
@@ -37,7 +41,10 @@ fn all_together() -> Text {
   }
 
   if day.bonds.kept.is_empty() {
-    if day.bonds.motherless.is_empty() { return "No pairs are meant to stay together." }
+    if day.bonds.motherless.is_empty() and day.bonds.untraced.is_empty() {
+      return "No pairs are meant to stay together."
+    }
+
     return "No pair could be checked."
   }
 
