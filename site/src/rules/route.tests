@@ -1,4 +1,5 @@
 import ./fixtures { ending, small_herd, small_outline }
+import ./flow { flow_of }
 import ./herd_list
 import ./rule { Rule }
 
@@ -18,4 +19,15 @@ test "a cow whose check is missing or in doubt isn't shipped as one that isn't b
   cows = herd_list.read("Tag,Preg\n1,open\n2,???\n3,—\n4,NA\n5,#REF!\n6,bred?").animals
   truck = Branch { id: 1, name: "Ship", rule: Rule.of("Preg", :none_of(["bred"])), next: :pen(1) }
   expect cows.map(cow => pen_for([truck], cow)) == [1, 0, 0, 0, 0, 0]
+}
+
+test "a cow with FALSE or no under Cull goes with those that aren't marked" {
+  cows = herd_list.read("Tag,Cull\n1,TRUE\n2,FALSE\n3,no\n4,\n5,?").animals
+  branches = [
+    Branch { id: 1, name: "Cull", rule: Rule.of("Cull", :marked), next: :pen(1) },
+    Branch { id: 2, name: "Keep", rule: Rule.of("Cull", :unmarked), next: :pen(2) },
+  ]
+  expect cows.map(cow => pen_for(branches, cow)) == [1, 2, 2, 2, leftover_pen]
+  expect route_of(branches, cows[4]).stop == :missing(["cull"])
+  expect flow_of(branches, cows).passes() == 9
 }
