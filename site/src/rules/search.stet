@@ -136,7 +136,13 @@ fn places_in(branches: [Branch], parent: BranchId?) -> List<Place> {
 
 // The branches are under those in `path`, and `bunch` has positions in `groups`. Returns none if
 // any of them would end in another pen.
-fn passes_for(branches: [Branch], origins: Origins, path: [BranchId], groups: [Group], bunch: [Int]) -> Int? {
+fn passes_for(
+  branches: [Branch],
+  origins: Origins,
+  path: [BranchId],
+  groups: [Group],
+  bunch: [Int],
+) -> Int? {
   carried = branches.map(branch => origins.left_behind(branch.id, path))
   var cuts = List.filled(branches.size, List<Int>())
   for member in bunch {
@@ -154,7 +160,8 @@ fn passes_for(branches: [Branch], origins: Origins, path: [BranchId], groups: [G
     standing -= head
     match branches[at].next {
       :pen(pen) => if cut.any(member => groups[member].pen != pen) { return none }
-      :sorts(below) => passes += try passes_for(below, origins, path + [branches[at].id], groups, cut)
+      :sorts(below) =>
+        passes += try passes_for(below, origins, path + [branches[at].id], groups, cut)
     }
   }
 
