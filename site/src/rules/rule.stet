@@ -75,6 +75,15 @@ pub fn Condition.judge(self, animal: Animal) -> Verdict {
   @check.judge(animal.details.get(@column) else return :cannot_tell)
 }
 
+// Where a cell isn't in doubt, exactly one of "is marked" and "isn't marked" fits it.
+pub proof fn is_marked_or_not(animal: Animal, column: Text) {
+  require animal.details.get(column) is some(:blank) | some(:word(_, _))
+
+  spec marked = Condition { column, check: :marked }.judge(animal)
+  spec unmarked = Condition { column, check: :unmarked }.judge(animal)
+  claim (marked, unmarked) is (:yes, :no) | (:no, :yes)
+}
+
 // One plain "no" settles it, so a bull needs no pregnancy check to be told from a bred cow.
 pub fn Rule.judge(self, animal: Animal) -> Verdict {
   claim (result == :yes) == every condition in @conditions { condition.judge(animal) == :yes }
