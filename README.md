@@ -13,7 +13,6 @@ The brief doesn't settle these. Each has been tried, and the first four can put 
 3. **Should doubtful numbers be held back?** "300 kg" is under 500 in a column of pounds, and "1.250" is 1. In a typed list, an unquoted 1,250 becomes two cells if the row has a blank to spare. Holding these back, or refusing uneven rows, would also stop some good lists.
 4. **Should wrapped notes be refused?** Stray quotation marks around rows that have only a tag look just like one, and those animals are lost. Meanwhile a true wrapped note with the separator in it is refused.
 5. **How should the crew tell a cow from a calf with her number?** The sheet prints "14" under both pens. Nor is such a calf's row flagged if it's pasted twice, since it may be a twin.
-6. **Should "no" count as blank?** Today it fits neither "is marked" nor "is blank". And words such as "not checked" are answers, so they fit "isn't bred".
 7. **Should an odd row be refused?** A "Total" row is counted as an animal. So is a line typed with commas into a list that has tabs, as any list does after a correction, and the whole line is its tag.
 8. **Does the plan need a copy outside the browser?** There's no export, and a browser that's killed can lose its last minute. Escape also drops what's in a dialog without asking.
 
@@ -32,9 +31,9 @@ The brief doesn't settle these. Each has been tried, and the first four can put 
 The brief leaves these open, so they're this page's choices.
 
 - A gate sorts two ways. Branches at one indent are sorted off one bunch from the top down, and each costs a pass for every animal still standing. One that takes all of them, or none, costs nothing.
-- An animal goes with the first branch that it fits. If a branch can't tell, because a detail is missing, the animal stands through that bunch's later sorts and ends in the leftover pen. So does one that no branch fits. A missing detail that no branch needs holds nobody back, and a blank is an answer to "is marked" and "is blank".
+- An animal goes with the first branch that it fits. If a branch can't tell, because a detail is missing, the animal stands through that bunch's later sorts and ends in the leftover pen. So does one that no branch fits. A missing detail that no branch needs holds nobody back, and a blank is an answer to "is marked" and "isn't marked".
 - A detail is missing if its cell is blank, has a question mark anywhere, is only dashes or dots, is a spreadsheet's error such as #REF!, or says NA, N/A, unk, unknown or TBD.
-- No, N, FALSE, 0 and none aren't marks. They aren't blanks either, so such an animal needs a branch that takes it, or it's left over.
+- No, N, FALSE, 0 and none aren't marks. Like a blank, they fit "isn't marked".
 - Several endings may share a pen, and a pair that meets again in one isn't split. A new plan keeps every pair together, and so does a pair rule that can't judge the calf.
 - A calf is paired with every animal whose own tag is the one that it names. One that names its own tag has its mother's number, and may be the calf's sister or its mother. So those two aren't counted as a pair, but there's a warning if they end up apart.
 - "No mother given" names each animal that Settings doesn't surely wean, that no other names as its mother, and whose Dam is filled but gives no tag, as with "?". A blank Dam counts too if the animal plainly fits a pair rule that has a condition.
@@ -50,7 +49,7 @@ These are in site/src/rules, and are proved for every herd and outline. They're 
 |-|-|
 | Unless the list is refused, each row under the headings is one animal. No cell is lost or put under another heading, and a rule sees the animal's own cell. Tags and mothers are never read from one column. | Cutting the text into rows and cells, telling headings from animals, that a good list is accepted, and writing it back after a correction. These are tested on drawn lists full of quotes and separators. |
 | Every animal is listed in exactly one pen, and a pen's count is the sum of the lines that end there. | Turning that list into tags. |
-| An animal ends in the leftover pen unless it plainly fits every rule on a way down to its pen. No condition is answered from a missing detail, except that a blank is blank and isn't marked. Words and limits are compared as they read, and "no" is never a mark. | Which cells count as missing, which spellings are one word, and reading a number from a cell. |
+| An animal ends in the leftover pen unless it plainly fits every rule on a way down to its pen. No condition is answered from a missing detail, except that a blank isn't marked. Where a cell isn't in doubt, exactly one of "is marked" and "isn't marked" fits it. Words and limits are compared as they read, and "no" is never a mark. | Which cells count as missing, which spellings are one word, and reading a number from a cell. |
 | Each line's count is of just the animals that its branch takes. It equals the sum beneath it, with its leftovers, and the top's is the whole herd. | A line's words, indent, step number and bar. |
 | The figure to beat is what a counter on the gate would show, by the rules above, and the lines' passes add up to it. A herd that ends in several pens costs at least a pass a head. | The time at the gate, and the sentence on what a change cost. |
 | A moved branch lands at the place that was asked for, with all that was under it. No line is lost, repeated or changed, and the others keep their parents and their order. A move is refused only if the branch or its new parent has gone, or if it's into a pen, into itself or ahead of itself. | Turning a drag, a key or a menu item into that place. |

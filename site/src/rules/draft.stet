@@ -8,7 +8,7 @@ pub table Kind | label: Str {
   under        | "is under"
   at_least     | "is at least"
   marked       | "is marked"
-  unmarked     | "is blank"
+  unmarked     | "isn't marked"
 }
 
 pub data Clause { column: Text, kind: Kind = :one_of, words: List<Text> = [], limit: Text = "" }

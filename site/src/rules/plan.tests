@@ -12,3 +12,8 @@ test "a saved plan is read, and saved again just as it was" {
 test "a saved plan in which two branches share an id is renumbered" {
   expect saved_text(json.decode<Plan>(saved.replace(`"id":2`, `"id":1`))) == saved
 }
+
+test "a rule that was saved as \"is blank\" now reads \"isn't marked\"" {
+  plan = json.decode<Plan>(saved.replace(`{"one_of":["1"]}`, `"unmarked"`))
+  expect plan.outline.branches[0].below()[0].rule.describe() == "tag isn't marked"
+}

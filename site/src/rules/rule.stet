@@ -27,7 +27,7 @@ fn verdict(fits: Bool) -> Verdict {
   if fits { :yes } else { :no }
 }
 
-// A blank only answers a check that asks about blanks, as for a Cull column with an x here and
+// A blank only answers a check that asks about marks, as for a Cull column with an x here and
 // there.
 fn Check.judge(self, detail: Detail) -> Verdict {
   match (self, detail) {
@@ -36,8 +36,9 @@ fn Check.judge(self, detail: Detail) -> Verdict {
     (:under(limit), :word(_, some(number))) => verdict(number < limit)
     (:at_least(limit), :word(_, some(number))) => verdict(number >= limit)
     (:marked, :word(key, _)) => verdict(not refusals.has(key))
+    (:unmarked, :word(key, _)) => verdict(refusals.has(key))
+    (:marked, :blank) => :no
     (:unmarked, :blank) => :yes
-    (:marked, :blank) | (:unmarked, :word(_, _)) => :no
     else => :cannot_tell
   }
 }
@@ -57,7 +58,7 @@ pub fn Condition.judge(self, animal: Animal) -> Verdict {
       :under(limit) => number is some(it) and it < limit
       :at_least(limit) => number is some(it) and it >= limit
       :marked => not refusals.has(key)
-      :unmarked => false
+      :unmarked => refusals.has(key)
     }
   }
 
@@ -151,7 +152,7 @@ fn Check.describe(self) -> Text {
     :under(limit) => "under {limit}"
     :at_least(limit) => "{limit} or more"
     :marked => "is marked"
-    :unmarked => "is blank"
+    :unmarked => "isn't marked"
   }
 }
 

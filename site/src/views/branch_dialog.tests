@@ -87,7 +87,7 @@ test "the crew isn't given the old limit after a split's limit is changed" {
 
 test "a name that the page gave follows any change to the rule, and one that she gave stays" {
   set_time_limit(3m)
-  (typed, kind) = (each("", "Heavies"), each("is under", "is marked", "is blank"))
+  (typed, kind) = (each("", "Heavies"), each("is under", "is marked", "isn't marked"))
   tab = open_with_herd("Tag,Weight\n1,400\n2,500\n3,600")
 
   // The first branch is edited into the rule that the second is written with.

@@ -48,7 +48,7 @@ test "a cow whose cull mark is corrected to no isn't culled" {
   tab.click("2")
   tab.type("Cull", "no")
   tab.click("Save")
-  expect all(tab, "tbody b") == "Cull pen; Leftover pen; Not cull pen"
+  expect all(tab, "tbody b") == "Cull pen; Not cull pen; Not cull pen"
 }
 
 test "a correction that would get the list refused isn't saved" {
