@@ -31,3 +31,16 @@ test "a cow with FALSE or no under Cull goes with those that aren't marked" {
   expect route_of(branches, cows[4]).stop == :missing(["cull"])
   expect flow_of(branches, cows).passes() == 9
 }
+
+test "a 300 kg calf isn't under 500 in a column of pounds, but is in one of kilograms" {
+  by_weight = [
+    Branch { id: 1, name: "Light", rule: Rule.of("Weight", :under(500)), next: :pen(1) },
+    Branch { id: 2, name: "Heavy", rule: Rule.of("Weight", :at_least(500)), next: :pen(2) },
+  ]
+  mixed = herd_list.read("Tag,Weight\n1,450\n2,620 lb\n3,300 kg").animals
+  expect mixed.map(calf => pen_for(by_weight, calf)) == [1, 2, leftover_pen]
+  expect route_of(by_weight, mixed[2]).stop == :missing(["weight"])
+
+  metric = herd_list.read("Tag,Weight\n1,450 kg\n2,620 kg\n3,300 kg").animals
+  expect metric.map(calf => pen_for(by_weight, calf)) == [1, 2, 1]
+}
