@@ -10,7 +10,6 @@ A page for planning a day of sorting cattle. Paste a herd list, arrange the gate
 
 The brief doesn't settle these. Each has been tried, and the first four can put an animal in the wrong pen, or leave one out, with no warning. Please answer those before a release.
 
-3. **Should doubtful numbers be held back?** "300 kg" is under 500 in a column of pounds, and "1.250" is 1. In a typed list, an unquoted 1,250 becomes two cells if the row has a blank to spare. Holding these back, or refusing uneven rows, would also stop some good lists.
 4. **Should wrapped notes be refused?** Stray quotation marks around rows that have only a tag look just like one, and those animals are lost. Meanwhile a true wrapped note with the separator in it is refused.
 5. **How should the crew tell a cow from a calf with her number?** The sheet prints "14" under both pens. Nor is such a calf's row flagged if it's pasted twice, since it may be a twin.
 7. **Should an odd row be refused?** A "Total" row is counted as an animal. So is a line typed with commas into a list that has tabs, as any list does after a correction, and the whole line is its tag.
@@ -33,6 +32,7 @@ The brief leaves these open, so they're this page's choices.
 - A gate sorts two ways. Branches at one indent are sorted off one bunch from the top down, and each costs a pass for every animal still standing. One that takes all of them, or none, costs nothing.
 - An animal goes with the first branch that it fits. If a branch can't tell, because a detail is missing, the animal stands through that bunch's later sorts and ends in the leftover pen. So does one that no branch fits. A missing detail that no branch needs holds nobody back, and a blank is an answer to "is marked" and "isn't marked".
 - A detail is missing if its cell is blank, has a question mark anywhere, is only dashes or dots, is a spreadsheet's error such as #REF!, or says NA, N/A, unk, unknown or TBD.
+- Where some of a column's numbers say kg and others don't, those that say kg are missing details to any limit. Nothing is converted.
 - No, N, FALSE, 0 and none aren't marks. Like a blank, they fit "isn't marked".
 - Several endings may share a pen, and a pair that meets again in one isn't split. A new plan keeps every pair together, and so does a pair rule that can't judge the calf.
 - A calf is paired with every animal whose own tag is the one that it names. One that names its own tag has its mother's number, and may be the calf's sister or its mother. So those two aren't counted as a pair, but there's a warning if they end up apart.
@@ -47,7 +47,7 @@ These are in site/src/rules, and are proved for every herd and outline. They're 
 
 | Proved | Where that stops, and is only tested |
 |-|-|
-| Unless the list is refused, each row under the headings is one animal. No cell is lost or put under another heading, and a rule sees the animal's own cell. Tags and mothers are never read from one column. | Cutting the text into rows and cells, telling headings from animals, that a good list is accepted, and writing it back after a correction. These are tested on drawn lists full of quotes and separators. |
+| Unless the list is refused, each row under the headings is one animal. No cell is lost or put under another heading, and a rule sees the animal's own cell. No limit is held against both kilograms and other numbers in one column. Tags and mothers are never read from one column. | Cutting the text into rows and cells, telling headings from animals, that a good list is accepted, and writing it back after a correction. These are tested on drawn lists full of quotes and separators. |
 | Every animal is listed in exactly one pen, and a pen's count is the sum of the lines that end there. | Turning that list into tags. |
 | An animal ends in the leftover pen unless it plainly fits every rule on a way down to its pen. No condition is answered from a missing detail, except that a blank isn't marked. Where a cell isn't in doubt, exactly one of "is marked" and "isn't marked" fits it. Words and limits are compared as they read, and "no" is never a mark. | Which cells count as missing, which spellings are one word, and reading a number from a cell. |
 | Each line's count is of just the animals that its branch takes. It equals the sum beneath it, with its leftovers, and the top's is the whole herd. | A line's words, indent, step number and bar. |

@@ -62,6 +62,43 @@ fn whole_number(text: Str) -> Int? {
   groups.join("").parse_digits(10)
 }
 
+pub type Unit = kilograms | other
+
+// Returns none for a detail that has no number.
+pub fn Detail.unit(self) -> Unit? {
+  :word(key, some(_)) = self else return none
+  if says_kilograms(key) { :kilograms } else { :other }
+}
+
+fn says_kilograms(key: Str) -> Bool { key.ends_with("kg") }
+
+pub fn Animal.unit_under(self, column: Str) -> Unit? { (try @details.get(column)).unit() }
+
+// A limit can't compare kilograms with a column's other numbers, so there they're only words.
+pub fn set_kilograms_aside(edit animals: List<Animal>, column: Text) {
+  spec is_mixed = any it in old animals { it.unit_under(column) == :other }
+  claim animals.size == (old animals).size and every at, was in old animals {
+    animals[at].cells == was.cells and every asked: Text {
+      animals[at].details.get(asked)
+        == if asked == column and is_mixed {
+          aside(was.details.get(asked))
+        } else {
+          was.details.get(asked)
+        }
+    }
+  }
+
+  if not animals.any(it => it.unit_under(column) == :other) { return }
+  for edit animal in animals {
+    some(:word(key, _)) = animal.details.get(column) else continue
+    if says_kilograms(key) { animal.details[column] = :word(copy key, none) }
+  }
+}
+
+pub spec fn aside(detail: Detail?) -> Detail? {
+  if detail is some(:word(key, _)) and says_kilograms(key) { :word(key, none) } else { detail }
+}
+
 pub fn Herd.has_column(self, column: Str) -> Bool {
   @columns.any(heading => key_of(heading) == key_of(column))
 }
@@ -82,12 +119,17 @@ pub fn Herd.words_in(self, column: Str) -> List<Word> {
 }
 
 // Returns the middle number of a column that's mostly numbers, and none for any other column.
+// Kilograms that have been set aside are passed over, like any missing detail.
 pub fn Herd.median_of(self, column: Str) -> Int? {
   key = key_of(column)
   var numbers = List<Int>(), others = 0
   for animal in @animals {
-    some(:word(_, number)) = animal.details.get(key) else continue
-    if number is some(found) { numbers.push(found) } else { others += 1 }
+    some(:word(word, number)) = animal.details.get(key) else continue
+    if number is some(found) {
+      numbers.push(found)
+    } else if not says_kilograms(word) {
+      others += 1
+    }
   }
 
   if numbers.size <= others { return none }

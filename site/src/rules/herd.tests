@@ -55,3 +55,7 @@ test "a spreadsheet's error, or a way of writing that it isn't known, is no answ
 test "a tick, a brand or a tag is an answer, whatever marks it has" {
   expect Detail.of(each("*", "✓", "+", "!", "-K", "14-2", "#14", "540#", "N")) is :word(_, _)
 }
+
+test "kilograms among pounds neither move the median nor take it away" {
+  expect herd_list.read("Tag,Weight\n1,450\n2,620\n3,200 kg\n4,300 kg").median_of("Weight") == 620
+}
