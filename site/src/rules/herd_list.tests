@@ -237,3 +237,19 @@ test "tags that begin with ID, and headings with digits, aren't mistaken for eac
   list = each("Tag,Sex\nID-42,steer", "Calf,205 day weight,State\n1,540,ID", "Cow,2026,Dam\n1,x,")
   expect read(list).animals.size == 1
 }
+
+test "a row of totals isn't counted as an animal" {
+  expect problem_with("Tag,Weight\n1,450\n2,620\nTotal,1070")
+    == "Line 4 is a row of totals, and not an animal. Remove it."
+}
+
+test "an unquoted 1,250 doesn't slide into the next column when the row has a blank to spare" {
+  expect read("Tag,Weight,Dam\n1,1,250,\n601,450,1") fails ListError.too_many_cells(2)
+  expect read("Tag,Weight,Dam\n1,\"1,250\",\n601,450,1").animals.size == 2
+}
+
+test "a row that's typed with commas into a list with tabs doesn't become a tag" {
+  expect problem_with("Tag\tWeight\n1\t450\n2,620")
+    == "Line 3 has commas, but the list has tabs. Put tabs between its cells, as by copying another line."
+  expect read("Tag\tWeight\n1\t1,250\t\t\n2").animals.size == 2
+}
