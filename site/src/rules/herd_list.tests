@@ -253,3 +253,36 @@ test "a row that's typed with commas into a list with tabs doesn't become a tag"
     == "Line 3 has commas, but the list has tabs. Put tabs between its cells, as by copying another line."
   expect read("Tag\tWeight\n1\t1,250\t\t\n2").animals.size == 2
 }
+
+// A bar stands for the list's separator, and `odd_among` has the separators that make the row odd.
+table Shape   | text: Str         | odd_among: Str {
+  whole       | "1|450|thin"      | ""
+  short       | "2"               | ""
+  empty       | "||||"            | ""
+  quoted      | "3|\"1,250\"|"    | ""
+  noted       | "4||total"        | ""
+  named       | "Total Impact|9|" | ""
+  spare_blank | "5|1|250|"        | ","
+  spare_cell  | "6|1|250|thin"    | ",;\t"
+  typed       | "7,620"           | "\t"
+  total       | "Total|1070|"     | ",;\t"
+  totals      | "| TOTALS: |1070" | ",;\t"
+  alone       | "total :"         | ",;\t"
+}
+
+type Shapes = List<Shape> where it.size <= 5
+
+test "a list is refused at its first odd row, and otherwise each filled row is an animal" (
+  shapes: Shapes,
+  between: Between,
+) {
+  rows = shapes.map(it => it.text).join("\n")
+  list = "Tag|Weight|Note\n{"9|400|\n".repeat(5)}{rows}".replace("|", between.text)
+  if shapes.find_where(it => it.odd_among.contains(between.text)) is some(at) {
+    expect problem_with(list) is some(why) and why.starts_with("Line {at + 7} ")
+  } else {
+    expect read(list).animals.size == 5 + shapes.count(it => it != :empty)
+  }
+}
+
+test "a column may be headed Total" { expect read("Total,Tag\n1070,1").animals.size == 1 }
