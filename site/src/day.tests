@@ -1,6 +1,6 @@
 import test_tabs { BrowserTab, css, open_tab }
 import ./rules/edits { split, splits_of }
-import ./steps { all, choose, complaint, figure, open_pen, open_with_herd, row }
+import ./steps { all, choose, complaint, figure, fullness, open_pen, open_with_herd, row }
 
 with test_tabs
 
@@ -53,6 +53,19 @@ test "a saved list that's now refused isn't passed off as an empty herd, and can
   tab.type("Herd list", dittoed.replace("\"", "steer"))
   tab.click("Use this list")
   expect all(tab, ".whole .head") == "3" and all(tab, "main > [role=alert]") == ""
+}
+
+test "a saved list with a row of totals is kept for mending, along with its outline" {
+  tab = open_tab("/")
+  totaled = "Tag,Class\n90,bull\nTotal,1"
+  tab.store(:local, "sorting-day", saved_text(Plan { ..sample_plan(), herd_list: totaled }))
+  expect all(tab, "main > [role=alert]").contains("Line 3 is a row of totals")
+  tab.click("Paste your herd")
+  tab.click("Edit the present list")
+  expect tab.value("Herd list") == totaled
+  tab.type("Herd list", "Tag,Class\n90,bull")
+  tab.click("Use this list")
+  expect fullness(tab).starts_with("1 of 6;") and all(tab, ".whole .head") == "1"
 }
 
 test "a list that's left open for editing doesn't wipe out another tab's correction" {

@@ -9,6 +9,8 @@ pub type ListError =
   | more_headings(line: Int)
   | bad_quotes(line: Int)
   | too_many_cells(line: Int)
+  | totals(line: Int)
+  | commas_among_tabs(line: Int)
 
 pub fn ListError.message(self) -> Text {
   match self {
@@ -19,6 +21,8 @@ pub fn ListError.message(self) -> Text {
     :bad_quotes(line) => "Line {line} can't be read. Look for a stray quotation mark."
     :too_many_cells(line) =>
       "Line {line} has more cells than there are headings. Look for a stray comma."
+    :totals(line) => "Line {line} is a row of totals, and not an animal. Remove it."
+    :commas_among_tabs(line) => "Line {line} has commas, but the list has tabs. Put tabs between its cells, as by copying another line."
   }
 }
 
@@ -36,9 +40,18 @@ fn numbered(headings: [Text]) -> List<Text> {
 }
 
 // Every line that says anything becomes an animal, or else the whole list is refused.
-pub fn read(text: Str) -> Herd fails ListError { herd_of(read_lines(text)) }
+pub fn read(text: Str) -> Herd fails ListError {
+  // A spreadsheet pastes tabs, whatever commas its cells may have.
+  separator: csv.Separator = if text.cut('\n').0.has('\t') {
+    '\t'
+  } else {
+    csv.guess_separator(text)
+  }
 
-fn herd_of(lines: [Line]) -> Herd fails ListError {
+  herd_of(read_lines(text, separator), separator)
+}
+
+fn herd_of(lines: [Line], separator: csv.Separator) -> Herd fails ListError {
   // Each line under the headings is one animal, in the same order.
   claim if succeeds {
     result.animals.size == lines.size - 1 and every at, animal in result.animals {
@@ -91,7 +104,11 @@ fn herd_of(lines: [Line]) -> Herd fails ListError {
   }
 
   keys = columns.map(column => key_of(column))
-  for line in lines[1..] { herd.animals.push(read_animal(line, keys, herd.tag_column)) }
+  for line in lines[1..] {
+    refuse_if_odd(line, keys.size, separator)
+    herd.animals.push(read_animal(line, keys, herd.tag_column))
+  }
+
   for done, key in keys {
     invariant herd.animals.size == lines.size - 1 and every row, animal in herd.animals {
       animal.cells.size == keys.size and has_cells_of(animal, lines[row + 1])
@@ -138,14 +155,7 @@ spec fn detail_among(animals: [Animal], animal: Animal, at: Int) -> Detail? {
   if is_mixed { aside(detail) } else { detail }
 }
 
-fn read_lines(text: Str) -> List<Line> fails ListError {
-  // A spreadsheet pastes tabs, whatever commas its cells may have.
-  separator: csv.Separator = if text.cut('\n').0.has('\t') {
-    '\t'
-  } else {
-    csv.guess_separator(text)
-  }
-
+fn read_lines(text: Str, separator: csv.Separator) -> List<Line> fails ListError {
   repaired =
     csv.repair(text, separator, csv.Leniency { quotes: :allow_stray, trim_around_quotes: true })
   var reader = csv.reader(repaired, separator), lines = List<Line>()
@@ -223,23 +233,39 @@ fn find_column(columns: [Text], wanted: [Text]) -> Size? {
   wanted.filter_map(heading => letters.find(heading)).first()
 }
 
-fn read_animal(line: Line, keys: [Text], tag_column: Size) -> Animal fails ListError {
+fn refuse_if_odd(line: Line, width: Size, separator: csv.Separator) fails ListError {
+  if line.cells.first_where(cell => not cell.is_empty()) is some(first) and says_total(first) {
+    fail ListError.totals(line.number)
+  }
+
+  if separator == '\t'
+      and width > 1
+      and line.cells is [only]
+      and only.has(',')
+      and not only.has('\t') {
+    fail ListError.commas_among_tabs(line.number)
+  }
+
+  // An extra cell usually means that the others have slid under the wrong headings. Among commas
+  // even a blank one may, since an unquoted 1,250 is two cells.
+  if line.cells.size > width
+      and (separator == ',' or line.cells[width..].any(cell => not cell.is_empty())) {
+    fail ListError.too_many_cells(line.number)
+  }
+}
+
+fn says_total(cell: Str) -> Bool {
+  key_of(cell.strip_suffix(":") else cell) is "total" | "totals"
+}
+
+fn read_animal(line: Line, keys: [Text], tag_column: Size) -> Animal {
+  proved require every at in keys.size..line.cells.size { line.cells[at] == "" }
   proved require every at, key in keys {
     every earlier in 0..at { keys[earlier] != key }
   }
 
-  claim if succeeds {
-    every at, key in keys { result.details.get(key) == Detail.of(result.cells[at]) }
-  }
-
-  claim if succeeds {
-    result.cells.size == keys.size and has_cells_of(result, line)
-  }
-
-  // An extra cell usually means that the others have slid under the wrong headings.
-  if line.cells.size > keys.size and line.cells[keys.size..].any(cell => not cell.is_empty()) {
-    fail ListError.too_many_cells(line.number)
-  }
+  claim every at, key in keys { result.details.get(key) == Detail.of(result.cells[at]) }
+  claim result.cells.size == keys.size and has_cells_of(result, line)
 
   cells = List.filled_by(keys.size, at => Text(line.cells.get(at) else ""))
   var details = Map<Text, Detail>()

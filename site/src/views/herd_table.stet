@@ -67,17 +67,20 @@ pub view HerdTable() {
   }
 }
 
+// A row that the reader refuses would take the whole herd with it.
+fn problem_with(headings: [Text], cells: List<Text>) -> Text? {
+  _ = herd_list.read(herd_list.write(headings, [cells])) catch e {
+    kind = if e is :totals(_) { "a row of totals" } else { "a line of headings" }
+    return "That reads as {kind}, and not as an animal."
+  }
+
+  none
+}
+
 view AnimalDialog(position: Int, animal: Animal, on.close) {
   var cells = copy animal.cells
   live stops = route_of(day.branches, animal).path.map(id => day.branch_name(id))
-
-  // A row that the reader refuses would take the whole herd with it.
-  live problem: Str? = if herd_list.problem_with(herd_list.write(day.cattle.columns, [@cells]))
-      is none {
-    none
-  } else {
-    "That reads as a line of headings, and not as an animal."
-  }
+  live problem = problem_with(day.cattle.columns, @cells)
 
   fn save() {
     var rows = day.cattle.animals.map(it => copy it.cells)

@@ -58,6 +58,9 @@ test "a correction that would get the list refused isn't saved" {
   tab.type(css(".cells label:first-child input"), "tag")
   tab.click("Save")
   expect complaint(tab) == "That reads as a line of headings, and not as an animal."
+  tab.type(css(".cells label:first-child input"), "Total")
+  tab.click("Save")
+  expect complaint(tab) == "That reads as a row of totals, and not as an animal."
   tab.click("Cancel")
   expect all(tab, "tbody button") == "601"
 }
