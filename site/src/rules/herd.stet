@@ -62,41 +62,61 @@ fn whole_number(text: Str) -> Int? {
   groups.join("").parse_digits(10)
 }
 
-pub type Unit = kilograms | other
+type Unit = kilograms | other
 
-// Returns none for a detail that has no number.
-pub fn Detail.unit(self) -> Unit? {
-  :word(key, some(_)) = self else return none
+// Returns none if the animal has no number there.
+fn Animal.unit_under(self, column: Str) -> Unit? {
+  some(:word(key, some(_))) = @details.get(column) else return none
   if says_kilograms(key) { :kilograms } else { :other }
 }
 
 fn says_kilograms(key: Str) -> Bool { key.ends_with("kg") }
 
-pub fn Animal.unit_under(self, column: Str) -> Unit? { (try @details.get(column)).unit() }
+// A limit can't compare kilograms with a column's other numbers, so there they become mere words.
+pub fn Herd.set_kilograms_aside(edit self) {
+  claim @has_one_unit_a_column()
 
-// A limit can't compare kilograms with a column's other numbers, so there they're only words.
-pub fn set_kilograms_aside(edit animals: List<Animal>, column: Text) {
-  spec is_mixed = any it in old animals { it.unit_under(column) == :other }
-  claim animals.size == (old animals).size and every at, was in old animals {
-    animals[at].cells == was.cells and every asked: Text {
-      animals[at].details.get(asked)
-        == if asked == column and is_mixed {
-          aside(was.details.get(asked))
-        } else {
-          was.details.get(asked)
-        }
+  // Nothing else changes.
+  claim identical(self, Herd { ..old self, animals: @animals })
+  claim @animals.size == old @animals.size and every at, was in old @animals {
+    @animals[at].tag == was.tag and @animals[at].cells == was.cells and every column in @columns {
+      key = key_of(column)
+      is_odd = was.unit_under(key) == :kilograms
+        and any it in old @animals { it.unit_under(key) == :other }
+      @animals[at].details.get(key)
+        == if is_odd { as_word(was.details.get(key)) } else { was.details.get(key) }
     }
   }
 
-  if not animals.any(it => it.unit_under(column) == :other) { return }
-  for edit animal in animals {
-    some(:word(key, _)) = animal.details.get(column) else continue
-    if says_kilograms(key) { animal.details[column] = :word(copy key, none) }
+  keys = @columns.map(column => key_of(column))
+  not_metric = keys.filter(key => @animals.any(it => it.unit_under(key) == :other))
+  for edit animal in @animals { animal.drop_kilograms(not_metric) }
+}
+
+fn Animal.drop_kilograms(edit self, columns: [Text]) {
+  claim @tag == old @tag and @cells == old @cells
+  claim every column: Text {
+    is_odd = columns.has(column) and old @unit_under(column) == :kilograms
+    was = old @details.get(column)
+    @details.get(column) == if is_odd { as_word(was) } else { was }
+  }
+
+  for column in columns {
+    some(:word(key, _)) = @details.get(column) else continue
+    if says_kilograms(key) { @details[column] = :word(copy key, none) }
   }
 }
 
-pub spec fn aside(detail: Detail?) -> Detail? {
-  if detail is some(:word(key, _)) and says_kilograms(key) { :word(key, none) } else { detail }
+spec fn as_word(detail: Detail?) -> Detail? {
+  if detail is some(:word(key, _)) { :word(key, none) } else { detail }
+}
+
+// No limit is ever held against both kilograms and pounds.
+pub spec fn Herd.has_one_unit_a_column(self) -> Bool {
+  every column in @columns {
+    (every it in @animals { it.unit_under(key_of(column)) != :kilograms })
+      or (every it in @animals { it.unit_under(key_of(column)) != :other })
+  }
 }
 
 pub fn Herd.has_column(self, column: Str) -> Bool {

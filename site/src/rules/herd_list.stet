@@ -1,7 +1,7 @@
 // Reads a herd list, as it's pasted from a spreadsheet or typed with commas.
 import csv
 import unicode
-import ./herd { Animal, Detail, Herd, aside, key_of, set_kilograms_aside }
+import ./herd { Animal, Detail, Herd, key_of }
 
 pub type ListError =
   | empty
@@ -41,6 +41,8 @@ fn numbered(headings: [Text]) -> List<Text> {
 
 // Every line that says anything becomes an animal, or else the whole list is refused.
 pub fn read(text: Str) -> Herd fails ListError {
+  claim if succeeds { result.has_one_unit_a_column() }
+
   // A spreadsheet pastes tabs, whatever commas its cells may have.
   separator: csv.Separator = if text.cut('\n').0.has('\t') {
     '\t'
@@ -48,7 +50,9 @@ pub fn read(text: Str) -> Herd fails ListError {
     csv.guess_separator(text)
   }
 
-  herd_of(read_lines(text, separator), separator)
+  var herd = herd_of(read_lines(text, separator), separator)
+  herd.set_kilograms_aside()
+  herd
 }
 
 fn herd_of(lines: [Line], separator: csv.Separator) -> Herd fails ListError {
@@ -59,23 +63,11 @@ fn herd_of(lines: [Line], separator: csv.Separator) -> Herd fails ListError {
     }
   }
 
-  // A rule about a column sees the animal's own cell under that heading, but not a number of
-  // kilograms if the column has other numbers.
+  // A rule about a column sees the animal's own cell under that heading.
   claim if succeeds {
     every animal in result.animals {
       every at, column in result.columns {
-        animal.details.get(key_of(column)) == detail_among(result.animals, animal, at)
-      }
-    }
-  }
-
-  // No limit is ever held against both kilograms and pounds.
-  claim if succeeds {
-    every column in result.columns {
-      every animal in result.animals {
-        if animal.unit_under(key_of(column)) == :kilograms {
-          every other in result.animals { other.unit_under(key_of(column)) != :other }
-        }
+        animal.details.get(key_of(column)) == Detail.of(animal.cells[at])
       }
     }
   }
@@ -109,25 +101,6 @@ fn herd_of(lines: [Line], separator: csv.Separator) -> Herd fails ListError {
     herd.animals.push(read_animal(line, keys, herd.tag_column))
   }
 
-  for done, key in keys {
-    invariant herd.animals.size == lines.size - 1 and every row, animal in herd.animals {
-      animal.cells.size == keys.size and has_cells_of(animal, lines[row + 1])
-    }
-
-    invariant every animal in herd.animals {
-      every at, column in keys {
-        animal.details.get(column)
-          == if at < done {
-            detail_among(herd.animals, animal, at)
-          } else {
-            Detail.of(animal.cells[at])
-          }
-      }
-    }
-
-    set_kilograms_aside(edit herd.animals, key)
-  }
-
   herd
 }
 
@@ -144,15 +117,6 @@ spec fn has_cells_of(animal: Animal, line: Line) -> Bool {
   every at in 0..max(animal.cells.size, line.cells.size) {
     (animal.cells.get(at) else "") == (line.cells.get(at) else "")
   }
-}
-
-spec fn detail_among(animals: [Animal], animal: Animal, at: Int) -> Detail? {
-  detail = Detail.of(try animal.cells.get(at))
-  is_mixed = any it in animals {
-    it.cells.get(at) is some(cell) and Detail.of(cell).unit() == :other
-  }
-
-  if is_mixed { aside(detail) } else { detail }
 }
 
 fn read_lines(text: Str, separator: csv.Separator) -> List<Line> fails ListError {
