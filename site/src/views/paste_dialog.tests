@@ -83,3 +83,18 @@ test "a paste keeps the plan after any kind of writing, but not after only tryin
   tab.click("Paste your herd")
   expect tab.is_checked("Keep the present outline and pens") == is_writing
 }
+
+test "the preview names the lines that quotation marks have run into one animal" {
+  tab = open_tab("/")
+  tab.click("Paste your herd")
+  tab.paste("Herd list", "Tag,Notes\n1,\"Big Red\n2\n3\"\n4,lame")
+  expect all(tab, ".preview")
+    == "That's 2 head, with tags under Tag and no column of mothers. Lines 2 to 4 are read as one animal."
+}
+
+test "a wrapped note with the separator in it is refused, with the way to mend it" {
+  tab = open_tab("/")
+  paste_herd(tab, "Tag,Class,Notes\n1,cow,\"lame, left hind\nwatch her\"\n2,calf,")
+  expect complaint(tab)
+    == "Line 2 can't be read. Look for a stray quotation mark, or put a wrapped note on one line."
+}
