@@ -9,6 +9,9 @@ pub type Detail = blank | unsure | word(key: Text, number: Int?)
 // `cells` is the animal's row as it was written. `details` is the same by each column's key.
 pub data Animal { tag: Text, cells: List<Text>, details: Map<Text, Detail> }
 
+// The first and last lines of a row that takes several in the list.
+pub data WrappedRow { first: Int, last: Int, is_headings: Bool }
+
 // The columns are the rancher's own. Only the one for tags and the one for mothers mean anything
 // to the page.
 pub data Herd {
@@ -16,6 +19,7 @@ pub data Herd {
   tag_column: Size = 0,
   mother_column: Size? = none,
   animals: List<Animal> = [],
+  wrapped_rows: List<WrappedRow> = [],
 }
 
 const placeholders: List<Text> = ["na", "n/a", "#n/a", "unk", "unknown", "tbd"]

@@ -286,3 +286,37 @@ test "a list is refused at its first odd row, and otherwise each filled row is a
 }
 
 test "a column may be headed Total" { expect read("Total,Tag\n1070,1").animals.size == 1 }
+
+// Each # stands for the line's own number, and a bar for the separator.
+table Scrawl | text: Str {
+  blank      | ""
+  tag        | "#"
+  whole      | "#|lame"
+  opens_note | "#|\"Big"
+  closes     | "#\""
+  opens_tag  | "\"#"
+  closes_tag | "#\"|thin"
+  reopens    | "#\"|\"Red"
+  lone_mark  | "\""
+}
+
+test "every line that says anything is an animal or in a wrapped row, or the list is refused" {
+  (between, line_end) = (each(",", "\t"), each("\n", "\r\n", "\r"))
+  headings = each("Tag|Note", "Tag|\"Note")
+  threes =
+    Scrawl.all.flat_map(a => Scrawl.all.flat_map(b => Scrawl.all.map(c => [a, b, c, Scrawl.whole])))
+  for scrawls in threes {
+    rows = List.filled_by(4, at => scrawls[at].text.replace("#", "{at + 2}"))
+    herd = read("{headings}{line_end}{rows.join(line_end)}".replace("|", between)) catch _ {
+      continue
+    }
+
+    // The lines that are in no wrapped row are the other animals.
+    alone = [2, 3, 4, 5].filter(line => {
+      scrawls[line - 2] != :blank and not herd.wrapped_rows.any(it => it.first <= line <= it.last)
+    })
+
+    expect alone.all(line => herd.animals.any(it => it.tag.contains("{line}")))
+    expect herd.animals.size == alone.size + herd.wrapped_rows.count(it => not it.is_headings)
+  }
+}
