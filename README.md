@@ -10,7 +10,6 @@ A page for planning a day of sorting cattle. Paste a herd list, arrange the gate
 
 The brief doesn't settle these. Each has been tried, and the first four can put an animal in the wrong pen, or leave one out, with no warning. Please answer those before a release.
 
-4. **Should wrapped notes be refused?** Stray quotation marks around rows that have only a tag look just like one, and those animals are lost. Meanwhile a true wrapped note with the separator in it is refused.
 5. **How should the crew tell a cow from a calf with her number?** The sheet prints "14" under both pens. Nor is such a calf's row flagged if it's pasted twice, since it may be a twin.
 8. **Does the plan need a copy outside the browser?** There's no export, and a browser that's killed can lose its last minute. Escape also drops what's in a dialog without asking.
 
@@ -38,7 +37,7 @@ The brief leaves these open, so they're this page's choices.
 - "No mother given" names each animal that Settings doesn't surely wean, that no other names as its mother, and whose Dam is filled but gives no tag, as with "?". A blank Dam counts too if the animal plainly fits a pair rule that has a condition.
 - The list's first row is its headings. A list is refused if that row has no heading for tags and looks like an animal, or if a later row has a heading such as Tag for its tag. With no heading for tags, the first column that isn't the mothers' is used.
 - A list is refused for a row whose first filled cell is Total or Totals, and for one with a comma and no tab, if the list has tabs and several headings. It's refused for a row with more cells than headings too, unless the extra ones are blank and the list isn't separated by commas. A saved list that's refused is kept for mending.
-- A list is refused if quotation marks may have run rows together, as ditto marks do. A quoted cell may go on over several lines, as a wrapped note does, if it has no separator in it and its row has a cell for each of two or more headings. Stray marks that happen to make just that shape, which takes a row with cells left off, can't be told from such a note.
+- A list is refused if quotation marks may have run rows together, as ditto marks do. A quoted cell may go on over several lines, as a wrapped note does, if it has no separator in it and its row has a cell for each of two or more headings. Stray marks that happen to make just that shape, which takes a row with cells left off, can't be told from such a note. So a paste's preview names every row that takes several lines, even the headings. Each line under the headings that says anything is an animal, or is named there, or the list is refused.
 - The time at the gate is just the passes times a pace, which starts at a guess of 15 seconds.
 
 ## The rules that it keeps

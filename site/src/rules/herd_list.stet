@@ -1,7 +1,7 @@
 // Reads a herd list, as it's pasted from a spreadsheet or typed with commas.
 import csv
 import unicode
-import ./herd { Animal, Detail, Herd, key_of }
+import ./herd { Animal, Detail, Herd, WrappedRow, key_of }
 
 pub type ListError =
   | empty
@@ -18,7 +18,7 @@ pub fn ListError.message(self) -> Text {
     :no_headings =>
       "The first line looks like an animal. Begin with headings, and call the column of tags Tag."
     :more_headings(line) => "Line {line} looks like headings, which go on the first line only."
-    :bad_quotes(line) => "Line {line} can't be read. Look for a stray quotation mark."
+    :bad_quotes(line) => "Line {line} can't be read. Look for a stray quotation mark, or put a wrapped note on one line."
     :too_many_cells(line) =>
       "Line {line} has more cells than there are headings. Look for a stray comma."
     :totals(line) => "Line {line} is a row of totals, and not an animal. Remove it."
@@ -39,7 +39,8 @@ fn numbered(headings: [Text]) -> List<Text> {
   ["", "no", "num", "number", "id"].flat_map(ending => headings.map(it => "{it}{ending}"))
 }
 
-// Every line that says anything becomes an animal, or else the whole list is refused.
+// Every line under the headings that says anything becomes an animal or is in one of the herd's
+// `wrapped_rows`, or else the whole list is refused.
 pub fn read(text: Str) -> Herd fails ListError {
   claim if succeeds { result.has_one_unit_a_column() }
 
@@ -93,6 +94,7 @@ fn herd_of(lines: [Line], separator: csv.Separator) -> Herd fails ListError {
     columns,
     tag_column,
     mother_column: if mothers == tag_column { none } else { mothers },
+    wrapped_rows: wrapped_among(lines),
   }
 
   keys = columns.map(column => key_of(column))
@@ -104,13 +106,25 @@ fn herd_of(lines: [Line], separator: csv.Separator) -> Herd fails ListError {
   herd
 }
 
+// The headings count too, since a stray mark there takes in the lines below just the same.
+fn wrapped_among(lines: [Line]) -> List<WrappedRow> {
+  var rows = List<WrappedRow>()
+  for at, line in lines {
+    if line.last == line.number { continue }
+    rows.push(WrappedRow { first: line.number, last: line.last, is_headings: at == 0 })
+  }
+
+  rows
+}
+
 // Returns why the list is refused, if it is.
 pub fn problem_with(text: Str) -> Text? {
   _ = read(text) catch e { return e.message() }
   none
 }
 
-type Line { number: Int, cells: List<Text> }
+// A row begins on line `number`, and goes on to `last` if a cell in it is wrapped.
+type Line { number: Int, last: Int, cells: List<Text> }
 
 // No cell is lost, made up or put under another heading.
 spec fn has_cells_of(animal: Animal, line: Line) -> Bool {
@@ -120,8 +134,10 @@ spec fn has_cells_of(animal: Animal, line: Line) -> Bool {
 }
 
 fn read_lines(text: Str, separator: csv.Separator) -> List<Line> fails ListError {
+  // An old Mac ends its lines in CR, which the reader wouldn't count as lines inside a cell.
+  plain: Text = if text.has('\n') { text } else { text.replace("\r", "\n") }
   repaired =
-    csv.repair(text, separator, csv.Leniency { quotes: :allow_stray, trim_around_quotes: true })
+    csv.repair(plain, separator, csv.Leniency { quotes: :allow_stray, trim_around_quotes: true })
   var reader = csv.reader(repaired, separator), lines = List<Line>()
   while (reader.next() catch e { fail ListError.bad_quotes(e.line) }) {
     width = lines.first()?.cells.size else reader.row.size
@@ -130,7 +146,10 @@ fn read_lines(text: Str, separator: csv.Separator) -> List<Line> fails ListError
     }
 
     cells = reader.row.map(cell => Text(unicode.trim(cell)))
-    if cells.any(cell => not cell.is_empty()) { lines.push(Line { number: reader.line, cells }) }
+    last = reader.line + reader.row.sum(cell => cell.bytes.count(byte => byte == '\n'))
+    if cells.any(cell => not cell.is_empty()) {
+      lines.push(Line { number: reader.line, last, cells })
+    }
   }
 
   lines

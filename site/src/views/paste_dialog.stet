@@ -1,6 +1,6 @@
 // The dialog that takes a herd list.
 import ../day
-import ../rules/herd { Herd }
+import ../rules/herd { Herd, WrappedRow }
 import ../rules/herd_list
 import ../rules/plan { Plan }
 import ../rules/sample { has_own_work }
@@ -44,7 +44,12 @@ pub view PasteDialog(on.save, on.close) {
       placeholder="Tag, Class, Sex, Preg, Dam\n14, cow, , bred,\n601, calf, steer, , 14"
       value={edit @text}
     ></textarea>
-    if @reading is :understood(cattle) { <p class="preview" role="status">{summary_of(cattle)}</p> }
+    if @reading is :understood(cattle) {
+      <p class="preview" role="status">
+        {summary_of(cattle)}
+        for row in cattle.wrapped_rows key row.first { " " <b>{warning_of(row)}</b> }
+      </p>
+    }
     <label>
       <input type="checkbox" checked={edit @keeps_outline}/>"Keep the present outline and pens"
     </label>
@@ -66,4 +71,8 @@ fn summary_of(cattle: Herd) -> Text {
   mothers =
     cattle.mother_column.map(at => "mothers under {cattle.columns[at]}") else "no column of mothers"
   "That's {cattle.animals.size.with_commas()} head, with tags under {cattle.columns[cattle.tag_column]} and {mothers}."
+}
+
+fn warning_of(row: WrappedRow) -> Text {
+  "Lines {row.first} to {row.last} are read as {if row.is_headings { "the headings" } else { "one animal" }}."
 }

@@ -92,6 +92,17 @@ test "the preview names the lines that quotation marks have run into one animal"
     == "That's 2 head, with tags under Tag and no column of mothers. Lines 2 to 4 are read as one animal."
 }
 
+test "the preview names each wrapped row, and wrapped headings too" {
+  tab = open_tab("/")
+  tab.click("Paste your herd")
+  tab.paste("Herd list", "Tag,\"Notes\n1\"\n\n2,\"thin\n\"\n3,\n4,\"old\nlame\"")
+  expect tab.texts(css(".preview b")) == [
+    "Lines 1 to 2 are read as the headings.",
+    "Lines 4 to 5 are read as one animal.",
+    "Lines 7 to 8 are read as one animal.",
+  ]
+}
+
 test "a wrapped note with the separator in it is refused, with the way to mend it" {
   tab = open_tab("/")
   paste_herd(tab, "Tag,Class,Notes\n1,cow,\"lame, left hind\nwatch her\"\n2,calf,")
