@@ -1,5 +1,5 @@
 import test_tabs { css, open_tab, role }
-import ../steps { all, choose }
+import ../steps { all, choose, open_with_herd }
 
 with test_tabs
 
@@ -28,4 +28,12 @@ test "printing from the outline gives the up-to-date crew sheet, with its warnin
   expect all(tab, ".totals").contains("949 gate passes")
   expect tab.is_visible("Loadout is overfull by 2 head.")
   expect not tab.is_visible("Print") and not tab.is_visible(css("[role=tree]"))
+}
+
+test "the crew can tell a cow from the calf that wears her number" {
+  tab = open_with_herd("Tag,Class,Dam\n14,cow,\n14,calf,14\n15,calf,15")
+  tab.click("Split by Class")
+  tab.click("Crew sheet")
+  expect tab.texts(css("main .pen-tags :is(h3, li)"))[..5]
+    == ["Calf pen 2 head", "14's calf", "15", "Cow pen 1 head", "14"]
 }
