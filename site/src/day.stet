@@ -2,13 +2,13 @@
 import storage
 import extra/undo
 import ./rules/edits
-import ./rules/herd { Herd }
+import ./rules/herd { Herd, in_lookup_order }
 import ./rules/herd_list
 import ./rules/lines { lines_of }
 import ./rules/moves { Move }
 import ./rules/outline { BranchId, PenId }
-import ./rules/pairs { apart, pairs_in, repeated_tags }
-import ./rules/pens { Outcome }
+import ./rules/pairs { apart, labels_in, pairs_in, repeated_tags }
+import ./rules/pens { Load, Outcome }
 import ./rules/plan { Plan, saved_text }
 import ./rules/sample { sample_plan }
 import ./rules/warnings
@@ -58,6 +58,12 @@ pub live repeated = repeated_tags(@cattle)
 pub live partings = warnings.partings(@branches, @cattle, @bonds.kept, @outcome.ends)
 pub live maybe_split = apart(@bonds.doubtful, @outcome.ends)
 pub live leftovers = warnings.leftovers(@branches, @cattle, @outcome.ends)
+
+live labels = labels_in(@cattle)
+
+pub fn tags_in(load: Load) -> List<Text> {
+  in_lookup_order(load.members.map(at => copy @labels[at]))
+}
 
 pub fn pen_name(id: PenId) -> Text { @outcome.loads.get(id)?.pen.name else "Unnamed pen" }
 

@@ -162,5 +162,9 @@ pub fn Herd.median_of(self, column: Str) -> Int? {
 
 // Returns the tags of the animals at these positions, in the order that someone would look them up.
 pub fn Herd.tags_of(self, members: [Int]) -> List<Text> {
-  members.map(at => copy @animals[at].tag).sorted_by(tag => text_order.sort_key(tag))
+  in_lookup_order(members.map(at => copy @animals[at].tag))
+}
+
+pub fn in_lookup_order(tags: [Text]) -> List<Text> {
+  tags.sorted_by(tag => text_order.sort_key(tag))
 }

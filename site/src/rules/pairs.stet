@@ -197,6 +197,15 @@ pub fn repeated_tags(herd: Herd) -> List<Int> {
     .map(wearers => Int(wearers[0]))
 }
 
+// Returns what each animal is called in its pen's list.
+pub fn labels_in(herd: Herd) -> List<Text> {
+  claim result.size == herd.animals.size and every at, animal in herd.animals {
+    result[at] == if has_mothers_tag(herd, at) { "{animal.tag}'s calf" } else { animal.tag }
+  }
+
+  herd.animals.map(animal => copy animal.tag)
+}
+
 fn word_in(animal: Animal, column: Size?) -> Text? { tag_key(animal.cells[try column]) }
 
 // `ends` has each animal's pen.
@@ -262,6 +271,11 @@ spec fn is_doubtful(herd: Herd, pairing: Pairing, pair: Pair) -> Bool {
   needs_mother(herd, pairing, pair.calf)
     and names(herd, pair.calf, pair.mother)
     and not is_mother(herd, pair.mother, pair.calf)
+}
+
+spec fn has_mothers_tag(herd: Herd, calf: Int) -> Bool {
+  word_at(herd, calf, herd.tag_column) == word_at(herd, calf, herd.mother_column)
+    and any mother in 0..herd.animals.size { is_mother(herd, mother, calf) }
 }
 
 // Whether the animal wears the tag, either as its own or as one borrowed from its mother.

@@ -66,7 +66,7 @@ view PenTags(load: Load) {
   <div class="pen-tags">
     <h3>{load.pen.name} <Fullness load={load}/></h3>
     <ul>
-      for i, tag in day.cattle.tags_of(load.members) key i { <li>{tag}</li> }
+      for i, tag in day.tags_in(load) key i { <li>{tag}</li> }
     </ul>
   </div>
 }

@@ -95,7 +95,7 @@ view PenDialog(load: Load?, on.close) {
       "Head it holds" <input inputmode="numeric" placeholder="No limit" value={edit @room_text}/>
     </label>
     if load is some(held) and not held.members.is_empty() {
-      <p class="muted members">"In it: {day.cattle.tags_of(held.members).join(", ")}"</p>
+      <p class="muted members">"In it: {day.tags_in(held).join(", ")}"</p>
     }
     view extra() {
       if load?.id is some(id) and not day.plan.needs_pen(id) {
