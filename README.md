@@ -10,7 +10,6 @@ A page for planning a day of sorting cattle. Paste a herd list, arrange the gate
 
 The brief doesn't settle these. Each has been tried, and the first four can put an animal in the wrong pen, or leave one out, with no warning. Please answer those before a release.
 
-5. **How should the crew tell a cow from a calf with her number?** The sheet prints "14" under both pens. Nor is such a calf's row flagged if it's pasted twice, since it may be a twin.
 8. **Does the plan need a copy outside the browser?** There's no export, and a browser that's killed can lose its last minute. Escape also drops what's in a dialog without asking.
 
 ## Using it
@@ -21,7 +20,7 @@ The brief doesn't settle these. Each has been tried, and the first four can put 
 - **Show me** takes the shortest order that the page has found for the same pens. A branch that it lifts out of a bunch takes along, in its own rule, the conditions of each branch that it's no longer under. It may drop a branch that it has emptied. Pens keep their names, and moving by hand changes no rule.
 - **Paste your herd** takes rows from a spreadsheet, under any headings. A column headed Dam or Mother ties the pairs, and Settings says which of them stay together. The outline, pens and settings are kept unless you untick that, or they're only the sample's. The Herd tab looks animals up and corrects them.
 - Tabs of one browser share the plan. A dialog warns before it saves, if another tab has changed the plan since it opened.
-- **Print** gives the crew the warnings, the sorts in order, and the tags for each pen.
+- **Print** gives the crew the warnings, the sorts in order, and the tags for each pen. A pen's list, there and in its dialog, has "14's calf" for an animal that names its own tag as its dam's, if another wears that tag as its own.
 
 ## How it counts
 
@@ -47,7 +46,7 @@ These are in site/src/rules, and are proved for every herd and outline. They're 
 | Proved | Where that stops, and is only tested |
 |-|-|
 | Unless the list is refused, each row under the headings is one animal. No cell is lost or put under another heading, and a rule sees the animal's own cell. No limit is held against both kilograms and other numbers in one column. Tags and mothers are never read from one column. | Cutting the text into rows and cells, telling headings from animals, that a good list is accepted, and writing it back after a correction. These are tested on drawn lists full of quotes and separators. |
-| Every animal is listed in exactly one pen, and a pen's count is the sum of the lines that end there. | Turning that list into tags. |
+| Every animal is listed in exactly one pen, and a pen's count is the sum of the lines that end there. "14's calf" is given to just the animals that share a tag with their mother. | Putting those tags in order under the pen. |
 | An animal ends in the leftover pen unless it plainly fits every rule on a way down to its pen. No condition is answered from a missing detail, except that a blank isn't marked. Where a cell isn't in doubt, exactly one of "is marked" and "isn't marked" fits it. Words and limits are compared as they read, and "no" is never a mark. | Which cells count as missing, which spellings are one word, and reading a number from a cell. |
 | Each line's count is of just the animals that its branch takes. It equals the sum beneath it, with its leftovers, and the top's is the whole herd. | A line's words, indent, step number and bar. |
 | The figure to beat is what a counter on the gate would show, by the rules above, and the lines' passes add up to it. A herd that ends in several pens costs at least a pass a head. | The time at the gate, and the sentence on what a change cost. |

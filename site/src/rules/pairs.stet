@@ -203,7 +203,17 @@ pub fn labels_in(herd: Herd) -> List<Text> {
     result[at] == if has_mothers_tag(herd, at) { "{animal.tag}'s calf" } else { animal.tag }
   }
 
-  herd.animals.map(animal => copy animal.tag)
+  owners = wearers_by_tag(herd, :own)
+  var labels = List<Text>()
+  for at, animal in herd.animals {
+    labels.push(animal.tag)
+    tag = word_in(animal, herd.mother_column) else continue
+    mothers = owners.get(tag) else continue
+    prove is_mother(herd, mothers[0], at)
+    if word_in(animal, herd.tag_column) == tag { labels[at] = "{animal.tag}'s calf" }
+  }
+
+  labels
 }
 
 fn word_in(animal: Animal, column: Size?) -> Text? { tag_key(animal.cells[try column]) }

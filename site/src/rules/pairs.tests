@@ -10,6 +10,11 @@ test "a calf may wear its mother's number" {
   expect pairs_of("Tag,Dam\n14a,14A\n14A,").kept == [Pair { calf: 0, mother: 1 }]
 }
 
+test "an animal that names its own tag is called a calf only if another has that tag as its own" {
+  herd = herd_list.read("Tag,Dam\n14A,9\n14a,14A\n601,14A\n15,15\n15,15\n?,?\n?,")
+  expect labels_in(herd) == ["14A", "14a's calf", "601", "15", "15", "?", "?"]
+}
+
 test "a calf whose mother isn't listed is reported, and one with two candidates is paired with both" {
   pairs = pairs_of("Tag,Dam\n1,\n1,\n2,1\n3,77\n4,4\n5,?")
   expect pairs.kept == [Pair { calf: 2, mother: 0 }, Pair { calf: 2, mother: 1 }]

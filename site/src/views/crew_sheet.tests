@@ -1,5 +1,5 @@
 import test_tabs { css, open_tab, role }
-import ../steps { all, choose, open_with_herd }
+import ../steps { all, choose, open_pen, open_with_herd }
 
 with test_tabs
 
@@ -36,4 +36,10 @@ test "the crew can tell a cow from the calf that wears her number" {
   tab.click("Crew sheet")
   expect tab.texts(css("main .pen-tags :is(h3, li)"))[..5]
     == ["Calf pen 2 head", "14's calf", "15", "Cow pen 1 head", "14"]
+}
+
+test "a calf with its mother's number is listed just after her, in the pen's dialog too" {
+  tab = open_with_herd("Tag,Dam\n140,\n14,14\n15,\n14,")
+  open_pen(tab, "Leftover pen")
+  expect all(tab, ".members") == "In it: 14, 14's calf, 15, 140"
 }
