@@ -6,25 +6,31 @@ A page for planning a day of sorting cattle. Paste a herd list, arrange the gate
     stet test           # runs the tests
     stet prove          # proves the claims
 
-## Questions for the owner
+## Limits
 
-The brief doesn't settle these. Each has been tried, and the first four can put an animal in the wrong pen, or leave one out, with no warning. Please answer those before a release.
-
-8. **Does the plan need a copy outside the browser?** There's no export, and a browser that's killed can lose its last minute. Escape also drops what's in a dialog without asking.
+- After Show me, an animal that's corrected or added so that it fits two branches goes with whichever now comes first.
+- A plan that an earlier version's Show me reordered isn't mended, since it doesn't record where its branches came from. Check those rules by hand.
+- With every pair kept, a calf with a blank under Dam can't be told from a cow, and isn't reported.
+- A calf that wears its mother's number isn't flagged if its row is pasted twice, since it may be a twin. Warnings and "Hold back" give such a calf its bare tag.
+- A warning names 6 tags beside the outline and 30 on the crew sheet, and counts the rest.
+- "1.250" is a decimal, and words such as "not checked" are answers, so they fit "isn't bred".
+- An unquoted 1,250 is still two cells if its row leaves off a later one, or if the headings end in a spare comma.
+- Only the odd rows under "How it counts" are refused. One that says "Grand total" or "Average" is an animal, and so may be one with tabs in a list with commas.
+- There's no export, and a browser that's killed can lose its last minute. Escape drops what's in a dialog without asking.
 
 ## Using it
 
 - It opens on a sample ranch with an overfull pen, two split pairs and a wasteful order. One move mends the first two.
 - **Move a branch** by dragging it, with Alt+Shift and an arrow, or from its ⋯ menu. A sentence above the outline says what that cost, and how many animals changed pens. Ctrl+Z undoes any change until the page is reloaded.
 - **Edit a branch** with a double click or its pencil. Its menu adds and removes branches, and splits an ending by a column. Click a pen to name it or say how many it holds. A branch that hasn't been named goes by its rule. A pen that the page made for it follows that name, and is removed with the branch, until it's renamed, given a size or shared.
-- **Show me** takes the shortest order that the page has found for the same pens. A branch that it lifts out of a bunch takes along, in its own rule, the conditions of each branch that it's no longer under. It may drop a branch that it has emptied. Pens keep their names, and moving by hand changes no rule.
+- **Show me** takes the shortest order that the page has found for the same pens. A branch that it lifts out of a bunch takes along, in its own rule, the conditions of each branch that it's no longer under. It may drop a branch that it has emptied. Pens keep their names, though an unnamed "The rest" goes by its new rule, and moving by hand changes no rule.
 - **Paste your herd** takes rows from a spreadsheet, under any headings. A column headed Dam or Mother ties the pairs, and Settings says which of them stay together. The outline, pens and settings are kept unless you untick that, or they're only the sample's. The Herd tab looks animals up and corrects them.
 - Tabs of one browser share the plan. A dialog warns before it saves, if another tab has changed the plan since it opened.
 - **Print** gives the crew the warnings, the sorts in order, and the tags for each pen. A pen's list, there and in its dialog, has "14's calf" for an animal that names its own tag as its dam's, if another wears that tag as its own.
 
 ## How it counts
 
-The brief leaves these open, so they're this page's choices.
+The brief leaves these open, so they're the owner's later answers or this page's choices.
 
 - A gate sorts two ways. Branches at one indent are sorted off one bunch from the top down, and each costs a pass for every animal still standing. One that takes all of them, or none, costs nothing.
 - An animal goes with the first branch that it fits. If a branch can't tell, because a detail is missing, the animal stands through that bunch's later sorts and ends in the leftover pen. So does one that no branch fits. A missing detail that no branch needs holds nobody back, and a blank is an answer to "is marked" and "isn't marked".
@@ -45,7 +51,7 @@ These are in site/src/rules, and are proved for every herd and outline. They're 
 
 | Proved | Where that stops, and is only tested |
 |-|-|
-| Unless the list is refused, each row under the headings is one animal. No cell is lost or put under another heading, and a rule sees the animal's own cell. No limit is held against both kilograms and other numbers in one column. Tags and mothers are never read from one column. | Cutting the text into rows and cells, telling headings from animals, that a good list is accepted, and writing it back after a correction. These are tested on drawn lists full of quotes and separators. |
+| Unless the list is refused, each row under the headings is one animal. No cell is lost or put under another heading, and a rule sees the animal's own cell. No limit is held against both kilograms and other numbers in one column. Tags and mothers are never read from one column. | Cutting the text into rows and cells, telling headings and odd rows from animals, naming the rows that take several lines, which numbers say kg, that a good list is accepted, and writing it back after a correction. These are tested on drawn lists full of quotes and separators. |
 | Every animal is listed in exactly one pen, and a pen's count is the sum of the lines that end there. "14's calf" is given to just the animals that share a tag with their mother. | Putting those tags in order under the pen. |
 | An animal ends in the leftover pen unless it plainly fits every rule on a way down to its pen. No condition is answered from a missing detail, except that a blank isn't marked. Where a cell isn't in doubt, exactly one of "is marked" and "isn't marked" fits it. Words and limits are compared as they read, and "no" is never a mark. | Which cells count as missing, which spellings are one word, and reading a number from a cell. |
 | Each line's count is of just the animals that its branch takes. It equals the sum beneath it, with its leftovers, and the top's is the whole herd. | A line's words, indent, step number and bar. |
@@ -56,7 +62,7 @@ These are in site/src/rules, and are proved for every herd and outline. They're 
 | The pairs meant to stay together are exactly those that the tags and Settings give, each once. A calf that should stay with the mother that it names is either paired or reported as having none in the list. Any other animal with that tag is listed as a possible mother. The animals with no mother given are exactly those that the rule above says. | Finding the columns for tags and mothers, which cells count as tags, and the warning of repeated tags. |
 | Each such pair that ends in two pens is in one warning, and no other pair is in any. Each animal in the leftover pen is given one reason. Both name the way that the animal really goes, which comes out at its pen, and a reason names just the details that held it. | Putting a warning or a reason beside the right lines, and its wording. |
 
-Two things are checked as the page runs. Before a shorter order is offered, every call checks that it leaves each animal in its pen, takes fewer passes and repeats no id, and that no animal, even one corrected or added later, can reach a branch without fitting every rule that led there before. Those checks are proved, but the search isn't, and a still shorter order may exist. A saved plan's ids are checked as it's read, and it's renumbered if one repeats.
+Two things are checked as the page runs. Before a shorter order is offered, every call checks that it leaves each animal in its pen, takes fewer passes and repeats no id, and that no animal, even one corrected or added later, can reach a branch without fitting every rule that led there before. Those checks are proved. The search, and what it writes into a lifted branch, are only tested, and a still shorter order may exist. A saved plan's ids are checked as it's read, and it's renumbered if one repeats.
 
 Passing the present herd and outline to these rules (site/src/day.stet), saving, undo and all that the page draws are only tested.
 
