@@ -22,11 +22,11 @@ A page for planning a day of sorting cattle. Paste a herd list, arrange the gate
 
 - It opens on a sample ranch with an overfull pen, two split pairs and a wasteful order. One move mends the first two.
 - **Move a branch** by dragging it, with Alt+Shift and an arrow, or from its ⋯ menu. A sentence above the outline says what that cost, and how many animals changed pens. Ctrl+Z undoes any change until the page is reloaded.
-- **Edit a branch** with a double click or its pencil. Its menu adds and removes branches, and splits an ending by a column. Click a pen to name it or say how many it holds. A branch that hasn't been named goes by its rule. A pen that the page made for it follows that name, and is removed with the branch, until it's renamed, given a size or shared.
+- **Edit a branch** with a double click or its pencil. Its menu adds and removes branches, and splits an ending by a column or by pairs. Click a pen to name it or say how many it holds. A branch that hasn't been named goes by its rule. A pen that the page made for it follows that name, and is removed with the branch, until it's renamed, given a size or shared.
 - **Show me** takes the shortest order that the page has found for the same pens. A branch that it lifts out of a bunch takes along, in its own rule, the conditions of each branch that it's no longer under. It may drop a branch that it has emptied. Pens keep their names, though an unnamed "The rest" goes by its new rule, and moving by hand changes no rule.
 - **Paste your herd** takes rows from a spreadsheet, under any headings. A column headed Dam or Mother ties the pairs, and Settings says which of them stay together. The outline, pens and settings are kept unless you untick that, or they're only the sample's. The Herd tab looks animals up and corrects them.
 - Tabs of one browser share the plan. A dialog warns before it saves, if another tab has changed the plan since it opened.
-- **Print** gives the crew the warnings, the sorts in order, and the tags for each pen. A pen's list, there and in its dialog, has "14's calf" for an animal that names its own tag as its dam's, if another wears that tag as its own.
+- **Print** gives the crew the warnings, the sorts in order, and the tags for each pen. A pen's list, there and in its dialog, has "14's calf" for an animal that names its own tag as its dam's, if another wears that tag as its own. A clear pair that's wholly in the pen is one entry, at the cow's place: "1 with 601", or "3 with 603 and 604".
 
 ## How it counts
 
@@ -44,6 +44,19 @@ The brief leaves these open, so they're the owner's later answers or this page's
 - A list is refused for a row whose first filled cell is Total or Totals, and for one with a comma and no tab, if the list has tabs and several headings. It's refused for a row with more cells than headings too, unless the extra ones are blank and the list isn't separated by commas. A saved list that's refused is kept for mending.
 - A list is refused if quotation marks may have run rows together, as ditto marks do. A quoted cell may go on over several lines, as a wrapped note does, if it has no separator in it and its row has a cell for each of two or more headings. Stray marks that happen to make just that shape, which takes a row with cells left off, can't be told from such a note. So a paste's preview names every row that takes several lines, even the headings. Each line under the headings that says anything is an animal, or is named there, or the list is refused.
 - The time at the gate is just the passes times a pace, which starts at a guess of 15 seconds.
+
+## Sorting by pairs
+
+A pair is a cow with the calf or calves that Settings keeps with her. Counts, room and passes still go by the head.
+
+- A branch can ask "is in a pair" or "isn't in a pair", or put any test to the pair's cow or calf, as in "calf's sex is steer". Every animal in the pair gets the same answer. Other conditions judge the animal alone, and Settings' own rule has only those.
+- An animal in no pair plainly doesn't fit any condition on the cow or the calf, even one with "isn't".
+- With twins, one calf that fits is enough, for each condition by itself. If none fits and one's detail is missing, it can't tell.
+- A missing detail that such a condition needs holds back the whole pair, and the reason says whose it is: "missing calf's sex".
+- None of these conditions can tell if the pair is unclear. That's so for an animal under "No mother given" or "No mother in the list", a calf that's kept only because Settings can't judge it, a calf that's kept with several mothers, an animal that's kept both as a calf and as a mother, and any animal linked to one of those through kept pairs. It's so for every animal if the list has no column of mothers. "May be split" links nobody.
+- The reason is then "pair unclear", and its warning says to check the Dam column and Settings. If the same branch also lacks one of the animal's own details, the reason gives both.
+- An unnamed branch goes by its first condition, as ever, and says whose detail that asks: "Calf's sex steer".
+- An ending or an empty outline with both paired and unpaired animals offers "Split by pairs", the larger first and pairs first on a tie. An unclear animal counts as neither. One that holds only whole, clear pairs also offers the splits that just its calves, or just its cows, would be offered.
 
 ## The rules that it keeps
 
