@@ -2,6 +2,7 @@
 import storage
 import extra/undo
 import ./rules/edits
+import ./rules/families { paired_up }
 import ./rules/herd { Herd, in_lookup_order }
 import ./rules/herd_list
 import ./rules/lines { lines_of }
@@ -38,7 +39,10 @@ live yard = @plan.pens
 live pairing = @plan.pairing
 
 // A list is read before it's saved, but an older page may have taken one that's now refused.
-pub live cattle = herd_list.read(@list) catch _ { Herd {} }
+live listed = herd_list.read(@list) catch _ { Herd {} }
+
+pub live bonds = pairs_in(@listed, @pairing)
+pub live cattle = paired_up(@listed, @pairing, @bonds)
 
 pub live list_problem = if @cattle.animals.is_empty() {
   herd_list.problem_with(@list)
@@ -53,13 +57,12 @@ pub live all_lines = lines_of(@branches, @outcome.flow)
 // The leftover pen is listed last.
 pub live loads = @outcome.loads.values().sorted_by(load => load.id == outline.leftover_pen)
 
-pub live bonds = pairs_in(@cattle, @pairing)
-pub live repeated = repeated_tags(@cattle)
+pub live repeated = repeated_tags(@listed)
 pub live partings = warnings.partings(@branches, @cattle, @bonds.kept, @outcome.ends)
 pub live maybe_split = apart(@bonds.doubtful, @outcome.ends)
 pub live leftovers = warnings.leftovers(@branches, @cattle, @outcome.ends)
 
-live labels = labels_in(@cattle)
+live labels = labels_in(@listed)
 
 pub fn tags_in(load: Load) -> List<Text> {
   in_lookup_order(load.members.map(at => copy @labels[at]))

@@ -1,8 +1,10 @@
 // A herd that's small enough to sort by hand, and ways to build outlines for it.
+import ./families { paired_up }
 import ./herd { Herd }
 import ./herd_list
 import ./moves { Place }
 import ./outline { Branch }
+import ./pairs { Pairing, pairs_in }
 import ./rule { Rule }
 
 pub const small_list = """
@@ -20,6 +22,40 @@ pub const small_list = """
   """
 
 pub fn small_herd() -> Herd { herd_list.read(small_list) }
+
+// Cow 3 has twins, and cow 4 is dry.
+pub const pairs_list = """
+  Tag,Class,Sex,Weight,Preg,Dam
+  1,cow,,1200,bred,
+  2,cow,,1150,open,
+  3,cow,,1300,bred,
+  4,cow,,1250,open,
+  601,calf,steer,520,,1
+  602,calf,heifer,380,,2
+  603,calf,steer,390,,3
+  604,calf,heifer,450,,3
+  B1,bull,,1900,,
+  """
+
+// With every pair kept, only the two that wear 8 are a clear one.
+pub const tangled_list = """
+  Tag,Class,Dam
+  1,cow,
+  2,cow,1
+  601,calf,2
+  5,cow,
+  5,cow,
+  605,calf,5
+  606,calf,99
+  607,calf,?
+  8,cow,
+  8,calf,8
+  """
+
+pub fn paired_herd(list: Str, pairing: Pairing = :kept(Rule {})) -> Herd {
+  listed = herd_list.read(list)
+  paired_up(listed, pairing, pairs_in(listed, pairing))
+}
 
 pub fn ending(id: Int, column: Str, word: Str, pen: Int) -> Branch {
   Branch { id, name: word, rule: Rule.word(column, word), next: :pen(pen) }

@@ -1,0 +1,88 @@
+import ./fixtures { paired_herd, pairs_list, tangled_list }
+import ./pairs { pairs_in }
+import ./rule { Rule }
+
+// Gives the tag of each animal's cow, or "-" if it's in no pair and "?" if that's unclear.
+fn cows_in(list: Str, pairing: Pairing = :kept(Rule {})) -> Text {
+  animals = paired_herd(list, pairing).animals
+  cows: List<Text> = animals.map(animal => match animal.bond {
+    :unclear => "?"
+    :single => "-"
+    :paired(_, family) => copy animals[family.cow.at].tag
+  })
+
+  cows.join(" ")
+}
+
+test "a pair is a cow and the calves that are kept with her" {
+  expect cows_in(pairs_list) == "1 2 3 - 1 2 3 3 -"
+  expect cows_in(pairs_list, :kept(Rule.of("Weight", :under(400)))) == "- 2 3 - - 2 3 - -"
+  expect cows_in(pairs_list, :all_weaned) == "- - - - - - - - -"
+}
+
+test "a calf that Settings can't judge makes its mother's and its twin's pair unclear too" {
+  expect cows_in(pairs_list.replace("450", ""), :kept(Rule.of("Weight", :under(400))))
+    == "- 2 ? - - 2 ? ? -"
+}
+
+test "three generations, two mothers, and a mother that isn't listed or given are unclear" {
+  expect cows_in(tangled_list) == "? ? ? ? ? ? ? ? 8 8"
+  expect cows_in(tangled_list, :kept(Rule.word("Class", "calf"))) == "- 2 2 ? ? ? ? ? 8 8"
+  expect cows_in("Tag,Dam\n1,99\n601,1\n2,3\n3,2\n4,") == "? ? ? ? -"
+}
+
+test "with no column of mothers every pair is unclear, even if every calf is weaned" {
+  expect cows_in("Tag\n1\n601", each(Pairing.all_weaned, :kept(Rule {}))) == "? ?"
+}
+
+test "an animal that may only be a calf's mother isn't linked to it" {
+  list = "Tag,Class,Dam\n14,cow,\n14,cow,14\n601,calf,14"
+  kept = Pairing.kept(Rule.word("Class", "calf"))
+  expect cows_in(list, kept) == "14 - 14"
+  expect cows_in(list.replace("calf", "?"), kept) == "? - ?"
+}
+
+type Number = Int where 0 <= it < 9
+type Dam = blank | unsure | tagged(Number)
+
+test "doubt spreads along every chain of kept pairs, and no further" (
+  rows: List<(Number, Dam, Bool?)>,
+  has_rule: Bool,
+) {
+  lines = rows.map(((tag, dam, stays)) => {
+    mother: Text = match dam {
+      :blank => ""
+      :unsure => "?"
+      :tagged(number) => "{number}"
+    }
+
+    "{tag},{mother},{stays.map(it => "{it}") else ""}"
+  })
+
+  rule = if has_rule { Rule.word("Stays", "true") } else { Rule {} }
+  herd = paired_herd("Tag,Dam,Stays\n0,,false\n1,0,true\n{lines.join("\n")}", :kept(rule))
+  found = pairs_in(herd, :kept(rule))
+
+  var unclear = Set.of(found.motherless + found.untraced)
+  for pair in found.kept {
+    if rule.judge(herd.animals[pair.calf]) != :yes
+        or found.kept.any(it => it.mother == pair.calf or (it.calf == pair.calf and it != pair)) {
+      _ = unclear.add(pair.calf)
+    }
+  }
+
+  while found.kept.first_where(it => unclear.has(it.calf) != unclear.has(it.mother)) is some(link) {
+    _ = unclear.add(link.calf)
+    _ = unclear.add(link.mother)
+  }
+
+  for at, animal in herd.animals {
+    own = found.kept.first_where(it => it.calf == at or it.mother == at)
+    expect (animal.bond is :unclear) == unclear.has(at)
+    if animal.bond is :single { expect own is none }
+    :paired(role, family) = animal.bond else continue
+    expect family.cow.at == own?.mother and (role == :cow) == (family.cow.at == at)
+    expect family.calves.map(it => it.at)
+      == found.kept.filter(it => it.mother == family.cow.at).map(it => it.calf)
+  }
+}
