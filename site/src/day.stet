@@ -2,8 +2,9 @@
 import storage
 import extra/undo
 import ./rules/edits
+import ./rules/entries { Listing, entries_in, listings_of }
 import ./rules/families { paired_up }
-import ./rules/herd { Herd, in_lookup_order }
+import ./rules/herd { Herd }
 import ./rules/herd_list
 import ./rules/lines { lines_of }
 import ./rules/moves { Move }
@@ -64,8 +65,8 @@ pub live leftovers = warnings.leftovers(@branches, @cattle, @outcome.ends)
 
 live labels = labels_in(@listed)
 
-pub fn tags_in(load: Load) -> List<Text> {
-  in_lookup_order(load.members.map(at => copy @labels[at]))
+pub fn listed_in(load: Load) -> List<Listing> {
+  listings_of(entries_in(load.id, @cattle, @outcome.ends), @labels)
 }
 
 pub fn pen_name(id: PenId) -> Text { @outcome.loads.get(id)?.pen.name else "Unnamed pen" }

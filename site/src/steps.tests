@@ -38,3 +38,9 @@ pub fn open_with_herd(list: Str) -> BrowserTab {
   paste_herd(tab, list)
   tab
 }
+
+pub fn wean_every_calf(tab: BrowserTab) {
+  tab.click("Settings")
+  tab.click("Every calf is being weaned")
+  tab.click("Save")
+}

@@ -37,6 +37,10 @@ ul {
 
 ul > li { min-width: 3.5rem; padding-right: 0.75rem; }
 
+/* Pairs would run into their neighbors, so a pen that has any is ruled in columns. */
+ul:has(.pair) { display: block; columns: 8.5rem; column-gap: 1.25rem; column-rule: var(--hairline); }
+ul:has(.pair) > li { padding: 0 0 0 1rem; text-indent: -1rem; overflow-wrap: anywhere; break-inside: avoid; }
+
 @media print {
   .crew { max-width: none; }
   .tally { break-before: page; }

@@ -66,7 +66,9 @@ view PenTags(load: Load) {
   <div class="pen-tags">
     <h3>{load.pen.name} <Fullness load={load}/></h3>
     <ul>
-      for i, tag in day.tags_in(load) key i { <li>{tag}</li> }
+      for i, entry in day.listed_in(load) key i {
+        <li class.pair={not entry.calves.is_empty()}>{entry.text()}</li>
+      }
     </ul>
   </div>
 }

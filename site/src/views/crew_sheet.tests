@@ -1,5 +1,6 @@
 import test_tabs { css, open_tab, role }
-import ../steps { all, choose, open_pen, open_with_herd }
+import ../rules/fixtures { pairs_list }
+import ../steps { all, choose, open_pen, open_with_herd, wean_every_calf }
 
 with test_tabs
 
@@ -15,7 +16,10 @@ test "the crew sheet gives the sorts in order, and every tag once" {
   expect all(tab, "main .into").starts_with("→ Bull pen; → Loadout; → Loadout; → Creek trap")
   expect all(tab, "main .held") == ". Hold back 1821, 2113.; . Hold back 647."
 
-  tags = tab.texts(css("main .pen-tags li"))
+  // Six of the eight late pairs are together, in the Creek trap.
+  entries = tab.texts(css("main .pen-tags li"))
+  expect entries.size == 200 and entries[22..25] == ["691", "693", "1929 with 695"]
+  tags = entries.flat_map(entry => entry.split_text(" with ").list().map(tag => Text(tag)))
   expect tags.size == 206 and Set.of(tags).size == 206
   expect tags[..4] == ["B7", "B9", "B12", "B14"] and tags[203..] == ["647", "1821", "2113"]
 }
@@ -38,8 +42,24 @@ test "the crew can tell a cow from the calf that wears her number" {
     == ["Calf pen 2 head", "14's calf", "15", "Cow pen 1 head", "14"]
 }
 
-test "a calf with its mother's number is listed just after her, in the pen's dialog too" {
+test "a calf with its mother's number is listed with her, or just after her if it's weaned" {
   tab = open_with_herd("Tag,Dam\n140,\n14,14\n15,\n14,")
   open_pen(tab, "Leftover pen")
+  expect all(tab, ".members") == "In it: 14 with 14's calf, 15, 140"
+  tab.click("Cancel")
+
+  wean_every_calf(tab)
+  open_pen(tab, "Leftover pen")
   expect all(tab, ".members") == "In it: 14, 14's calf, 15, 140"
+}
+
+test "pairs are listed together in a plan that doesn't sort by them, and fit a phone" {
+  tab = open_with_herd(
+    pairs_list + "\n840003123456789,cow,,,,\n840003123456790,calf,,,,840003123456789"
+  )
+  tab.resize(360, 900)
+  tab.click("Crew sheet")
+  expect all(tab, "main .pen-tags li")
+    == "1 with 601; 2 with 602; 3 with 603 and 604; 4; 840003123456789 with 840003123456790; B1"
+  expect not tab.overflows_horizontally(css("html"))
 }

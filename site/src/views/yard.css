@@ -26,3 +26,6 @@
 .level.over { background: var(--red); }
 .add { margin: 0.4rem 0 0 -0.5rem; }
 .members { max-height: 10rem; overflow-y: auto; }
+
+/* A line breaks between entries, so that a calf stays beside its cow. */
+.members span { display: inline-block; }

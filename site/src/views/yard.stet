@@ -95,7 +95,7 @@ view PenDialog(load: Load?, on.close) {
       "Head it holds" <input inputmode="numeric" placeholder="No limit" value={edit @room_text}/>
     </label>
     if load is some(held) and not held.members.is_empty() {
-      <p class="muted members">"In it: {day.tags_in(held).join(", ")}"</p>
+      <Members load={held}/>
     }
     view extra() {
       if load?.id is some(id) and not day.plan.needs_pen(id) {
@@ -103,6 +103,20 @@ view PenDialog(load: Load?, on.close) {
       }
     }
   </FormDialog>
+}
+
+view Members(load: Load) {
+  live entries = day.listed_in(load)
+
+  <p class="muted members">
+    "In it:"
+    for i, entry in @entries key i {
+      " "
+      <span>
+        {entry.text()} if i + 1 < @entries.size { "," }
+      </span>
+    }
+  </p>
 }
 
 fn read_room(text: Str) -> Room? { Room.of(try text.trim().to_int()) }
