@@ -1,5 +1,5 @@
 // A rule while it's being typed, which may not make sense yet.
-import ./herd { Herd, key_of }
+import ./herd { Herd, Role, key_of }
 import ./rule { Check, Condition, Rule }
 
 pub table Kind | label: Str {
@@ -11,7 +11,22 @@ pub table Kind | label: Str {
   unmarked     | "isn't marked"
 }
 
-pub data Clause { column: Text, kind: Kind = :one_of, words: List<Text> = [], limit: Text = "" }
+// Whom a clause asks about. The last two are whole conditions, and need no column or test.
+pub table Subject | label: Str        | whose: Role? {
+  own             | "Its own"         | none
+  cow             | "Cow's"           | some(:cow)
+  calf            | "Calf's"          | some(:calf)
+  in_pair         | "Is in a pair"    | none
+  not_in_pair     | "Isn't in a pair" | none
+}
+
+pub data Clause {
+  subject: Subject = :own,
+  column: Text,
+  kind: Kind = :one_of,
+  words: List<Text> = [],
+  limit: Text = "",
+}
 
 // Starts a clause in the way that suits what the column holds.
 pub fn Clause.about(column: Str, cattle: Herd) -> Clause {
@@ -22,18 +37,35 @@ pub fn Clause.about(column: Str, cattle: Herd) -> Clause {
   Clause { ..clause, kind: :at_least, limit: "{middle}" }
 }
 
-pub fn clauses_of(written: Rule) -> List<Clause> {
+// A condition on being in a pair has no column, so it takes `fresh`'s, in case its subject changes.
+pub fn clauses_of(written: Rule, fresh: Clause) -> List<Clause> {
   written.conditions.map(condition => {
+    subject: Subject = match condition.whose {
+      none => :own
+      some(:cow) => :cow
+      some(:calf) => :calf
+    }
+
     column = condition.column
     match condition.check {
-      :one_of(words) => Clause { column, kind: :one_of, words }
-      :none_of(words) => Clause { column, kind: :none_of, words }
-      :under(limit) => Clause { column, kind: :under, limit: "{limit}" }
-      :at_least(limit) => Clause { column, kind: :at_least, limit: "{limit}" }
-      :marked => Clause { column, kind: :marked }
-      :unmarked => Clause { column, kind: :unmarked }
+      :one_of(words) => Clause { subject, column, kind: :one_of, words }
+      :none_of(words) => Clause { subject, column, kind: :none_of, words }
+      :under(limit) => Clause { subject, column, kind: :under, limit: "{limit}" }
+      :at_least(limit) => Clause { subject, column, kind: :at_least, limit: "{limit}" }
+      :marked => Clause { subject, column, kind: :marked }
+      :unmarked => Clause { subject, column, kind: :unmarked }
+      :in_pair => Clause { ..fresh, subject: :in_pair }
+      :not_in_pair => Clause { ..fresh, subject: :not_in_pair }
     }
   })
+}
+
+fn Clause.condition(self) -> Condition? {
+  match @subject {
+    :own | :cow | :calf => Condition { column: @column, check: try @check(), whose: @subject.whose }
+    :in_pair => Condition { column: "", check: :in_pair }
+    :not_in_pair => Condition { column: "", check: :not_in_pair }
+  }
 }
 
 fn Clause.check(self) -> Check? {
@@ -54,10 +86,7 @@ pub const unfinished_rule =
 // Returns none while any clause is unfinished.
 pub fn rule_of(clauses: [Clause]) -> Rule? {
   var conditions = List<Condition>()
-  for clause in clauses {
-    conditions.push(Condition { column: clause.column, check: try clause.check() })
-  }
-
+  for clause in clauses { conditions.push(try clause.condition()) }
   Rule { conditions }
 }
 
@@ -70,6 +99,8 @@ test "a rule that's opened and saved is unchanged" {
     :marked,
     :unmarked,
   ]
-  written = Rule { conditions: checks.map(check => Condition { column: "age", check }) }
-  expect rule_of(clauses_of(written)) == written
+  whose = each(none, some(Role.cow), some(Role.calf))
+  var written = Rule { conditions: checks.map(check => Condition { column: "age", check, whose }) }
+  written.add(each(Rule.in_pair(), Rule.not_in_pair()))
+  expect rule_of(clauses_of(written, Clause { column: "sex" })) == written
 }

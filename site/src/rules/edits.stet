@@ -6,7 +6,7 @@ import ./outline { Branch, BranchId, Next, Outline, PenId }
 import ./pens { Pen }
 import ./plan { Plan }
 import ./route { route_of }
-import ./rule { Rule }
+import ./rule { Rule, detail_name }
 
 // A column with more words than this, such as one of notes, isn't offered to split by.
 const most_ways = 12
@@ -159,16 +159,20 @@ pub fn given_name(branch: Branch) -> Text {
 // Names a branch that hasn't been given a name.
 pub fn name_for(rule: Rule) -> Text {
   first = rule.conditions.first() else return "The rest"
+  (detail, is_own) = (detail_name(first.whose, first.column), first.whose is none)
   name: Text = match first.check {
     // A short word such as "yes" or "B" means nothing without its column.
-    :one_of(words) if words.any(it => it.size < 3 or it == "yes") =>
-      "{first.column} {words.join(" or ")}"
-    :one_of(words) => words.join(" or ")
-    :none_of(words) => "not {words.join(" or ")}"
-    :under(limit) => "{first.column} under {limit}"
-    :at_least(limit) => "{first.column} {limit} and up"
-    :marked => first.column
-    :unmarked => "not {first.column}"
+    :one_of(words) if is_own and not words.any(it => it.size < 3 or it == "yes") =>
+      words.join(" or ")
+    :one_of(words) => "{detail} {words.join(" or ")}"
+    :none_of(words) if is_own => "not {words.join(" or ")}"
+    :none_of(words) => "{detail} not {words.join(" or ")}"
+    :under(limit) => "{detail} under {limit}"
+    :at_least(limit) => "{detail} {limit} and up"
+    :marked => if is_own { detail } else { "{detail} marked" }
+    :unmarked => if is_own { "not {detail}" } else { "{detail} not marked" }
+    :in_pair => "in a pair"
+    :not_in_pair => "not in a pair"
   }
 
   var capitalized = ""

@@ -90,3 +90,23 @@ test "a pen isn't renamed with its branch if it has been given a size, or is sha
 
   expect pen_names(day) == "Calf pen, Cow pen, Stag pen"
 }
+
+test "an unnamed branch's name says whose detail it asks" {
+  checks: List<rule.Check> = [
+    :one_of(["red", "roan"]),
+    :none_of(["red"]),
+    :under(5),
+    :at_least(5),
+    :marked,
+    :unmarked,
+  ]
+  expect checks.map(check => name_for(Rule.of("Lot", check, whose: :calf))) == [
+    "Calf's lot red or roan",
+    "Calf's lot not red",
+    "Calf's lot under 5",
+    "Calf's lot 5 and up",
+    "Calf's lot marked",
+    "Calf's lot not marked",
+  ]
+  expect name_for(Rule.word("Preg", "open", whose: :cow)) == "Cow's preg open"
+}

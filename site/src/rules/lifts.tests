@@ -41,3 +41,13 @@ test "a condition that the branch already has isn't repeated, whatever the order
   expect lines_after([Branch { id: 1, name: "A", rule, next: :sorts([inner]) }], 2, Place {}).last()
     == "B: hide is red or roan"
 }
+
+test "conditions on pairs are taken along, and a cow's hide isn't mistaken for the animal's own" {
+  var rule = Rule.in_pair()
+  rule.add(Rule.word("Hide", "red", whose: :cow))
+  inner = ending(2, "Hide", "red", 1)
+  pairs = Branch { id: 1, name: "Pairs", rule, next: :sorts([inner]) }
+  expect lines_after([pairs], 2, Place {}).last()
+    == "red: hide is red, is in a pair, cow's hide is red"
+  expect not asks_as_much([inner], [pairs])
+}

@@ -17,3 +17,24 @@ test "a rule that was saved as \"is blank\" now reads \"isn't marked\"" {
   plan = json.decode<Plan>(saved.replace(`{"one_of":["1"]}`, `"unmarked"`))
   expect plan.outline.branches[0].below()[0].rule.describe() == "tag isn't marked"
 }
+
+test "conditions on pairs are saved beside the others, and read back" {
+  text = saved.replace(
+    `["1"]}}`,
+    `["1"]}},{"column":"","check":"not_in_pair"},{"column":"cull","check":"marked","whose":"cow"}`,
+  )
+  plan = json.decode<Plan>(text)
+  expect plan.outline.branches[0].below()[0].rule.describe()
+    == "tag is 1, isn't in a pair, cow's cull is marked"
+  expect saved_text(plan) == text
+}
+
+test "conditions that were saved before there were any on pairs still ask of the animal itself" {
+  more = `,{"column":"age","check":{"none_of":["a"]}},{"column":"age","check":{"under":5}},`
+    + `{"column":"age","check":{"at_least":2}},{"column":"age","check":"marked"}`
+  text = saved.replace(`["1"]}}`, `["1"]}}` + more)
+  plan = json.decode<Plan>(text)
+  expect plan.outline.branches[0].below()[0].rule.describe()
+    == "tag is 1, age isn't a, age under 5, age 2 or more, age is marked"
+  expect saved_text(plan) == text
+}

@@ -1,6 +1,7 @@
 // The way that one animal goes through the outline.
 import ./herd { Animal }
 import ./outline { Branch, BranchId, PenId, leftover_pen }
+import ./rule { Gap }
 
 // Returns the position of the branch that takes the animal. If a branch can't tell, the animal is
 // held back, since a later branch might then take it by mistake.
@@ -64,7 +65,7 @@ pub spec fn fits_way_to(branches: [Branch], id: BranchId, animal: Animal) -> Boo
 }
 
 // Why an animal goes no further.
-pub type Stop = penned | missing(columns: List<Text>) | unclaimed
+pub type Stop = penned | missing(gaps: List<Gap>) | unclaimed
 
 // `path` has the branches that take the animal, from the top down.
 pub data Route { path: List<BranchId>, stop: Stop }
@@ -125,12 +126,12 @@ spec fn has_ending(branches: [Branch], id: BranchId, pen: PenId) -> Bool {
   }
 }
 
-// Either every branch turns the animal down, or the first that doesn't lacks just these columns.
+// Either every branch turns the animal down, or the first that doesn't lacks just these things.
 spec fn is_held_for(stop: Stop, branches: [Branch], animal: Animal) -> Bool {
   at = branches.find_where(it => it.rule.judge(animal) != :no) else return stop == :unclaimed
-  stop is :missing(columns) and not columns.is_empty() and every column: Text {
-    columns.has(column) == any it in branches[at].rule.conditions {
-      it.column == column and it.judge(animal) == :cannot_tell
+  stop is :missing(gaps) and not gaps.is_empty() and every gap: Gap {
+    gaps.has(gap) == any it in branches[at].rule.conditions {
+      it.gap(animal) == gap and it.judge(animal) == :cannot_tell
     }
   }
 }

@@ -6,7 +6,7 @@ import ./rule { Rule }
 test "a route says which branches take an animal, and why it stops" {
   routes = small_herd().animals.map(animal => route_of(small_outline(), animal))
   expect routes[0] == Route { path: [1, 3], stop: :penned }
-  expect routes[3] == Route { path: [1], stop: :missing(["preg"]) }
+  expect routes[3] == Route { path: [1], stop: :missing([:detail(none, "preg")]) }
   expect routes[9] == Route { path: [], stop: :unclaimed }
 }
 
@@ -28,7 +28,7 @@ test "a cow with FALSE or no under Cull goes with those that aren't marked" {
     Branch { id: 2, name: "Keep", rule: Rule.of("Cull", :unmarked), next: :pen(2) },
   ]
   expect cows.map(cow => pen_for(branches, cow)) == [1, 2, 2, 2, leftover_pen]
-  expect route_of(branches, cows[4]).stop == :missing(["cull"])
+  expect route_of(branches, cows[4]).stop == :missing([:detail(none, "cull")])
   expect flow_of(branches, cows).passes() == 9
 }
 
@@ -39,7 +39,7 @@ test "a 300 kg calf isn't under 500 in a column of pounds, but is in one of kilo
   ]
   mixed = herd_list.read("Tag,Weight\n1,450\n2,620 lb\n3,300 kg").animals
   expect mixed.map(calf => pen_for(by_weight, calf)) == [1, 2, leftover_pen]
-  expect route_of(by_weight, mixed[2]).stop == :missing(["weight"])
+  expect route_of(by_weight, mixed[2]).stop == :missing([:detail(none, "weight")])
 
   metric = herd_list.read("Tag,Weight\n1,450 kg\n2,620 kg\n3,300 kg").animals
   expect metric.map(calf => pen_for(by_weight, calf)) == [1, 2, 1]

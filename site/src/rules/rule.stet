@@ -1,6 +1,6 @@
 // What the person at the gate looks for, such as "Sex is steer, and Weight is under 500".
 import json { Json }
-import ./herd { Animal, Detail, Herd, key_of }
+import ./herd { Animal, Detail, Herd, Relative, Role, key_of }
 
 // The words are keys, as `key_of` gives them.
 pub type Check =
@@ -10,9 +10,15 @@ pub type Check =
   | at_least(limit: Int)
   | marked
   | unmarked
+  | in_pair
+  | not_in_pair
 
-// `column` is the key of a heading.
-pub data Condition { column: Text, check: Check }
+// `column` is the key of a heading. It's asked of the animal itself, unless `whose` says that it's
+// asked of the cow or the calf in its pair. A check on being in a pair uses neither.
+pub data Condition { column: Text, check: Check, whose: Role? = none }
+
+pub fn Condition.has_column(self) -> Bool { @check is not :in_pair | :not_in_pair }
+pub fn Condition.is_about_pair(self) -> Bool { @whose is not none or not @has_column() }
 
 // An animal has to meet every condition, so a rule that has none takes any animal.
 pub data Rule { conditions: List<Condition> = [] }
@@ -43,15 +49,18 @@ fn Check.judge(self, detail: Detail) -> Verdict {
   }
 }
 
-pub fn Condition.judge(self, animal: Animal) -> Verdict {
+// Judges one animal's details, whoever's they are.
+fn Condition.judge_details(self, details: Map<Text, Detail>) -> Verdict {
+  proved require @has_column()
+
   // No animal is ever sorted on a guess.
-  claim if animal.details.get(@column) is none | some(:unsure) { result == :cannot_tell }
-  claim if animal.details.get(@column) is some(:blank) {
+  claim if details.get(@column) is none | some(:unsure) { result == :cannot_tell }
+  claim if details.get(@column) is some(:blank) {
     (result != :cannot_tell) == (@check is :marked | :unmarked)
   }
 
   // An animal that's just at a limit is "at least" that, and not "under" it.
-  claim if animal.details.get(@column) is some(:word(key, number)) {
+  claim if details.get(@column) is some(:word(key, number)) {
     (result == :yes) == match @check {
       :one_of(words) => words.has(key)
       :none_of(words) => not words.has(key)
@@ -59,21 +68,41 @@ pub fn Condition.judge(self, animal: Animal) -> Verdict {
       :at_least(limit) => number is some(it) and it >= limit
       :marked => not refusals.has(key)
       :unmarked => refusals.has(key)
+      :in_pair | :not_in_pair => false
     }
   }
 
   // A cow with nothing or "no" under Cull is never taken for one that's marked to go.
-  claim if animal.details.get(@column) is some(:blank) { (result == :yes) == (@check == :unmarked) }
-  claim if @check == :marked and animal.details.get(@column) is some(:word(key, _)) {
+  claim if details.get(@column) is some(:blank) { (result == :yes) == (@check == :unmarked) }
+  claim if @check == :marked and details.get(@column) is some(:word(key, _)) {
     if key == "no" or key == "false" { result == :no }
   }
 
   // No animal is held back whose detail is there.
-  claim if animal.details.get(@column) is some(:word(_, number)) {
+  claim if details.get(@column) is some(:word(_, number)) {
     (result == :cannot_tell) == (number is none and @check is :under(_) | :at_least(_))
   }
 
-  @check.judge(animal.details.get(@column) else return :cannot_tell)
+  @check.judge(details.get(@column) else return :cannot_tell)
+}
+
+// One calf that fits is enough.
+fn Condition.judge_calves(self, calves: [Relative]) -> Verdict {
+  proved require @has_column()
+
+  if calves.any(calf => @judge_details(calf.details) == :yes) { return :yes }
+  if calves.all(calf => @judge_details(calf.details) == :no) { :no } else { :cannot_tell }
+}
+
+pub fn Condition.judge(self, animal: Animal) -> Verdict {
+  if not @is_about_pair() { return @judge_details(animal.details) }
+  match animal.bond {
+    :unclear => :cannot_tell
+    :single => verdict(@check is :not_in_pair)
+    :paired(_, _) if not @has_column() => verdict(@check is :in_pair)
+    :paired(_, family) if @whose == :cow => @judge_details(family.cow.details)
+    :paired(_, family) => @judge_calves(family.calves)
+  }
 }
 
 // Where a cell isn't in doubt, exactly one of "is marked" and "isn't marked" fits it.
@@ -96,7 +125,11 @@ pub fn Rule.judge(self, animal: Animal) -> Verdict {
 
 // "Is steer or bull" is the same condition as "is bull or steer".
 pub fn Rule.has(self, wanted: Condition) -> Bool {
-  @conditions.any(it => it.column == wanted.column and it.check.is_same_as(wanted.check))
+  @conditions.any(
+    it => it.whose == wanted.whose
+      and it.column == wanted.column
+      and it.check.is_same_as(wanted.check)
+  )
 }
 
 fn Check.is_same_as(self, other: Check) -> Bool {
@@ -124,25 +157,50 @@ pub fn Rule.add(edit self, other: Rule) {
   }
 }
 
-// Returns the columns that the rule asks about, and in which the animal has nothing to go by.
-pub fn Rule.missing_from(self, animal: Animal) -> List<Text> {
-  claim every column: Text {
-    result.has(column)
-      == any it in @conditions { it.column == column and it.judge(animal) == :cannot_tell }
+// What a condition lacks, when it can't tell.
+pub type Gap = detail(whose: Role?, column: Text) | unclear_pair
+
+pub fn Condition.gap(self, animal: Animal) -> Gap {
+  if @is_about_pair() and animal.bond is :unclear {
+    :unclear_pair
+  } else {
+    :detail(@whose, @column)
+  }
+}
+
+// Returns what the rule asks about, and has nothing to go by.
+pub fn Rule.missing_from(self, animal: Animal) -> List<Gap> {
+  claim every gap: Gap {
+    result.has(gap)
+      == any it in @conditions { it.gap(animal) == gap and it.judge(animal) == :cannot_tell }
   }
 
   unanswered = @conditions.filter(condition => condition.judge(animal) == :cannot_tell)
-  Set.of(unanswered.map(condition => condition.column)).keys()
+  Set.of(unanswered.map(condition => condition.gap(animal))).keys()
 }
 
 // Returns the columns that the rule asks about, and that the list doesn't have at all.
 pub fn Rule.absent_columns(self, herd: Herd) -> List<Text> {
-  Set.of(@conditions.map(it => it.column).filter(column => not herd.has_column(column))).keys()
+  absent = @conditions.filter(it => it.has_column() and not herd.has_column(it.column))
+  Set.of(absent.map(it => it.column)).keys()
 }
 
 pub fn Rule.describe(self) -> Text {
   if @conditions.is_empty() { return "all that are left" }
-  @conditions.map(condition => "{condition.column} {condition.check.describe()}").join(", ")
+  @conditions.map(condition => condition.describe()).join(", ")
+}
+
+fn Condition.describe(self) -> Text {
+  if @has_column() {
+    "{detail_name(@whose, @column)} {@check.describe()}"
+  } else {
+    @check.describe()
+  }
+}
+
+// That's "sex", or "calf's sex".
+pub fn detail_name(whose: Role?, column: Str) -> Text {
+  if whose is some(role) { "{role.name}'s {column}" } else { column }
 }
 
 fn Check.describe(self) -> Text {
@@ -153,11 +211,18 @@ fn Check.describe(self) -> Text {
     :at_least(limit) => "{limit} or more"
     :marked => "is marked"
     :unmarked => "isn't marked"
+    :in_pair => "is in a pair"
+    :not_in_pair => "isn't in a pair"
   }
 }
 
-pub fn Rule.of(column: Str, take check: Check) -> Rule {
-  Rule { conditions: [Condition { column: key_of(column), check }] }
+pub fn Rule.of(column: Str, take check: Check, whose: Role? = none) -> Rule {
+  Rule { conditions: [Condition { column: key_of(column), check, whose }] }
 }
 
-pub fn Rule.word(column: Str, word: Str) -> Rule { Rule.of(column, :one_of([key_of(word)])) }
+pub fn Rule.word(column: Str, word: Str, whose: Role? = none) -> Rule {
+  Rule.of(column, :one_of([key_of(word)]), whose)
+}
+
+pub fn Rule.in_pair() -> Rule { Rule.of("", :in_pair) }
+pub fn Rule.not_in_pair() -> Rule { Rule.of("", :not_in_pair) }

@@ -1,3 +1,4 @@
+import ./fixtures { paired_herd, pairs_list }
 import ./herd_list
 
 const list = "Tag,Sex,Weight,Cull\n1,Steer,499.9,x\n2,heifer,500,\n3,,heavy,?"
@@ -29,7 +30,8 @@ test "a rule names each missing column once" {
     ],
   }
 
-  expect rule.missing_from(herd_list.read(list).animals[2]) == ["weight", "sex"]
+  expect rule.missing_from(herd_list.read(list).animals[2])
+    == [:detail(none, "weight"), :detail(none, "sex")]
   expect rule.describe() == "weight 400 or more, weight under 500, sex is steer or bull"
 }
 
@@ -63,4 +65,45 @@ test "a limit judges every number but those in kg that share a column with other
       expect Rule.word("Weight", weight.text).judge(animals[at]) == :yes
     }
   }
+}
+
+// Gives a letter for each animal. In `pairs_list` those are four cows, four calves and a bull.
+fn answers(rule: Rule, rows: Str = pairs_list) -> Text {
+  letters = paired_herd(rows).animals.map(it => match rule.judge(it) {
+    :yes => "y"
+    :no => "n"
+    :cannot_tell => "?"
+  })
+
+  letters.join("")
+}
+
+test "a whole pair gets one answer, and an animal in none fits nothing about a cow or a calf" {
+  expect answers(Rule.in_pair()) == "yyynyyyyn"
+  expect answers(Rule.not_in_pair()) == "nnnynnnny"
+  expect answers(Rule.word("Preg", "open", whose: :cow)) == "nynnnynnn"
+  expect answers(Rule.of("Preg", :none_of(["open"]), whose: :cow)) == "ynynynyyn"
+  expect answers(Rule.of("Preg", :unmarked, whose: :calf)) == "yyynyyyyn"
+  expect answers(Rule.of("Horns", :unmarked, whose: :cow)) == "???n????n"
+}
+
+test "one twin that fits is enough, for each condition by itself" {
+  var rule = Rule.word("Sex", "steer", whose: :calf)
+  expect answers(rule) == "ynynynyyn"
+  expect answers(Rule.of("Sex", :none_of(["steer"]), whose: :calf)) == "nyynnyyyn"
+
+  // Steer 603 is light, but his twin isn't.
+  rule.add(Rule.of("Weight", :at_least(450), whose: :calf))
+  expect answers(rule) == "ynynynyyn"
+}
+
+test "a twin's missing detail matters only if the other doesn't fit" {
+  rows = pairs_list.replace("604,calf,heifer", "604,calf,{each("?", "")}")
+  expect answers(Rule.word("Sex", "steer", whose: :calf), rows) == "ynynynyyn"
+  expect answers(Rule.word("Sex", "heifer", whose: :calf), rows) == "ny?nny??n"
+}
+
+test "a calf's kilograms among pounds hold back its cow too" {
+  expect answers(Rule.of("Weight", :under(400), whose: :calf), pairs_list.replace("520", "236 kg"))
+    == "?yyn?yyyn"
 }

@@ -3,6 +3,7 @@ import ./herd { Herd }
 import ./outline { Branch, BranchId, PenId, leftover_pen }
 import ./pairs { Pair, apart }
 import ./route { Route, Stop, is_route_of, route_of }
+import ./rule { Gap, detail_name }
 
 // Pairs that end up apart, and whose calves all go one way and mothers another.
 pub data Parting { calves: Route, mothers: Route, pairs: List<Pair> = [] }
@@ -70,11 +71,25 @@ pub fn leftovers(branches: [Branch], herd: Herd, ends: [PenId]) -> List<Held> {
 
 pub fn Held.reason(self) -> Text {
   match @stop {
-    :missing(columns) => "missing {columns.join(" and ")}"
+    :missing(gaps) => lack_of(gaps)
     :unclaimed => "no branch fits"
     :penned => "sent here"
   }
 }
+
+fn lack_of(gaps: [Gap]) -> Text {
+  var details = List<Text>()
+  for gap in gaps {
+    if gap is :detail(whose, column) { details.push(detail_name(whose, column)) }
+  }
+
+  var parts = List<Text>()
+  if gaps.has(:unclear_pair) { parts.push("pair unclear") }
+  if not details.is_empty() { parts.push("missing {details.join(" and ")}") }
+  parts.join(" and ")
+}
+
+pub fn Held.is_pair_unclear(self) -> Bool { @stop is :missing(gaps) and gaps.has(:unclear_pair) }
 
 // Whether all of its calves, and all of its mothers, go the ways that it says.
 spec fn is_true_parting(parting: Parting, branches: [Branch], herd: Herd) -> Bool {

@@ -1,6 +1,9 @@
-import ./fixtures { Mark, Twig, drawn_herd, drawn_outline, ending, small_herd, small_outline }
+import ./fixtures {
+  Mark, Twig, drawn_herd, drawn_outline, ending, paired_herd, small_herd, small_outline,
+}
 import ./flow { flow_of }
 import ./lines { lines_of }
+import ./rule { Rule }
 
 test "leftovers are gathered by where and why they stop" {
   herd = small_herd()
@@ -48,4 +51,16 @@ test "each leftover line is explained by just as many animals as it counts" (
     within = if line.branch is none { line.parent } else { line.branch }
     expect found.filter(it => it.within == within).sum(it => it.members.size) == line.head
   }
+}
+
+test "a reason says whose details are missing, and names an unclear pair just once" {
+  herd = paired_herd("Tag,Sex,Hide,Dam\n1,,red,\n601,,red,1\n602,steer,red,99\n603,steer,,99")
+  var rule = Rule.in_pair()
+  rule.add(Rule.word("Sex", "steer", whose: :calf))
+  rule.add(Rule.word("Sex", "steer", whose: :cow))
+  rule.add(Rule.word("Hide", "red"))
+  found = leftovers([Branch { id: 1, name: "", rule, next: :pen(1) }], herd, [leftover_pen; 4])
+  expect found.map(it => "{it.members.size} {it.reason()}")
+    == ["2 missing calf's sex and cow's sex", "1 pair unclear", "1 pair unclear and missing hide"]
+  expect found.map(it => it.is_pair_unclear()) == [false, true, true]
 }

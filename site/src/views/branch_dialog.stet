@@ -34,7 +34,8 @@ fn branch_at(target: Target) -> Branch? {
 
 pub view BranchDialog(target: Target, on.save: BranchId, on.close) {
   var name: Text = branch_at(target).map(given_name) else ""
-  var clauses: List<Clause> = branch_at(target).map(it => clauses_of(it.rule)) else [new_clause()]
+  var clauses: List<Clause> =
+    branch_at(target).map(it => clauses_of(it.rule, new_clause())) else [new_clause()]
   var choice: Text = branch_at(target).map(choice_for) else new_pen
 
   live written = rule_of(@clauses)

@@ -81,5 +81,6 @@ view HeldItem(held: Held, most_tags: Size) {
   <li>
     <b>"{held.members.size.with_commas()} left over"</b>
     " from {bunch}, {held.reason()}: {listed(day.cattle.tags_of(held.members), most_tags)}."
+    if held.is_pair_unclear() { " Check the Dam column and Settings." }
   </li>
 }

@@ -6,13 +6,17 @@ import ../rules/pairs { Pairing }
 import ../rules/plan { Plan, Seconds }
 import ../rules/sample { sample_plan }
 import ./form { FormDialog }
-import ./rule_fields { RuleFields }
+import ./rule_fields { RuleFields, new_clause }
 
 pub view SettingsDialog(on.close) {
   var title = day.plan.title
   var pace = "{day.plan.seconds_a_pass}"
   var is_weaning = day.plan.pairing == :all_weaned
-  var clauses: List<Clause> = if day.plan.pairing is :kept(rule) { clauses_of(rule) } else { [] }
+  var clauses: List<Clause> = if day.plan.pairing is :kept(rule) {
+    clauses_of(rule, new_clause())
+  } else {
+    []
+  }
 
   live seconds = Seconds.of(try @pace.trim().to_int())
   live pairing: Pairing? = if @is_weaning { :all_weaned } else { :kept(try rule_of(@clauses)) }
