@@ -1,5 +1,5 @@
 // Steps and questions that the page tests share.
-import test_tabs { BrowserTab, css, open_tab }
+import test_tabs { BrowserTab, css, open_tab, role }
 
 pub fn row(name: Str) -> Text { css("[role=tree] .name", text: name) }
 
@@ -42,5 +42,19 @@ pub fn open_with_herd(list: Str) -> BrowserTab {
 pub fn wean_every_calf(tab: BrowserTab) {
   tab.click("Settings")
   tab.click("Every calf is being weaned")
+  tab.click("Save")
+}
+
+// This leaves the list of words open, until something else is clicked.
+pub fn pick_word(tab: BrowserTab, number: Int, word: Str) {
+  tab.type("Words {number}", word)
+  tab.click(role(:option, word))
+}
+
+pub fn keep_only_calves(tab: BrowserTab) {
+  tab.click("Settings")
+  tab.click("Add a condition")
+  pick_word(tab, 1, "calf")
+  tab.click("Title")
   tab.click("Save")
 }

@@ -64,6 +64,7 @@ pub view BranchDialog(target: Target, on.save: BranchId, on.close) {
     <RuleFields
       legend="Sort off the animals that fit all of these"
       if_empty="With no conditions, it takes all that are left."
+      offers_pairs={true}
       clauses={edit @clauses}
     />
     <OnwardField

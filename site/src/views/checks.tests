@@ -1,5 +1,5 @@
-import test_tabs { BrowserTab, css, open_tab, role }
-import ../steps { all, choose, fullness, hold_above, open_with_herd }
+import test_tabs { css, open_tab }
+import ../steps { all, choose, fullness, hold_above, keep_only_calves, open_with_herd }
 
 with test_tabs
 
@@ -39,15 +39,6 @@ test "a repeated tag and a missing mother are pointed out, but not a calf with i
     "No mother in the list for 3.",
     "Listed more than once, and counted each time: 2.",
   ]
-}
-
-fn keep_only_calves(tab: BrowserTab) {
-  tab.click("Settings")
-  tab.click("Add a condition")
-  tab.type("Words 1", "calf")
-  tab.click(role(:option, "calf"))
-  tab.click("Title")
-  tab.click("Save")
 }
 
 test "a calf isn't parted in silence from a mother who wears her own dam's number" {

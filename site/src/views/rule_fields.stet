@@ -2,7 +2,7 @@
 import icons { Icon }
 import widgets/combobox
 import ../day
-import ../rules/draft { Clause, Kind }
+import ../rules/draft { Clause, Kind, Subject }
 import ../rules/herd { key_of }
 
 // Starts with the first column that isn't the tags.
@@ -15,13 +15,20 @@ pub fn new_clause() -> Clause {
 }
 
 // `if_empty` says what a rule with no conditions means.
-pub view RuleFields(legend: Str, if_empty: Str, edit clauses: List<Clause>) {
+pub view RuleFields(legend: Str, if_empty: Str, offers_pairs: Bool, edit clauses: List<Clause>) {
   <fieldset tabindex="-1">
     <legend>{legend}</legend>
     if @clauses.is_empty() { <p class="muted">{if_empty}</p> }
-    for i, _ in @clauses key i {
-      <div class="clause">
-        <ClauseFields number={i + 1} clause={edit @clauses[i]}/>
+    for i, clause in @clauses key i {
+      <div class="clause" class.with-subject={offers_pairs}>
+        if offers_pairs {
+          <select class="subject" aria-label="Whose {i + 1}" value={edit @clauses[i].subject}>
+            for subject in Subject.all { <option value={subject.name}>{subject.label}</option> }
+          </select>
+        }
+        if clause.subject is :own | :cow | :calf {
+          <ClauseFields number={i + 1} clause={edit @clauses[i]}/>
+        }
         <button
           type="button"
           class="ghost icon"
@@ -42,7 +49,7 @@ view ClauseFields(number: Int, edit clause: Clause) {
   <select
     aria-label="Column {number}"
     value={@clause.column}
-    on.change={@clause = Clause.about(value, day.cattle)}
+    on.change={@clause = Clause { ..Clause.about(value, day.cattle), subject: @clause.subject }}
   >
     if not day.cattle.has_column(@clause.column) {
       <option value={@clause.column}>"{@clause.column} (not in the list)"</option>

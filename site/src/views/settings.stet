@@ -60,6 +60,7 @@ pub view SettingsDialog(on.close) {
       <RuleFields
         legend="A calf stays with its mother if it fits all of these"
         if_empty="With no conditions, every pair stays together."
+        offers_pairs={false}
         clauses={edit @clauses}
       />
     }
