@@ -1,12 +1,12 @@
 // Adding, changing, moving and removing branches.
 import unicode
-import ./herd { Herd, key_of }
+import ./herd { Animal, Herd, Role, key_of }
 import ./moves { Move, Place, moved, put_in, take_out }
 import ./outline { Branch, BranchId, Next, Outline, PenId }
 import ./pens { Pen }
 import ./plan { Plan }
 import ./route { route_of }
-import ./rule { Rule, detail_name }
+import ./rule { Condition, Rule, detail_name }
 
 // A column with more words than this, such as one of notes, isn't offered to split by.
 const most_ways = 12
@@ -105,23 +105,61 @@ pub fn bunch_in(branches: [Branch], herd: Herd, within: BranchId?) -> Herd {
 }
 
 pub data Way { name: Text, rule: Rule }
-pub data Split { key column: Text, ways: List<Way> }
 
-// Returns the columns that tell a bunch apart.
+// `label` is what it splits by, such as "Sex", "calf's Sex" or "pairs".
+pub data Split { label: Text, ways: List<Way> }
+
+// Returns the ways to tell a bunch apart.
 pub fn splits_of(bunch: Herd) -> List<Split> {
+  var splits = column_splits(bunch, none)
+  if pair_split(bunch.animals) is some(by_pairs) { splits.push(by_pairs) }
+  if not are_whole_pairs(bunch.animals) { return splits }
+  splits + relative_splits(bunch, :calf) + relative_splits(bunch, :cow)
+}
+
+fn relative_splits(bunch: Herd, whose: Role) -> List<Split> {
+  animals = bunch.animals.filter(it => it.bond is :paired(role, _) and role == whose)
+  column_splits(Herd { ..bunch, animals }, whose)
+}
+
+fn pair_split(animals: [Animal]) -> Split? {
+  (paired, single) =
+    (animals.count(it => it.bond is :paired(_, _)), animals.count(it => it.bond is :single))
+  if paired == 0 or single == 0 { return none }
+  ways = [Rule.in_pair(), Rule.not_in_pair()].map(rule => way_of(rule, none))
+  Split { label: "pairs", ways: if paired >= single { ways } else { ways.reversed() } }
+}
+
+// Whether each animal is in a clear pair, and the rest of that pair is here too.
+fn are_whole_pairs(animals: [Animal]) -> Bool {
+  var absent = Map<Size, Int>()
+  for animal in animals {
+    :paired(_, family) = animal.bond else return false
+    absent.get_or_insert(family.cow.at, 1 + family.calves.size) -= 1
+  }
+
+  absent.all((_, head) => head == 0)
+}
+
+// With `whose`, the bunch is just the calves or the cows of the pairs that are to be split.
+fn column_splits(bunch: Herd, whose: Role?) -> List<Split> {
   var splits = List<Split>()
   for at, column in bunch.columns {
     if at == bunch.tag_column or at == bunch.mother_column { continue }
-    ways = ways_by(column, bunch)
-    if 2 <= ways.size <= most_ways { splits.push(Split { column, ways }) }
+    useful = rules_by(column, bunch).filter(rule => bunch.animals.any(it => rule.judge(it) == :yes))
+    if not 2 <= useful.size <= most_ways { continue }
+    splits.push(Split {
+      label: detail_name(whose, column),
+      ways: useful.map(rule => way_of(rule, whose)),
+    })
   }
 
   splits
 }
 
-fn ways_by(column: Str, bunch: Herd) -> List<Way> {
-  useful = rules_by(column, bunch).filter(rule => bunch.animals.any(it => rule.judge(it) == :yes))
-  useful.map(rule => Way { name: name_for(rule), rule })
+fn way_of(own: Rule, whose: Role?) -> Way {
+  rule = Rule { conditions: own.conditions.map(it => Condition { ..it, whose }) }
+  Way { name: name_for(rule), rule }
 }
 
 // Words are cut out largest first, which takes the fewest passes. Numbers are split in the middle.

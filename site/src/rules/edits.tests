@@ -1,4 +1,4 @@
-import ./fixtures { ending, fork, small_herd, small_list, small_outline }
+import ./fixtures { ending, fork, paired_herd, pairs_list, small_herd, small_list, small_outline }
 import ./herd_list
 
 fn empty_plan() -> Plan {
@@ -10,7 +10,7 @@ fn split_by(edit day: Plan, within: BranchId?, column: Str) {
   split(
     edit day,
     within,
-    (splits.first_where(it => it.column == column) else panic("it isn't offered")).ways,
+    (splits.first_where(it => it.label == column) else panic("it isn't offered")).ways,
   )
 }
 
@@ -109,4 +109,53 @@ test "an unnamed branch's name says whose detail it asks" {
     "Calf's lot not marked",
   ]
   expect name_for(Rule.word("Preg", "open", whose: :cow)) == "Cow's preg open"
+}
+
+fn offers(bunch: Herd) -> List<Text> {
+  splits_of(bunch).map(it => "{it.label}: {it.ways.map(way => copy way.name).join(", ")}")
+}
+
+test "pairs and singles are split the larger first, by the head, and pairs first on a tie" {
+  expect offers(paired_herd("Tag,Dam\n2,\n3,\n1,\n601,1\n602,99"))
+    == ["pairs: In a pair, Not in a pair"]
+  expect offers(paired_herd("Tag,Dam\n1,\n601,1\n2,\n3,\n4,\n602,99"))
+    == ["pairs: Not in a pair, In a pair"]
+}
+
+test "an animal whose pair is unclear counts as neither paired nor unpaired" {
+  expect offers(paired_herd(each("Tag,Dam\n1,\n601,1\n602,99", "Tag,Dam\n1,\n602,99", "Tag\n1\n2")))
+    .is_empty()
+}
+
+fn without(tags: [Str], list: Str = pairs_list) -> Herd {
+  everyone = paired_herd(list)
+  Herd { ..everyone, animals: everyone.animals.filter(it => not tags.has(it.tag)) }
+}
+
+test "whole pairs are also split as just their calves, or just their cows, would be" {
+  expect offers(without(["4", "B1"]))[4..] == [
+    "calf's Sex: Calf's sex steer, Calf's sex heifer",
+    "calf's Weight: Calf's weight 450 and up, Calf's weight under 450",
+    "cow's Weight: Cow's weight 1200 and up, Cow's weight under 1200",
+    "cow's Preg: Cow's preg bred, Cow's preg open",
+  ]
+
+  // Three heifers outnumber two steers, though their pairs have as many head.
+  list = "Tag,Sex,Cull,Dam\n1,,x,\n2,,,\n3,,,\n4,steer,,1\n5,steer,,2\n" + "6,heifer,,3\n".repeat(3)
+  expect offers(paired_herd(list))[2..] == [
+    "calf's Sex: Calf's sex heifer, Calf's sex steer",
+    "cow's Cull: Cow's cull not marked, Cow's cull marked",
+  ]
+}
+
+test "one single, one unclear animal or one part of a pair stops the splits by cow and calf" {
+  bunch = each(
+    without(["4"]),
+    without(["4", "B1"], pairs_list + "\n605,calf,steer,400,,99"),
+    without(["4", "B1", "604"]),
+    without(["4", "B1", "1"]),
+    without(["4", "B1", "1", "602"]),
+  )
+
+  expect not offers(bunch).any(it => it.contains("'s "))
 }

@@ -1,4 +1,5 @@
 import test_tabs { css, open_tab, role }
+import ../rules/fixtures { pairs_list }
 import ../steps { all, choose, complaint, figure, fullness, names, news, open_with_herd, row }
 
 with test_tabs
@@ -105,4 +106,18 @@ test "a name that the page gave follows any change to the rule, and one that she
 
   name = names(tab)[1]
   expect names(tab)[0] == name and all(tab, ".pen-name") == "{name} pen; {name} pen 2; Leftover pen"
+}
+
+test "a herd is split by pairs, and then its pairs by their cows" {
+  tab = open_with_herd(pairs_list)
+  expect not tab.is_visible("Split by cow's Preg")
+  tab.click("Split by pairs")
+  expect names(tab) == ["In a pair", "Not in a pair"]
+  expect all(tab, "[role=tree] .head") == "7; 2" and figure(tab) == "9"
+
+  choose(tab, "In a pair", "Split by cow's Preg")
+  expect names(tab) == ["In a pair", "Cow's preg bred", "Cow's preg open", "Not in a pair"]
+  expect all(tab, "[role=tree] .head") == "7; 5; 2; 2" and figure(tab) == "16"
+  tab.click("Undo")
+  expect names(tab) == ["In a pair", "Not in a pair"] and figure(tab) == "9"
 }

@@ -28,8 +28,8 @@ pub view BranchMenu(branch: Branch, on.write: Target, on.close) {
       </menus.MenuItem>
     }
     if branch.below().is_empty() {
-      for split in splits_of(bunch_in(day.branches, day.cattle, id)) {
-        <menus.MenuItem on.click={split_by(id, split)}>"Split by {split.column}"</menus.MenuItem>
+      for i, split in splits_of(bunch_in(day.branches, day.cattle, id)) key i {
+        <menus.MenuItem on.click={split_by(id, split)}>"Split by {split.label}"</menus.MenuItem>
       }
     }
     <hr/>
@@ -47,7 +47,7 @@ pub view BranchMenu(branch: Branch, on.write: Target, on.close) {
 }
 
 pub fn split_by(within: BranchId?, split: Split) {
-  day.change("Split by {split.column}", it => edits.split(edit it, within, split.ways))
+  day.change("Split by {split.label}", it => edits.split(edit it, within, split.ways))
 }
 
 view MoveItem(id: BranchId, step: movable.Step, label: Str) {

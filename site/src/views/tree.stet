@@ -110,8 +110,8 @@ view Additions() {
       <p>
         "There are no sorts yet. Make the first one, and then split any branch further from its ⋯ menu."
       </p>
-      for split in splits_of(day.cattle) {
-        <button on.click={split_by(none, split)}>"Split by {split.column}"</button>
+      for i, split in splits_of(day.cattle) key i {
+        <button on.click={split_by(none, split)}>"Split by {split.label}"</button>
       }
     }
     <button class="ghost" on.click={@popup = :dialog(:added(Place {}))}>
