@@ -1,5 +1,6 @@
 // The list of who ends in a pen.
 import extra/text_order
+import ./families { agree_on_families }
 import ./herd { Family, Herd, in_lookup_order }
 import ./outline { PenId }
 
@@ -8,11 +9,35 @@ pub data Entry { animal: Size, calves: List<Size> = [] }
 
 // `ends` has each animal's pen.
 pub fn entries_in(pen: PenId, herd: Herd, ends: [PenId]) -> List<Entry> {
+  // Each animal is listed just once in its own pen, and not in any other.
+  claim if agree_on_families(herd.animals) {
+    every at in 0..herd.animals.size { mentions(result, at) == Int(ends.get(at) == pen) }
+  }
+
+  // It's in its cow's entry just if all of their clear pair is in the pen.
+  claim if agree_on_families(herd.animals) {
+    every entry in result { is_led_rightly(entry, herd, ends) }
+  }
+
   var entries = List<Entry>()
   for at, animal in herd.animals {
+    invariant if agree_on_families(herd.animals) {
+      every other in 0..herd.animals.size {
+        mentions(entries, other)
+          == Int(ends.get(other) == pen and leader_of(other, herd, ends) < at)
+      }
+    }
+
     if ends[at] != pen { continue }
     if animal.bond is :paired(role, family) and is_together(family, ends) {
       if role == :cow {
+        prove if agree_on_families(herd.animals) {
+          every other in 0..herd.animals.size {
+            Int(other == at) + family.calves.count(it => it.at == other)
+              == Int(leader_of(other, herd, ends) == at)
+          }
+        }
+
         entries.push(Entry { animal: at, calves: family.calves.map(it => it.at) })
       }
     } else {
@@ -43,4 +68,23 @@ pub fn listings_of(entries: [Entry], labels: [Text]) -> List<Listing> {
 // Even triplets get no comma, since a pen's dialog has those between its entries.
 pub fn Listing.text(self) -> Text {
   if @calves.is_empty() { @label } else { "{@label} with {@calves.join(" and ")}" }
+}
+
+// The rest of this file gives the claims their words.
+
+spec fn mentions(entries: [Entry], at: Int) -> Int {
+  entries.sum(entry => Int(entry.animal == at) + entry.calves.count(calf => calf == at))
+}
+
+spec fn is_led_rightly(entry: Entry, herd: Herd, ends: [PenId]) -> Bool {
+  leader_of(entry.animal, herd, ends) == entry.animal
+    and every calf in entry.calves { leader_of(calf, herd, ends) == entry.animal }
+}
+
+// The animal that one should be listed under, which may be itself.
+spec fn leader_of(at: Int, herd: Herd, ends: [PenId]) -> Int {
+  animal = herd.animals.get(at) else return at
+  :paired(_, family) = animal.bond else return at
+  is_whole = every calf in family.calves { ends.get(calf.at) == ends.get(family.cow.at) }
+  if is_whole { family.cow.at } else { at }
 }

@@ -1,6 +1,9 @@
 // Which pair each animal is in, where that's clear.
-import ./herd { Animal, Bond, Family, Herd, Relative }
+import ./herd { Animal, Bond, Family, Herd, Relative, Role }
+import ./outline { Branch }
 import ./pairs { Pair, Pairing, Pairs }
+import ./route { ends_in }
+import ./rule { Condition }
 
 // Gives each animal its bond. `pairs` has to be what `pairs_in` finds for this herd and pairing.
 pub fn paired_up(herd: Herd, pairing: Pairing, pairs: Pairs) -> Herd {
@@ -10,9 +13,34 @@ pub fn paired_up(herd: Herd, pairing: Pairing, pairs: Pairs) -> Herd {
     identical(animal, Animal { ..herd.animals[at], bond: animal.bond })
   }
 
+  // A cow and her calf are in one clear pair, or else both are unclear. So doubt runs the length of
+  // any chain.
+  claim every pair in pairs.kept {
+    are_bonded(result.animals[pair.mother], result.animals[pair.calf])
+  }
+
+  claim every at, animal in result.animals { is_bond_of(animal.bond, at, herd, pairing, pairs) }
+  claim agree_on_families(result.animals) by { bonds_agree(result.animals, herd, pairing, pairs) }
+
   ties = ties_in(pairs.kept, herd.animals.size)
   odd = odd_ones(herd, pairing, pairs, ties)
   families = List.filled_by(ties.size, cow => family_of(cow, herd, ties, odd))
+  prove every cow, found in families {
+    if found is some(family) {
+      family.cow.at == cow and is_family(family, herd, pairs.kept)
+    } else {
+      ties[cow].calves.is_empty() or has_odd_one(herd, pairing, pairs, cow)
+    }
+  }
+
+  // A cow and her calf both take their bonds from her place in `families`.
+  prove every pair in pairs.kept {
+    ties[pair.mother].calves.has(pair.calf)
+      and (odd[pair.calf] or (ties[pair.calf].mothers is [only] and only == pair.mother))
+      and (odd[pair.mother] or ties[pair.mother].mothers.is_empty())
+      and if odd[pair.calf] or odd[pair.mother] { families[pair.mother] is none }
+  }
+
   animals = List.filled_by(ties.size, at => Animal {
     ..herd.animals[at],
     bond: bond_of(at, ties, odd, families),
@@ -25,8 +53,12 @@ pub fn paired_up(herd: Herd, pairing: Pairing, pairs: Pairs) -> Herd {
 data Ties { mothers: List<Size> = [], calves: List<Size> = [] }
 
 fn ties_in(kept: [Pair], head: Size) -> List<Ties> {
+  claim result.size == head and are_ties_of(result, kept)
+
   var ties = List.filled(head, Ties {})
-  for pair in kept {
+  for done, pair in kept {
+    invariant ties.size == head and are_ties_of(ties, kept[..done])
+
     ties[pair.calf].mothers.push(pair.mother)
     ties[pair.mother].calves.push(pair.calf)
   }
@@ -36,6 +68,10 @@ fn ties_in(kept: [Pair], head: Size) -> List<Ties> {
 
 // Says of each animal whether its pair is unclear on its own account.
 fn odd_ones(herd: Herd, pairing: Pairing, pairs: Pairs, ties: [Ties]) -> List<Bool> {
+  proved require ties.size == herd.animals.size and are_ties_of(ties, pairs.kept)
+  claim result.size == ties.size
+    and every at, it in result { it == is_odd(herd, pairing, pairs, at) }
+
   reported = Set.of(pairs.motherless + pairs.untraced)
   List.filled_by(ties.size, at => {
     is_unjudged = pairing is :kept(rule) and rule.judge(herd.animals[at]) == :cannot_tell
@@ -50,6 +86,12 @@ fn odd_ones(herd: Herd, pairing: Pairing, pairs: Pairs, ties: [Ties]) -> List<Bo
 // A chain of pairs can only go on past a cow and her calves through one of them that's odd. So
 // however long it is, there's no need to look further.
 fn family_of(cow: Size, herd: Herd, ties: [Ties], odd: [Bool]) -> Frozen<Family>? {
+  claim if result is some(family) {
+    every calf: Size {
+      family.calves.count(it => it.at == calf) == ties[cow].calves.count_of(calf)
+    }
+  }
+
   calves = ties[cow].calves
   if calves.is_empty() or odd[cow] or calves.any(calf => odd[calf]) { return none }
   Frozen.of(Family { cow: relative(herd, cow), calves: calves.map(calf => relative(herd, calf)) })
@@ -66,4 +108,144 @@ fn bond_of(at: Size, ties: [Ties], odd: [Bool], families: [Frozen<Family>?]) -> 
   } else {
     :paired(:cow, families[at] else return :unclear)
   }
+}
+
+// Each condition on pairs gives a cow and her calf the same answer.
+pub proof fn answers_alike(condition: Condition, cow: Animal, calf: Animal) {
+  require are_bonded(cow, calf) and condition.is_about_pair()
+  claim condition.judge(cow) == condition.judge(calf)
+}
+
+// So an outline that's made only of those never splits a pair, even into the leftover pen.
+pub proof fn never_splits(branches: [Branch], cow: Animal, calf: Animal) {
+  require are_bonded(cow, calf) and asks_only(branches, about_pairs: true)
+  claim ends_in(branches, cow) == ends_in(branches, calf)
+
+  prove every branch in branches { branch.rule.judge(cow) == branch.rule.judge(calf) }
+
+  at = branches.find_where(branch => branch.rule.judge(cow) != :no) else return
+  if branches[at].next is :sorts(below) { never_splits(below, cow, calf) }
+}
+
+// An outline that has none of them pens an animal in the same place, whatever its bond.
+pub proof fn ignores_bonds(branches: [Branch], animal: Animal, other: Animal) {
+  require identical(animal.details, other.details) and asks_only(branches, about_pairs: false)
+  claim ends_in(branches, animal) == ends_in(branches, other)
+
+  prove every branch in branches { branch.rule.judge(animal) == branch.rule.judge(other) }
+
+  at = branches.find_where(branch => branch.rule.judge(animal) != :no) else return
+  if branches[at].next is :sorts(below) { ignores_bonds(below, animal, other) }
+}
+
+proof fn bonds_agree(animals: [Animal], herd: Herd, pairing: Pairing, pairs: Pairs) {
+  require every pair in pairs.kept {
+    pair.mother < animals.size
+      and pair.calf < animals.size
+      and are_bonded(animals[pair.mother], animals[pair.calf])
+  }
+
+  require every at, animal in animals { is_bond_of(animal.bond, at, herd, pairing, pairs) }
+  claim agree_on_families(animals)
+}
+
+// The rest of this file gives the claims their words.
+
+spec fn asks_only(branches: [Branch], about_pairs: Bool) -> Bool {
+  every branch in branches {
+    (every it in branch.rule.conditions { it.is_about_pair() == about_pairs })
+      and if branch.next is :sorts(below) { asks_only(below, about_pairs) }
+  }
+}
+
+spec fn are_bonded(cow: Animal, calf: Animal) -> Bool {
+  match (cow.bond, calf.bond) {
+    (:unclear, :unclear) => true
+    (:paired(:cow, hers), :paired(:calf, its)) => identical(hers, its)
+    else => false
+  }
+}
+
+// Whether each paired animal is in its own family just once, and all those in it have that family.
+pub spec fn agree_on_families(animals: [Animal]) -> Bool {
+  every at, animal in animals {
+    if animal.bond is :paired(role, family) {
+      (family.cow.at == at) == (role == :cow)
+        and family.calves.count(it => it.at == at) == Int(role == :calf)
+        and has_bond(animals, family.cow.at, :cow, family)
+        and every calf in family.calves { has_bond(animals, calf.at, :calf, family) }
+    }
+  }
+}
+
+spec fn has_bond(animals: [Animal], at: Size, role: Role, family: Family) -> Bool {
+  at < animals.size
+    and animals[at].bond is :paired(its_role, its_family)
+    and its_role == role
+    and identical(its_family.value, family)
+}
+
+// Whether the animal's pair is unclear, whoever it's linked to.
+spec fn is_odd(herd: Herd, pairing: Pairing, pairs: Pairs, at: Size) -> Bool {
+  mothers = pairs.kept.count(it => it.calf == at)
+  is_unjudged = pairing is :kept(rule)
+    and herd.animals.get(at) is some(animal)
+    and rule.judge(animal) == :cannot_tell
+  herd.mother_column is none
+    or pairs.untraced.has(at)
+    or pairs.motherless.has(at)
+    or (mothers > 0 and is_unjudged)
+    or mothers > 1
+    or (mothers > 0 and pairs.kept.count(it => it.mother == at) > 0)
+}
+
+spec fn has_odd_one(herd: Herd, pairing: Pairing, pairs: Pairs, cow: Size) -> Bool {
+  is_odd(herd, pairing, pairs, cow) or any pair in pairs.kept {
+    pair.mother == cow and is_odd(herd, pairing, pairs, pair.calf)
+  }
+}
+
+spec fn is_bond_of(bond: Bond, at: Size, herd: Herd, pairing: Pairing, pairs: Pairs) -> Bool {
+  if is_odd(herd, pairing, pairs, at) { return bond is :unclear }
+  match bond {
+    // Any other is unclear only on account of its mother, its twin or its calf.
+    :unclear => any own in pairs.kept {
+      (own.calf == at or own.mother == at) and has_odd_one(herd, pairing, pairs, own.mother)
+    }
+    :single => every pair in pairs.kept { pair.calf != at and pair.mother != at }
+    :paired(:cow, family) => is_family(family, herd, pairs.kept) and family.cow.at == at
+    :paired(:calf, family) =>
+      is_family(family, herd, pairs.kept) and family.calves.count(it => it.at == at) == 1
+  }
+}
+
+// Whether it has just the calves that are kept with its cow, and each animal's own details.
+spec fn is_family(family: Family, herd: Herd, kept: [Pair]) -> Bool {
+  not family.calves.is_empty()
+    and is_from(herd, family.cow)
+    and (every calf in family.calves {
+      is_from(herd, calf) and kept.has(Pair { calf: calf.at, mother: family.cow.at })
+    })
+    and every calf: Size {
+      family.calves.count(it => it.at == calf)
+        == kept.count_of(Pair { calf, mother: family.cow.at })
+    }
+}
+
+spec fn is_from(herd: Herd, member: Relative) -> Bool {
+  member.at < herd.animals.size and identical(member.details, herd.animals[member.at].details)
+}
+
+spec fn are_ties_of(ties: [Ties], kept: [Pair]) -> Bool {
+  (every pair in kept { pair.calf < ties.size and pair.mother < ties.size })
+    and every at, own in ties {
+      own.mothers.size == kept.count(it => it.calf == at)
+        and own.calves.size == kept.count(it => it.mother == at)
+        and (every calf in own.calves { kept.has(Pair { calf, mother: at }) })
+        and (every mother in own.mothers { kept.has(Pair { calf: at, mother }) })
+        and every other: Size {
+          own.mothers.count_of(other) == kept.count_of(Pair { calf: at, mother: other })
+            and own.calves.count_of(other) == kept.count_of(Pair { calf: other, mother: at })
+        }
+    }
 }

@@ -130,8 +130,6 @@ spec fn has_ending(branches: [Branch], id: BranchId, pen: PenId) -> Bool {
 spec fn is_held_for(stop: Stop, branches: [Branch], animal: Animal) -> Bool {
   at = branches.find_where(it => it.rule.judge(animal) != :no) else return stop == :unclaimed
   stop is :missing(gaps) and not gaps.is_empty() and every gap: Gap {
-    gaps.has(gap) == any it in branches[at].rule.conditions {
-      it.gap(animal) == gap and it.judge(animal) == :cannot_tell
-    }
+    gaps.has(gap) == any it in branches[at].rule.conditions { it.lacks(gap, animal) }
   }
 }

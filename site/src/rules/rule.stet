@@ -51,8 +51,6 @@ fn Check.judge(self, detail: Detail) -> Verdict {
 
 // Judges one animal's details, whoever's they are.
 fn Condition.judge_details(self, details: Map<Text, Detail>) -> Verdict {
-  proved require @has_column()
-
   // No animal is ever sorted on a guess.
   claim if details.get(@column) is none | some(:unsure) { result == :cannot_tell }
   claim if details.get(@column) is some(:blank) {
@@ -79,7 +77,7 @@ fn Condition.judge_details(self, details: Map<Text, Detail>) -> Verdict {
   }
 
   // No animal is held back whose detail is there.
-  claim if details.get(@column) is some(:word(_, number)) {
+  claim if @has_column() and details.get(@column) is some(:word(_, number)) {
     (result == :cannot_tell) == (number is none and @check is :under(_) | :at_least(_))
   }
 
@@ -88,13 +86,33 @@ fn Condition.judge_details(self, details: Map<Text, Detail>) -> Verdict {
 
 // One calf that fits is enough.
 fn Condition.judge_calves(self, calves: [Relative]) -> Verdict {
-  proved require @has_column()
-
   if calves.any(calf => @judge_details(calf.details) == :yes) { return :yes }
   if calves.all(calf => @judge_details(calf.details) == :no) { :no } else { :cannot_tell }
 }
 
 pub fn Condition.judge(self, animal: Animal) -> Verdict {
+  claim if @whose is none and @has_column() { result == @judge_details(animal.details) }
+
+  // Nothing is answered from an unclear pair.
+  claim if (@whose is not none or @check is :in_pair | :not_in_pair) and animal.bond is :unclear {
+    result == :cannot_tell
+  }
+
+  // An animal in no pair fits nothing about a cow or a calf, even with "isn't".
+  claim if @is_about_pair() and animal.bond is :single {
+    result == if @check == :not_in_pair { :yes } else { :no }
+  }
+
+  claim if animal.bond is :paired(_, _) and @check == :in_pair { result == :yes }
+  claim if animal.bond is :paired(_, _) and @check == :not_in_pair { result == :no }
+
+  // A pair fits if one of those asked about plainly does, and doesn't only if each plainly doesn't.
+  claim if animal.bond is :paired(_, family) and @whose is some(role) and @has_column() {
+    asked = if role == :cow { [family.cow][..] } else { family.calves[..] }
+    (result == :yes) == (any it in asked { @judge_details(it.details) == :yes })
+      and (result == :no) == (every it in asked { @judge_details(it.details) == :no })
+  }
+
   if not @is_about_pair() { return @judge_details(animal.details) }
   match animal.bond {
     :unclear => :cannot_tell
@@ -160,7 +178,7 @@ pub fn Rule.add(edit self, other: Rule) {
 // What a condition lacks, when it can't tell.
 pub type Gap = detail(whose: Role?, column: Text) | unclear_pair
 
-pub fn Condition.gap(self, animal: Animal) -> Gap {
+fn Condition.gap(self, animal: Animal) -> Gap {
   if @is_about_pair() and animal.bond is :unclear {
     :unclear_pair
   } else {
@@ -168,11 +186,18 @@ pub fn Condition.gap(self, animal: Animal) -> Gap {
   }
 }
 
+pub spec fn Condition.lacks(self, gap: Gap, animal: Animal) -> Bool {
+  can_look = not @is_about_pair() or animal.bond is not :unclear
+  @judge(animal) == :cannot_tell and match gap {
+    :detail(whose, column) => can_look and whose == @whose and column == @column
+    :unclear_pair => not can_look
+  }
+}
+
 // Returns what the rule asks about, and has nothing to go by.
 pub fn Rule.missing_from(self, animal: Animal) -> List<Gap> {
   claim every gap: Gap {
-    result.has(gap)
-      == any it in @conditions { it.gap(animal) == gap and it.judge(animal) == :cannot_tell }
+    result.has(gap) == any it in @conditions { it.lacks(gap, animal) }
   }
 
   unanswered = @conditions.filter(condition => condition.judge(animal) == :cannot_tell)
