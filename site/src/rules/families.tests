@@ -1,6 +1,10 @@
-import ./fixtures { paired_herd, pairs_list, tangled_list }
+import ./fixtures { Mark, Twig, drawn_outline, paired_herd, pairs_list, tangled_list }
+import ./herd_list
 import ./pairs { pairs_in }
+import ./pens { Outcome }
 import ./rule { Rule }
+import ./search { Search, shorter }
+import ./warnings { leftovers, partings }
 
 // Gives the tag of each animal's cow, or "-" if it's in no pair and "?" if that's unclear.
 fn cows_in(list: Str, pairing: Pairing = :kept(Rule {})) -> Text {
@@ -45,20 +49,19 @@ test "an animal that may only be a calf's mother isn't linked to it" {
 type Number = Int where 0 <= it < 9
 type Dam = blank | unsure | tagged(Number)
 
+fn Dam.cell(self) -> Text {
+  match self {
+    :blank => ""
+    :unsure => "?"
+    :tagged(number) => "{number}"
+  }
+}
+
 test "doubt spreads along every chain of kept pairs, and no further" (
   rows: List<(Number, Dam, Bool?)>,
   has_rule: Bool,
 ) {
-  lines = rows.map(((tag, dam, stays)) => {
-    mother: Text = match dam {
-      :blank => ""
-      :unsure => "?"
-      :tagged(number) => "{number}"
-    }
-
-    "{tag},{mother},{stays.map(it => "{it}") else ""}"
-  })
-
+  lines = rows.map(((tag, dam, stays)) => "{tag},{dam.cell()},{stays.map(it => "{it}") else ""}")
   rule = if has_rule { Rule.word("Stays", "true") } else { Rule {} }
   herd = paired_herd("Tag,Dam,Stays\n0,,false\n1,0,true\n{lines.join("\n")}", :kept(rule))
   found = pairs_in(herd, :kept(rule))
@@ -85,4 +88,55 @@ test "doubt spreads along every chain of kept pairs, and no further" (
     expect family.calves.map(it => it.at)
       == found.kept.filter(it => it.mother == family.cow.at).map(it => it.calf)
   }
+}
+
+// Cows 0 to 3 are always there, so that many of the drawn calves are in clear pairs.
+fn drawn_list(calves: [(Dam, Mark, Mark)]) -> Text {
+  var list = "Tag,Dam,Hide,Face\n0,,red,white\n1,,black,white\n2,,red,?\n3,,,black"
+  for at, (dam, hide, face) in calves {
+    list.add("\n{at + 4},{dam.cell()},{hide.name},{face.name}")
+  }
+
+  list
+}
+
+test "a plan with no condition on pairs has the same pens, passes and warnings with them known" (
+  twigs: List<Twig>,
+  calves: List<(Dam, Mark, Mark)>,
+) {
+  (branches, list) = (drawn_outline(twigs), drawn_list(calves))
+  (plain, paired) = (herd_list.read(list), paired_herd(list))
+  (was, now) = (Outcome(branches, Map(), plain.animals), Outcome(branches, Map(), paired.animals))
+  kept = pairs_in(plain, :kept(Rule {})).kept
+  expect now.ends == was.ends and now.flow.passes() == was.flow.passes()
+  expect leftovers(branches, paired, now.ends) == leftovers(branches, plain, was.ends)
+  expect partings(branches, paired, kept, now.ends) == partings(branches, plain, kept, was.ends)
+}
+
+fn put_to_pairs(edit branches: List<Branch>) {
+  for edit branch in branches {
+    match branch.id % 5 {
+      1 | 3 => branch.rule.conditions[0].whose = :calf
+      2 => branch.rule.conditions[0].whose = :cow
+      4 => branch.rule = Rule.in_pair()
+      else => branch.rule = Rule.not_in_pair()
+    }
+
+    if edit branch.next is :sorts(below) { put_to_pairs(edit below) }
+  }
+}
+
+test "an outline of conditions on pairs splits none, and its search keeps every animal's pen" (
+  twigs: List<Twig>,
+  calves: List<(Dam, Mark, Mark)>,
+) {
+  var branches = drawn_outline(twigs[..min(twigs.size, 8)])
+  put_to_pairs(edit branches)
+  herd = paired_herd(drawn_list(calves))
+  ends = Outcome(branches, Map(), herd.animals).ends
+  expect pairs_in(herd, :kept(Rule {})).kept.all(pair => ends[pair.calf] == ends[pair.mother])
+
+  var hunt = Search(branches, herd.animals)
+  while not hunt.is_done() { hunt.take_turn() }
+  expect hunt.proposal() == branches or shorter(branches, hunt.proposal(), herd.animals) is not none
 }
