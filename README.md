@@ -16,13 +16,17 @@ A page for planning a day of sorting cattle. Paste a herd list, arrange the gate
 - "1.250" is a decimal, and words such as "not checked" are answers, so they fit "isn't bred".
 - An unquoted 1,250 is still two cells if its row leaves off a later one, or if the headings end in a spare comma.
 - Only the odd rows under "How it counts" are refused. One that says "Grand total" or "Average" is an animal, and so may be one with tabs in a list with commas.
+- Twins that differ go with the first branch that either fits. So a split by calf can leave a branch with nobody in it, and one by a mark sends a marked calf to "not marked" if its twin isn't marked.
+- With every pair kept, a cow whose own Dam is filled in is a calf too, so her pair is unclear. A rule in Settings such as "Class is calf" mends that.
+- A condition on the calf is slow if thousands of calves name one mother: about 6 seconds a change for 3,000.
+- A tab that's still running a version from before pairs reads "calf's sex" as the animal's own, and can't read "is in a pair". Reload it before changing the plan there.
 - There's no export, and a browser that's killed can lose its last minute. Escape drops what's in a dialog without asking.
 
 ## Using it
 
 - It opens on a sample ranch with an overfull pen, two split pairs and a wasteful order. One move mends the first two.
 - **Move a branch** by dragging it, with Alt+Shift and an arrow, or from its ⋯ menu. A sentence above the outline says what that cost, and how many animals changed pens. Ctrl+Z undoes any change until the page is reloaded.
-- **Edit a branch** with a double click or its pencil. Its menu adds and removes branches, and splits an ending by a column or by pairs. Click a pen to name it or say how many it holds. A branch that hasn't been named goes by its rule. A pen that the page made for it follows that name, and is removed with the branch, until it's renamed, given a size or shared.
+- **Edit a branch** with a double click or its pencil. A condition's first field says whose detail it asks, or asks about being in a pair. Its menu adds and removes branches, and splits an ending by a column or by pairs. Click a pen to name it or say how many it holds. A branch that hasn't been named goes by its rule. A pen that the page made for it follows that name, and is removed with the branch, until it's renamed, given a size or shared.
 - **Show me** takes the shortest order that the page has found for the same pens. A branch that it lifts out of a bunch takes along, in its own rule, the conditions of each branch that it's no longer under. It may drop a branch that it has emptied. Pens keep their names, though an unnamed "The rest" goes by its new rule, and moving by hand changes no rule.
 - **Paste your herd** takes rows from a spreadsheet, under any headings. A column headed Dam or Mother ties the pairs, and Settings says which of them stay together. The outline, pens and settings are kept unless you untick that, or they're only the sample's. The Herd tab looks animals up and corrects them.
 - Tabs of one browser share the plan. A dialog warns before it saves, if another tab has changed the plan since it opened.
@@ -65,7 +69,7 @@ These are in site/src/rules, and are proved for every herd and outline. They're 
 | Proved | Where that stops, and is only tested |
 |-|-|
 | Unless the list is refused, each row under the headings is one animal. No cell is lost or put under another heading, and a rule sees the animal's own cell. No limit is held against both kilograms and other numbers in one column. Tags and mothers are never read from one column. | Cutting the text into rows and cells, telling headings and odd rows from animals, naming the rows that take several lines, which numbers say kg, that a good list is accepted, and writing it back after a correction. These are tested on drawn lists full of quotes and separators. |
-| Every animal is listed in exactly one pen, and a pen's count is the sum of the lines that end there. "14's calf" is given to just the animals that share a tag with their mother. | Putting those tags in order under the pen. |
+| Every animal is listed in exactly one pen, and a pen's count is the sum of the lines that end there. Each animal is in that pen's entries just once, and is put with its cow exactly when all of their clear pair is there. "14's calf" is given to just the animals that share a tag with their mother. | Putting those entries into words, and in order under the pen. |
 | An animal ends in the leftover pen unless it plainly fits every rule on a way down to its pen. No condition is answered from a missing detail, except that a blank isn't marked. Where a cell isn't in doubt, exactly one of "is marked" and "isn't marked" fits it. Words and limits are compared as they read, and "no" is never a mark. | Which cells count as missing, which spellings are one word, and reading a number from a cell. |
 | Each line's count is of just the animals that its branch takes. It equals the sum beneath it, with its leftovers, and the top's is the whole herd. | A line's words, indent, step number and bar. |
 | The figure to beat is what a counter on the gate would show, by the rules above, and the lines' passes add up to it. A herd that ends in several pens costs at least a pass a head. | The time at the gate, and the sentence on what a change cost. |
@@ -73,7 +77,9 @@ These are in site/src/rules, and are proved for every herd and outline. They're 
 | No two branches in a plan have the same id, whatever edits it. | That adding, rewriting, splitting or removing a branch does what was asked. |
 | A pen is flagged exactly when it has more head than room, and by the right number. | Drawing the flag. |
 | The pairs meant to stay together are exactly those that the tags and Settings give, each once. A calf that should stay with the mother that it names is either paired or reported as having none in the list. Any other animal with that tag is listed as a possible mother. The animals with no mother given are exactly those that the rule above says. | Finding the columns for tags and mothers, which cells count as tags, and the warning of repeated tags. |
-| Each such pair that ends in two pens is in one warning, and no other pair is in any. Each animal in the leftover pen is given one reason. Both name the way that the animal really goes, which comes out at its pen, and a reason names just the details that held it. | Putting a warning or a reason beside the right lines, and its wording. |
+| Each such pair that ends in two pens is in one warning, and no other pair is in any. Each animal in the leftover pen is given one reason. Both name the way that the animal really goes, which comes out at its pen, and a reason names just the details, or the unclear pair, that held it. | Putting a warning or a reason beside the right lines, and its wording. |
+| An animal's pair is unclear exactly as "Sorting by pairs" says. A clear pair has just a cow and the calves kept with her, each with its own details. No condition on pairs is answered for an unclear one, or from a missing detail, except that a blank isn't marked. Twins, and animals in no pair, are judged as it says too. | Writing such a condition in a dialog, naming its branch, and which splits are offered. |
+| Each condition on pairs gives a cow and the calves kept with her the same answer, and an outline made only of those ends them in one pen. An outline with none of them pens each animal by its own details alone. | That the passes and warnings of an outline with none of them don't depend on those pairs being worked out. |
 
 Two things are checked as the page runs. Before a shorter order is offered, every call checks that it leaves each animal in its pen, takes fewer passes and repeats no id, and that no animal, even one corrected or added later, can reach a branch without fitting every rule that led there before. Those checks are proved. The search, and what it writes into a lifted branch, are only tested, and a still shorter order may exist. A saved plan's ids are checked as it's read, and it's renumbered if one repeats.
 
