@@ -30,7 +30,7 @@ A page for planning a day of sorting cattle. Paste a herd list, arrange the gate
 - **Show me** takes the shortest order that the page has found for the same pens. A branch that it lifts out of a bunch takes along, in its own rule, the conditions of each branch that it's no longer under. It may drop a branch that it has emptied. Pens keep their names, though an unnamed "The rest" goes by its new rule, and moving by hand changes no rule.
 - **Paste your herd** takes rows from a spreadsheet, under any headings. A column headed Dam or Mother ties the pairs, and Settings says which of them stay together. The outline, pens and settings are kept unless you untick that, or they're only the sample's. The Herd tab looks animals up and corrects them.
 - Tabs of one browser share the plan. A dialog warns before it saves, if another tab has changed the plan since it opened.
-- **Print** gives the crew the warnings, the sorts in order, and the tags for each pen. A pen's list, there and in its dialog, has "14's calf" for an animal that names its own tag as its dam's, if another wears that tag as its own. A clear pair that's wholly in the pen is one entry, at the cow's place: "1 with 601", or "3 with 603 and 604".
+- **Print** gives the crew the warnings, the sorts in order, the tags for each pen, and a list by tag. A pen's list, there and in its dialog, has "14's calf" for an animal that names its own tag as its dam's, if another wears that tag as its own. A clear pair that's wholly in the pen is one entry, at the cow's place: "1 with 601", or "3 with 603 and 604".
 
 ## How it counts
 
@@ -61,6 +61,15 @@ A pair is a cow with the calf or calves that Settings keeps with her. Counts, ro
 - The reason is then "pair unclear", and its warning says to check the Dam column and Settings. If the same branch also lacks one of the animal's own details, the reason gives both.
 - An unnamed branch goes by its first condition, as ever, and says whose detail that asks: "Calf's sex steer".
 - An ending or an empty outline with both paired and unpaired animals offers "Split by pairs", the larger first and pairs first on a tie. An unclear animal counts as neither. One that holds only whole, clear pairs also offers the splits that just its calves, or just its cows, would be offered.
+
+## The list by tag
+
+The crew sheet ends with "By tag", for whoever runs the gate. It's always of the plan as it stands, and starts a new page on paper.
+
+- An entry is one animal and the pen that it ends in: "601 → Barn lot". The entries are in one run, with the order and the names of a pen's list, so "14's calf" follows "14". A cow and her calf are separate entries.
+- The pen with the most head isn't listed tag by tag. One line above the entries stands for it: "Any other tag → Hay meadow". A tie goes to the first under "Who ends in each pen", where the leftover pen is last.
+- If the whole herd ends in one pen, there's only that line. With no animals, there's no section.
+- There's one exception, which is this page's choice. An animal in that pen is listed after all if one in another pen wears the same tag, or if neither has a tag. Otherwise "14 → South" alone would send cow 14's calf, which wears her number, to the wrong pen.
 
 ## The rules that it keeps
 
