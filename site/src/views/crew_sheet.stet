@@ -1,7 +1,8 @@
-// The sheet that's printed for the crew: the sorts in order, and then the tags for each pen.
+// The sheet that's printed for the crew: the sorts in order, the tags for each pen, and last the
+// pen for each tag.
 import ../day
 import ../rules/lines { Line }
-import ../rules/outline { leftover_pen }
+import ../rules/outline { PenId, leftover_pen }
 import ../rules/pens { Load }
 import ../rules/wording { listed, time_at_gate }
 import ./checks { Checks }
@@ -10,6 +11,9 @@ import ./yard { Fullness }
 
 // Every tag is listed under its pen, so a warning needn't run on past this many.
 const most_tags = 30
+
+// In the list by tag, a narrow column has room for a pen's name of about this many letters.
+const short_name = 14
 
 pub view CrewSheet() {
   <article class="crew">
@@ -30,6 +34,7 @@ pub view CrewSheet() {
         if load.id == leftover_pen or not load.members.is_empty() { <PenTags load={load}/> }
       }
     </section>
+    if day.largest_pen is some(pen) { <ByTag largest={pen}/> }
   </article>
 }
 
@@ -71,4 +76,21 @@ view PenTags(load: Load) {
       }
     </ul>
   </div>
+}
+
+view ByTag(largest: PenId) {
+  live entries = day.listed_by_tag(largest)
+  live has_long_name = @entries.any(it => day.pen_name(it.pen).char_count() > short_name)
+
+  <section class="by-tag">
+    <h2 class="caption">"By tag"</h2>
+    <p><b>"Any other tag"</b> " → {day.pen_name(largest)}"</p>
+    if not @entries.is_empty() {
+      <ul class.long-names={@has_long_name}>
+        for entry in @entries {
+          <li><b>{entry.label}</b> " " <span>"→ {day.pen_name(entry.pen)}"</span></li>
+        }
+      </ul>
+    }
+  </section>
 }

@@ -1,6 +1,11 @@
-import test_tabs { css, open_tab, role }
+import test_tabs { BrowserTab, css, open_tab, role }
+import ../rules/edits { write_branch }
 import ../rules/fixtures { pairs_list }
-import ../steps { all, choose, open_pen, open_with_herd, wean_every_calf }
+import ../rules/moves { Place }
+import ../rules/pens { Pen }
+import ../rules/plan { Plan, saved_text }
+import ../rules/rule { Rule }
+import ../steps { all, choose, figure, open_pen, open_with_herd, paste_herd, wean_every_calf }
 
 with test_tabs
 
@@ -62,4 +67,133 @@ test "pairs are listed together in a plan that doesn't sort by them, and fit a p
   expect all(tab, "main .pen-tags li")
     == "1 with 601; 2 with 602; 3 with 603 and 604; 4; 840003123456789 with 840003123456790; B1"
   expect not tab.overflows_horizontally(css("html"))
+}
+
+// The rules send animals to North, South and Trap, in that order.
+fn open_with(list: Str, rules: [Rule]) -> BrowserTab {
+  var plan = Plan.blank(list)
+  for at, name in ["North", "South", "Trap"] {
+    pen = plan.add_pen(Pen { name })
+    rule = rules.get(at) else continue
+    _ = write_branch(edit plan, :added(Place {}), "To {name}", rule, :to_pen(pen))
+  }
+
+  tab = open_tab("/")
+  tab.store(:local, "sorting-day", saved_text(plan))
+  tab
+}
+
+fn by_calf() -> List<Rule> {
+  [
+    Rule.word("Sex", "steer", whose: :calf),
+    Rule.word("Sex", "heifer", whose: :calf),
+    Rule.not_in_pair(),
+  ]
+}
+
+fn by_class() -> List<Rule> { ["cow", "calf", "bull"].map(it => Rule.word("Class", it)) }
+
+// Reads the list from the printed sheet, with a slash between its lines.
+fn by_tag(tab: BrowserTab) -> Text {
+  tab.set_printing(true)
+  lines = tab.texts(css(".by-tag :is(p, li)"))
+  tab.set_printing(false)
+  lines.join(" / ")
+}
+
+test "the list by tag follows a move, and its undoing" {
+  tab = open_with(pairs_list, by_calf())
+  first = "Any other tag → North / 2 → South / 4 → Trap / 602 → South / B1 → Trap"
+  expect by_tag(tab) == first
+  choose(tab, "To South", "Move up")
+  expect by_tag(tab) == "Any other tag → South / 1 → North / 4 → Trap / 601 → North / B1 → Trap"
+  tab.click("Undo")
+  expect by_tag(tab) == first
+}
+
+test "the list by tag follows a correction and a pen's new name" {
+  tab = open_with(pairs_list, by_calf())
+  tab.click("Herd")
+  tab.click("602")
+  tab.type("Sex", "?")
+  tab.click("Save")
+  tab.click("Outline")
+  open_pen(tab, "Trap")
+  tab.type("Name", "Bull trap")
+  tab.click("Save")
+  expect by_tag(tab)
+    == "Any other tag → North / 2 → Leftover pen / 4 → Bull trap / 602 → Leftover pen / B1 → Bull trap"
+
+  tab.click("Crew sheet")
+  tab.click("Undo")
+  expect all(tab, "main .by-tag li") == "2 → Leftover pen; 4 → Trap; 602 → Leftover pen; B1 → Trap"
+}
+
+test "the first of two pens that tie isn't listed by tag, and a new herd is listed afresh" {
+  tab = open_with(pairs_list, by_class())
+  expect by_tag(tab)
+    == "Any other tag → North / 601 → South / 602 → South / 603 → South / 604 → South / B1 → Trap"
+
+  paste_herd(
+    tab,
+    "Tag,Class\n100,cow\nB10,bull\n9,cow\nB2,bull\n10,cow\n601,calf\n602,calf\n603,calf\n604,calf",
+  )
+  expect by_tag(tab)
+    == "Any other tag → South / 9 → North / 10 → North / 100 → North / B2 → Trap / B10 → Trap"
+}
+
+test "the leftover pen loses a tie, but stands for any other tag if it has the most head" {
+  tab = open_with("Tag,Class\n1,?\n2,bull", by_class())
+  expect by_tag(tab) == "Any other tag → Trap / 1 → Leftover pen"
+  paste_herd(tab, "Tag,Class\n1,?\n2,bull\n3,?")
+  expect by_tag(tab) == "Any other tag → Leftover pen / 2 → Trap"
+}
+
+test "a herd in one pen gets one line by tag, and no herd gets no section" {
+  tab = open_with(pairs_list, [Rule {}])
+  expect by_tag(tab) == "Any other tag → North"
+  tab.click("Crew sheet")
+  expect tab.texts(css("main h2")).last() == "By tag"
+  tab.store(:local, "sorting-day", saved_text(Plan.blank("")))
+  expect tab.texts(css("main h2")).last() == "Who ends in each pen" and by_tag(tab) == ""
+}
+
+test "the sample has 128 entries by tag, which Show me leaves as they are" {
+  set_time_limit(3m)
+  tab = open_tab("/")
+  before = by_tag(tab)
+  expect before.starts_with("Any other tag → Hay meadow / 601 → Barn lot / ")
+  expect before.ends_with(" / B14 → Bull pen")
+  entries = before.split_text(" / ").list()[1..]
+  expect entries.size == 128
+  expect ["647 → Leftover pen", "693 → Creek trap", "2439 → Loadout"].all(it => entries.has(it))
+
+  tab.click("Show me")
+  expect figure(tab) != "1,049" and by_tag(tab) == before
+}
+
+fn columns_by_tag(tab: BrowserTab) -> Int {
+  Set.of(tab.bounding_boxes(css(".by-tag li")).map(box => box.x.to_fixed(0))).size
+}
+
+test "the list by tag is in columns, which widen for a long name and still fit a phone" {
+  set_time_limit(3m)
+  tab = open_tab("/")
+  tab.click("Crew sheet")
+  tab.resize(360, 900)
+  expect columns_by_tag(tab) == 2
+
+  tab.click("Outline")
+  open_pen(tab, "Barn lot")
+  tab.type("Name", "Northwestreplacementheiferpastureandtrap behind the old windmill")
+  tab.click("Save")
+  tab.click("Crew sheet")
+  expect columns_by_tag(tab) == 1
+  expect not tab.overflows_horizontally(css("html, .by-tag li"))
+
+  // That's the width of a sheet of letter paper, inside its margins.
+  tab.resize(710, 900)
+  tab.set_printing(true)
+  expect columns_by_tag(tab) == 3
+  expect not tab.overflows_horizontally(css("html, .by-tag li"))
 }
