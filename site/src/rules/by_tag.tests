@@ -1,4 +1,4 @@
-import ./fixtures { pairs_list }
+import ./fixtures { Choice, pairs_list }
 import ./pairs { labels_in }
 import ./pens { Pen }
 import ./herd_list
@@ -9,7 +9,8 @@ fn load(id: PenId, head: Size) -> Load {
 
 // Pen 0 is taken to be the largest.
 fn written(list: Str, ends: [PenId]) -> Text {
-  entries = tag_entries(0, labels_in(herd_list.read(list)), ends)
+  herd = herd_list.read(list)
+  entries = tag_entries(0, tags_worn(herd), labels_in(herd), ends)
   entries.map(it => "{it.label} → {it.pen}").join(" / ")
 }
 
@@ -30,4 +31,32 @@ test "a cow and her calf are each at their own tag, and the largest pen is left 
 test "tags are in one run, with the order and the names of a pen's list" {
   expect written("Tag,Dam\nB10,\n140,\n14,14\nb2,\n14,\n9,", [1, 2, 1, 2, 2, 1])
     == "9 → 1 / 14 → 2 / 14's calf → 1 / 140 → 2 / b2 → 2 / B10 → 1"
+}
+
+test "a tag that's worn both in the largest pen and in another is listed for each" {
+  list = "Tag,Dam\n14,\n14,14\nB5,\nb5,\n7,"
+  expect written(list, [1, 0, 0, 0, 0]) == "14 → 1 / 14's calf → 0"
+  expect written(list, [0, 1, 0, 0, 0]) == "14 → 0 / 14's calf → 1"
+  expect written(list, [0, 0, 0, 2, 0]) == "B5 → 0 / b5 → 2"
+  expect written(list, [0, 0, 0, 0, 1]) == "7 → 1"
+}
+
+test "animals with no tag are all listed, unless they're all in the largest pen" {
+  list = "Tag,Class\n,cow\n?,cow\n7,cow"
+  expect written(list, [1, 0, 0]) == "? → 0 / untagged (line 2) → 1"
+  expect written(list, [0, 0, 1]) == "7 → 1"
+}
+
+test "looking up a tag gives the pens of all who wear it, and no other" (
+  animals: List<(Choice, Choice)>,
+) {
+  rows = animals.map(((tag, _)) => "\n{tag},cow")
+  herd = herd_list.read("Tag,Class\n9,cow{rows.join("")}")
+  ends = [0] + animals.map(((_, pen)) => Int(pen))
+  entries = tag_entries(0, tags_worn(herd), labels_in(herd), ends)
+  for (tag, _) in animals {
+    pens = animals.filter(it => it.0 == tag).map(it => Int(it.1))
+    found = entries.filter(it => it.label == "{tag}").map(it => it.pen)
+    expect found == if pens.all(pen => pen == 0) { [] } else { pens }
+  }
 }

@@ -149,6 +149,11 @@ test "the leftover pen loses a tie, but stands for any other tag if it has the m
   expect by_tag(tab) == "Any other tag → Leftover pen / 2 → Trap"
 }
 
+test "a calf in the largest pen isn't sent after the cow whose number it wears" {
+  tab = open_with("Tag,Class,Dam\n14,cow,\n14,calf,14\n15,calf,", by_class())
+  expect by_tag(tab) == "Any other tag → South / 14 → North / 14's calf → South"
+}
+
 test "a herd in one pen gets one line by tag, and no herd gets no section" {
   tab = open_with(pairs_list, [Rule {}])
   expect by_tag(tab) == "Any other tag → North"
