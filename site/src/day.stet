@@ -1,7 +1,7 @@
 // The plan, which is saved in the browser, and all that follows from it.
 import storage
 import extra/undo
-import ./rules/by_tag { TagEntry, tag_entries, tags_worn }
+import ./rules/by_tag { TagEntry, tag_entries, wearers_in }
 import ./rules/edits
 import ./rules/entries { Listing, entries_in, listings_of }
 import ./rules/families { paired_up }
@@ -70,12 +70,12 @@ pub fn listed_in(load: Load) -> List<Listing> {
   listings_of(entries_in(load.id, @cattle, @outcome.ends), @labels)
 }
 
-live tags = tags_worn(@listed)
+live wearers = wearers_in(@listed)
 
 pub live largest_pen = by_tag.largest_pen(@loads)
 
 pub fn listed_by_tag(largest: PenId) -> List<TagEntry> {
-  tag_entries(largest, @tags, @labels, @outcome.ends)
+  tag_entries(@wearers, largest, @outcome.ends)
 }
 
 pub fn pen_name(id: PenId) -> Text { @outcome.loads.get(id)?.pen.name else "Unnamed pen" }

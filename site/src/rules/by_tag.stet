@@ -2,6 +2,7 @@
 import extra/text_order
 import ./herd { Herd, tag_key }
 import ./outline { PenId }
+import ./pairs { labels_in }
 import ./pens { Load }
 
 // `animal` is a position in the herd's list.
@@ -13,30 +14,26 @@ pub fn largest_pen(loads: [Load]) -> PenId? {
   if largest.members.is_empty() { none } else { largest.id }
 }
 
-// Returns each animal's tag as the gate sees it, where all that have none look alike.
-pub fn tags_worn(herd: Herd) -> List<Text?> {
-  herd.animals.map(animal => tag_key(animal.cells[herd.tag_column]))
+// `tag` is what the gate sees, where all that have none look alike.
+pub data Wearer { animal: Int, tag: Text?, label: Text }
+
+// Returns the whole herd in the order of a pen's list, which no change to the outline affects.
+pub fn wearers_in(herd: Herd) -> List<Wearer> {
+  labels = labels_in(herd)
+  wearers = List.filled_by(herd.animals.size, animal => Wearer {
+    animal,
+    tag: tag_key(herd.animals[animal].cells[herd.tag_column]),
+    label: labels[animal],
+  })
+
+  wearers.sorted_by(it => text_order.sort_key(it.label))
 }
 
-// `tags`, `labels` and `ends` have what each animal wears, what it's called, and its pen.
-pub fn tag_entries(largest: PenId, tags: [Text?], labels: [Text], ends: [PenId]) -> List<TagEntry> {
+// `ends` has each animal's pen.
+pub fn tag_entries(wearers: [Wearer], largest: PenId, ends: [PenId]) -> List<TagEntry> {
   // An animal in the largest pen is listed too if it could be taken for one that goes elsewhere.
-  elsewhere = tags_outside(largest, tags, ends)
-  var entries = List<TagEntry>()
-  for animal, pen in ends {
-    if elsewhere.has(tags[animal]) {
-      entries.push(TagEntry { animal, label: labels[animal], pen })
-    }
-  }
-
-  entries.sorted_by(entry => text_order.sort_key(entry.label))
-}
-
-fn tags_outside(pen: PenId, tags: [Text?], ends: [PenId]) -> Set<Text?> {
-  var found = Set<Text?>()
-  for animal, end in ends {
-    if end != pen { found.add(tags[animal]) }
-  }
-
-  found
+  elsewhere = Set.of(wearers.filter(it => ends[it.animal] != largest).map(it => copy it.tag))
+  wearers
+    .filter(it => ends[it.animal] != largest or elsewhere.has(it.tag))
+    .map(it => TagEntry { animal: it.animal, label: it.label, pen: ends[it.animal] })
 }

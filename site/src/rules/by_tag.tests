@@ -1,5 +1,4 @@
 import ./fixtures { Choice, pairs_list }
-import ./pairs { labels_in }
 import ./pens { Pen }
 import ./herd_list
 
@@ -10,7 +9,7 @@ fn load(id: PenId, head: Size) -> Load {
 // Pen 0 is taken to be the largest.
 fn written(list: Str, ends: [PenId]) -> Text {
   herd = herd_list.read(list)
-  entries = tag_entries(0, tags_worn(herd), labels_in(herd), ends)
+  entries = tag_entries(wearers_in(herd), 0, ends)
   entries.map(it => "{it.label} → {it.pen}").join(" / ")
 }
 
@@ -53,7 +52,7 @@ test "looking up a tag gives the pens of all who wear it, and no other" (
   rows = animals.map(((tag, _)) => "\n{tag},cow")
   herd = herd_list.read("Tag,Class\n9,cow{rows.join("")}")
   ends = [0] + animals.map(((_, pen)) => Int(pen))
-  entries = tag_entries(0, tags_worn(herd), labels_in(herd), ends)
+  entries = tag_entries(wearers_in(herd), 0, ends)
   for (tag, _) in animals {
     pens = animals.filter(it => it.0 == tag).map(it => Int(it.1))
     found = entries.filter(it => it.label == "{tag}").map(it => it.pen)
