@@ -68,6 +68,7 @@ The crew sheet ends with "By tag", for whoever runs the gate. It's always of the
 
 - An entry is one animal and the pen that it ends in: "601 → Barn lot". The entries are in one run, with the order and the names of a pen's list, so "14's calf" follows "14". A cow and her calf are separate entries.
 - The pen with the most head isn't listed tag by tag. One line above the entries stands for it: "Any other tag → Hay meadow". A tie goes to the first under "Who ends in each pen", where the leftover pen is last.
+- It's set in columns, which are wider if a pen in them has a long name.
 - If the whole herd ends in one pen, there's only that line. With no animals, there's no section.
 - There's one exception, which is this page's choice. An animal in that pen is listed after all if one in another pen wears the same tag, or if neither has a tag. Otherwise "14 → South" alone would send cow 14's calf, which wears her number, to the wrong pen.
 
@@ -89,6 +90,7 @@ These are in site/src/rules, and are proved for every herd and outline. They're 
 | Each such pair that ends in two pens is in one warning, and no other pair is in any. Each animal in the leftover pen is given one reason. Both name the way that the animal really goes, which comes out at its pen, and a reason names just the details, or the unclear pair, that held it. | Putting a warning or a reason beside the right lines, and its wording. |
 | An animal's pair is unclear exactly as "Sorting by pairs" says. A clear pair has just a cow and the calves kept with her, each with its own details. No condition on pairs is answered for an unclear one, or from a missing detail, except that a blank isn't marked. Twins, and animals in no pair, are judged as it says too. | Writing such a condition in a dialog, naming its branch, and which splits are offered. |
 | Each condition on pairs gives a cow and the calves kept with her the same answer, and an outline made only of those ends them in one pen. An outline with none of them pens each animal by its own details alone. | That the passes and warnings of an outline with none of them don't depend on those pairs being worked out. |
+| "Any other tag" is the first of the pens with the most head, and there's no such pen only if all are empty. Just the animals whose tag is worn outside that pen are listed by tag, each once and with its own pen. So an animal with no entry ends in that pen, as do all that wear its tag. | The order of the pens and of the entries, which spellings are one tag, that an entry has the same name as in its pen's list, and the words and columns. The new page was only checked by eye. |
 
 Two things are checked as the page runs. Before a shorter order is offered, every call checks that it leaves each animal in its pen, takes fewer passes and repeats no id, and that no animal, even one corrected or added later, can reach a branch without fitting every rule that led there before. Those checks are proved. The search, and what it writes into a lifted branch, are only tested, and a still shorter order may exist. A saved plan's ids are checked as it's read, and it's renumbered if one repeats.
 
