@@ -74,27 +74,30 @@ The crew sheet ends with "By tag", for whoever runs the gate. It's always of the
 
 ## The rules that it keeps
 
-These are in site/src/rules, and are proved for every herd and outline. They're about the answers that are given, so none says that the page can't panic or run slowly.
+These are in site/src/rules, and are proved for every herd and outline. They're about what the page works out. Handing them the present herd and outline (site/src/day.stet), saving, undo, and wording and drawing their answers are only tested. So is showing each animal by its own tag. None says that the page can't panic or run slowly.
 
 | Proved | Where that stops, and is only tested |
 |-|-|
-| Unless the list is refused, each row under the headings is one animal. No cell is lost or put under another heading, and a rule sees the animal's own cell. No limit is held against both kilograms and other numbers in one column. Tags and mothers are never read from one column. | Cutting the text into rows and cells, telling headings and odd rows from animals, naming the rows that take several lines, which numbers say kg, that a good list is accepted, and writing it back after a correction. These are tested on drawn lists full of quotes and separators. |
-| Every animal is listed in exactly one pen, and a pen's count is the sum of the lines that end there. Each animal is in that pen's entries just once, and is put with its cow exactly when all of their clear pair is there. "14's calf" is given to just the animals that share a tag with their mother. | Putting those entries into words, and in order under the pen. |
-| An animal ends in the leftover pen unless it plainly fits every rule on a way down to its pen. No condition is answered from a missing detail, except that a blank isn't marked. Where a cell isn't in doubt, exactly one of "is marked" and "isn't marked" fits it. Words and limits are compared as they read, and "no" is never a mark. | Which cells count as missing, which spellings are one word, and reading a number from a cell. |
-| Each line's count is of just the animals that its branch takes. It equals the sum beneath it, with its leftovers, and the top's is the whole herd. | A line's words, indent, step number and bar. |
-| The figure to beat is what a counter on the gate would show, by the rules above, and the lines' passes add up to it. A herd that ends in several pens costs at least a pass a head. | The time at the gate, and the sentence on what a change cost. |
+| Unless the list is refused, each row under the headings is one animal. No cell is lost or put under another heading, and a rule sees the animal's own cell. No limit is held against both kilograms and other numbers in one column. Tags and mothers are never read from one column. | Cutting the text into rows and cells, telling headings and odd rows from animals, naming the rows that take several lines, which numbers say kg, that a good list is accepted, and writing it back after a correction. |
+| Every animal is listed once, in exactly one pen, and a pen's count is the sum of the lines that end there. A calf is listed with its cow exactly when their pair is clear and all in that pen. "14's calf" is given to just the animals that share a tag with their mother. | The order of a pen's list. |
+| An animal goes with the first branch that it plainly fits. It ends in the leftover pen if none fits, or if an earlier one can't tell. No condition is answered from a missing detail, except that a blank isn't marked. Unless a cell is in doubt, it's either marked or not, and "no" and FALSE are never marks. An animal just at a limit is "at least" that, and not "under" it. | Which cells count as missing, which spellings are one word, the other words for no, and reading a number from a cell. Also the rules that "Split by" writes, which decide whether a blank is taken as "not marked". |
+| Each line's count is of just the animals that its branch takes. It equals the sum beneath it, with its leftovers, and the top's is the whole herd. | A line's indent, step number and bar. |
+| The figure to beat is what a counter on the gate would show, as under "How it counts", and the lines' passes add up to it. A herd that ends in several pens costs at least a pass a head. | The time at the gate, and the sentence on what a change cost. |
 | A moved branch lands at the place that was asked for, with all that was under it. No line is lost, repeated or changed, and the others keep their parents and their order. A move is refused only if the branch or its new parent has gone, or if it's into a pen, into itself or ahead of itself. | Turning a drag, a key or a menu item into that place. |
-| No two branches in a plan have the same id, whatever edits it. | That adding, rewriting, splitting or removing a branch does what was asked. |
-| A pen is flagged exactly when it has more head than room, and by the right number. | Drawing the flag. |
-| The pairs meant to stay together are exactly those that the tags and Settings give, each once. A calf that should stay with the mother that it names is either paired or reported as having none in the list. Any other animal with that tag is listed as a possible mother. The animals with no mother given are exactly those that the rule above says. | Finding the columns for tags and mothers, which cells count as tags, and the warning of repeated tags. |
-| Each such pair that ends in two pens is in one warning, and no other pair is in any. Each animal in the leftover pen is given one reason. Both name the way that the animal really goes, which comes out at its pen, and a reason names just the details, or the unclear pair, that held it. | Putting a warning or a reason beside the right lines, and its wording. |
-| An animal's pair is unclear exactly as "Sorting by pairs" says. A clear pair has just a cow and the calves kept with her, each with its own details. No condition on pairs is answered for an unclear one, or from a missing detail, except that a blank isn't marked. Twins, and animals in no pair, are judged as it says too. | Writing such a condition in a dialog, naming its branch, and which splits are offered. |
-| Each condition on pairs gives a cow and the calves kept with her the same answer, and an outline made only of those ends them in one pen. An outline with none of them pens each animal by its own details alone. | That the passes and warnings of an outline with none of them don't depend on those pairs being worked out. |
-| "Any other tag" is the first of the pens with the most head, and there's no such pen only if all are empty. Just the animals whose tag is worn outside that pen are listed by tag, each once and with its own pen. So an animal with no entry ends in that pen, as do all that wear its tag. | The order of the pens and of the entries, which spellings are one tag, that an entry has the same name as in its pen's list, and the words and columns. The new page was only checked by eye. |
+| No two branches share the hidden number by which edits and warnings find them. A saved plan's numbers are checked as it's read, and mended if one repeats. | That adding, rewriting, splitting or removing a branch does what was asked, and which pens it renames or removes. |
+| A pen is flagged exactly when it has more head than room, and by the right number. | |
+| The pairs meant to stay together are exactly those that the tags and Settings give, each once. A calf that should stay with the mother that it names is either paired or reported as having none in the list. Any other animal with that tag counts as a possible mother. "No mother given" has exactly the animals that "How it counts" says. | Finding the columns for tags and mothers, which cells count as tags, and the warning of repeated tags. |
+| Each pair that should stay together and ends in two pens is in one "split" warning, and no other pair is. Each animal in the leftover pen is given one reason. Warnings and reasons name the branches that the animal really follows. A reason names just the missing details, or the unclear pair, that held it. | Putting a warning or a reason beside the right lines. |
+| An animal's pair is unclear exactly as "Sorting by pairs" says. A clear pair has just a cow and the calves kept with her, each with its own details. No condition on pairs is answered for an unclear one. Twins, and animals in no pair, are judged as that section says. | Writing such a condition in a dialog, and which splits are offered. |
+| Each condition on pairs gives a cow and the calves kept with her the same answer, so an outline made only of those ends them in one pen. An outline with no such condition pens each animal by its own details alone. | That sorting by pairs leaves the passes and warnings of that second kind of outline as they were. |
+| "Any other tag" is the pen with the most head, or the first of those that tie, and there's always one unless there are no animals. An animal is listed by tag exactly when it, or another with its tag, ends in some other pen. It's listed once, with its own pen. So an animal with no entry ends in the "Any other tag" pen, as do all that wear its tag. | The order of the pens and of the entries, which spellings are one tag, and that an entry has the same name as in its pen's list. Two animals with one tag can still have the same name and different pens. That the list starts a new page was only checked by eye. |
 
-Two things are checked as the page runs. Before a shorter order is offered, every call checks that it leaves each animal in its pen, takes fewer passes and repeats no id, and that no animal, even one corrected or added later, can reach a branch without fitting every rule that led there before. Those checks are proved. The search, and what it writes into a lifted branch, are only tested, and a still shorter order may exist. A saved plan's ids are checked as it's read, and it's renumbered if one repeats.
+Show me's search is only tested, so a still shorter order may exist. But each order that it finds goes through a proved check before it's offered:
 
-Passing the present herd and outline to these rules (site/src/day.stet), saving, undo and all that the page draws are only tested.
+- It takes fewer passes, and every animal in the present list keeps its pen.
+- No animal, even one corrected or added later, can reach a branch without fitting that branch's old rule and the rules of those that it was under.
+
+The check doesn't promise a later animal the pen that the old order would have given it, since another branch that it fits may now come first. Nor does it check that a branch with nobody in it today is still there, or has the same pen.
 
 ## Stet's parts
 
