@@ -41,3 +41,52 @@ Each of these was seen, and could put an animal in the wrong pen with no warning
 - **Some cells are read as she wouldn't mean them.** "not checked" fits "isn't bred". A weight of "1.250" is under 500. The row `1,1,250` under `Tag,Weight,Age` is 250 years old.
 
 One more is only wording. A cow with twins is "2 pairs" in the warnings, and one pair under "Sorting by pairs".
+
+## 2027-01-08, a second look, of cf875c3
+
+The code is as it was for the review above, whose bugs aren't repeated here.
+
+**Tried,** in Chromium: writing rules by keyboard, corrections after Show me, the sentence on what a change cost, long runs of Undo, and the Herd tab's search, sort and filter. 220 drawn lists with quotation marks, wrapped notes and three separators were each refused, or read cell for cell and kept whole through a correction. 250 moves by key, among closed branches, agreed with a separate model. Also plans saved by two earlier versions, a frozen tab, the Back button, double clicks, 19-digit numbers, 61 columns, printing in dark mode and with a dialog open, and 156 branches with 3,000 head, where the search took under 5 seconds. Nothing panicked, and I found no bug in a proved rule.
+
+As above, a slash separates a list's lines, and each list is pasted over the sample.
+
+### Bugs, worst first
+
+1. **Show me narrows a branch by moving it into a bunch, so later culls miss it.**
+   - Input: paste `Tag,Class,Preg,Cull / 1,cow,bred, / 2,cow,bred, / 3,cow,open, / 4,cow,bred,x / B1,bull,, / B2,bull,,`. Split by Class, split Cow by Preg, and add a branch "Cull is marked" above Cow. Press Show me. Then mark B1 under Cull, and add a steer S1 that's marked too.
+   - Right: both go to the Cull pen, as they do without Show me. README.md doesn't promise a later animal its old pen, but only because one that fits two branches "goes with whichever now comes first". S1 fits only Cull, and Cull is still above Bull. The review above has a case of that limit, and this one is outside it.
+   - Seen: to save one pass, Cull is moved under Cow, and the page says "every animal keeps its pen". The crew then gets B1 in the Bull pen with no warning, and S1 is left over, as "no branch fits".
+2. **Typing a whole word and pressing Enter can pick a different one, even its opposite.**
+   - Input: paste `Tag,Sex / 601,female / 602,male`, and add a branch named "Bull calves". Type `male` as its word, press Enter, and save.
+   - Right: "sex is male", since that's just what she typed, and it's in the column.
+   - Seen: "sex is female", and 601 goes to "Bull calves pen". The dialog does show the word that it took. Likewise `bred` gives "not bred", and the tag `14` gives 140, when those come earlier in the list.
+3. **Save drops a word that's typed but not picked, if the condition already has one.**
+   - Input: paste `Tag,Preg / 1,bred / 2,late / 3,open`, and add a branch "Sell" with "Preg isn't". Type `bred` and Enter, then `late` and Tab, and press Save.
+   - Right: the rule has both words, or Save says to finish the condition, as it does when there's no other word.
+   - Seen: the field still shows "late", and the dialog closes as usual. The rule is only "preg isn't bred", so cow 2 goes to "Sell pen".
+4. **After a split, too few animals are said to change pens.**
+   - Input: paste `Tag,Class,Sex / 1,cow, / 2,cow, / 3,cow, / 4,cow, / 601,calf,steer / 602,calf,steer / 603,calf,heifer`. Split by Class, and split Calf by Sex.
+   - Right: "3 animals change pens", since all three leave "Calf pen", which is removed.
+   - Seen: "1 animal changes pens", and Undo says the same.
+5. **Undo stops short without saying so.**
+   - Input: paste `Tag,Class / 1,cow / 2,calf`, and load the sample ranch from Settings. Move Bulls down and up by the keys, 200 moves in all. Then undo as far as it goes.
+   - Right: her herd comes back. README.md says "Ctrl+Z undoes any change until the page is reloaded", and gives no limit.
+   - Seen: Undo is disabled after 200 steps, on the sample, and her list is gone.
+6. **Two more wrong names for pens, when a branch is renamed.**
+   - Input: paste `Tag,Sire / 1,OCC Legend / 2,SAV Bismarck / 3,SAV Bismarck`, and split by Sire. Mend the capitals of the branch "Occ legend" by naming it "OCC Legend".
+   - Right: "OCC Legend pen", as no other pen has that name.
+   - Seen: the crew is sent to "OCC Legend pen 2".
+   - Input: paste `Tag,Group / 1,leftover / 2,sale / 3,`. Add an unnamed branch "Group is leftover" into the Leftover pen, and then add "sale" to its rule.
+   - Right: the leftover pen keeps its name, which its own dialog won't let her change.
+   - Seen: it becomes "Leftover or sale pen", and 3 is held there for its missing detail. Its Name field is still disabled, so she can't type the name back.
+
+### For the owner to decide
+
+Each of these was seen, and README.md allows it or doesn't say.
+
+- **Any other way of saying no is a mark.** Under Cull, "keep", "No.", "F", "0.00", an empty box "☐" and a spreadsheet's "####" all fit "is marked", with no warning.
+- **A kept rule isn't flagged when a new list has none of its words.** Keep "Preg isn't bred", and paste a list that says P and O. Every cow goes to "Not bred pen". A column that has gone is flagged.
+- **A word in a column of numbers is called missing.** Split `Tag,Months bred / 1,3 / 2,5 / 3,6 / 4,7 / 5,open`, and add "Months bred is open" last. It takes "none today", and 5 is left over, "missing months bred".
+- **A pen with a size keeps an old limit in its name.** Give "Weight under 500 pen" a size, and raise both limits to 575. The crew is told to send a 550 lb calf to "Weight under 500 pen".
+- **Twins can fit a rule that neither fits.** A 390 lb steer and a 450 lb heifer go with "calf's sex is steer, calf's weight 400 or more".
+- **Weaning forgets the pair rule.** On the sample, tick "Every calf is being weaned" and save, and then untick it and save. Every pair is now kept, and not just the late ones.
