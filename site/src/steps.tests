@@ -58,3 +58,11 @@ pub fn keep_only_calves(tab: BrowserTab) {
   tab.click("Title")
   tab.click("Save")
 }
+
+// Reads each animal's tag and pen from the Herd tab, and goes back to the outline.
+pub fn endings(tab: BrowserTab) -> Text {
+  tab.click("Herd")
+  found = all(tab, "tbody :is(button, b)")
+  tab.click("Outline")
+  found
+}
