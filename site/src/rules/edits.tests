@@ -159,3 +159,74 @@ test "one single, one unclear animal or one part of a pair stops the splits by c
 
   expect not offers(bunch).any(it => it.contains("'s "))
 }
+
+table Cell | text: Str | word: Str? | is_tick: Bool {
+  blank    | ""        | none       | false
+  doubt    | "?"       | none       | false
+  x        | "x"       | some("x")  | true
+  big_x    | "X"       | some("x")  | true
+  y        | "Y"       | some("y")  | true
+  n        | "N"       | some("n")  | false
+  one      | "1"       | some("1")  | true
+  four     | "4"       | some("4")  | false
+}
+
+// A cow and any calf of hers, which are both in the bunch that's split or both outside it.
+data Unit { is_in_bunch: Bool, cow: Cell, calf: Cell? }
+
+fn list_of(units: [Unit]) -> Text {
+  var list = "Tag,Lot,Mark,Dam\nB1,out,,"
+  for at, unit in units {
+    lot = if unit.is_in_bunch { "in" } else { "out" }
+    list += "\n{at},{lot},{unit.cow.text},"
+    if unit.calf is some(calf) { list += "\nC{at},{lot},{calf.text},{at}" }
+  }
+
+  list
+}
+
+// Returns the cell that a split goes by, for each animal of these units in turn.
+fn cells_asked(units: [Unit], whose: Role?) -> List<Cell> {
+  var cells = List<Cell>()
+  for unit in units {
+    if unit.calf is some(calf) {
+      cells.push(if whose == :calf { calf } else { unit.cow })
+      cells.push(if whose == :cow { unit.cow } else { calf })
+    } else {
+      cells.push(unit.cow)
+    }
+  }
+
+  cells
+}
+
+test "a split pens just the animals that have an answer, and is offered only for two answers" (
+  units: [Unit],
+) {
+  whose = each(none, some(Role.cow), some(Role.calf))
+  inside = units.filter(it => it.is_in_bunch)
+  if whose is not none and inside.any(it => it.calf is none) { return }
+
+  written = cells_asked(units, none).filter(it => it.word is not none)
+  is_ticked =
+    not written.is_empty() and written.all(it => it.is_tick and it.word == written[0].word)
+  answers = cells_asked(inside, whose)
+    .map(it => if is_ticked and it == :blank { some("no") } else { it.word })
+
+  herd = paired_herd(list_of(units))
+  var day = empty_plan()
+  id = write_branch(edit day, :added(Place {}), "In", Rule.word("Lot", "in"), :to_new_pen)
+  bunch = bunch_in(day.outline.branches, herd, id)
+  offered = splits_of(bunch).first_where(it => it.label == detail_name(whose, "Mark"))
+
+  // A column of numbers may be split in the middle, which holds back its words too.
+  different = Set.of(answers.filter_map(it => it))
+  may_be_numbers = different.size > 2 and (different.has("1") or different.has("4"))
+  if not may_be_numbers { expect (offered is not none) == (different.size >= 2) }
+
+  split(edit day, id, (offered else return).ways)
+  for at, animal in bunch.animals {
+    is_held = route.pen_for(day.outline.branches, animal) == outline.leftover_pen
+    if answers[at] is none { expect is_held } else if not may_be_numbers { expect not is_held }
+  }
+}
