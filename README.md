@@ -41,6 +41,7 @@ The brief leaves these open, so they're the owner's later answers or this page's
 - A detail is missing if its cell is blank, has a question mark anywhere, is only dashes or dots, is a spreadsheet's error such as #REF!, or says NA, N/A, unk, unknown or TBD.
 - Where some of a column's numbers say kg and others don't, those that say kg are missing details to any limit. Nothing is converted.
 - No, N, FALSE, 0 and none aren't marks. Like a blank, they fit "isn't marked".
+- A split takes a blank for "not marked" only if its column has just one word in the whole list, and that's a tick: x, Y, yes, TRUE, 1, * or ✓. Otherwise the blank is a missing detail, and a bunch with only one answer isn't offered that split. That goes for splits by calf or cow too. A rule that's already written stays as it is, whatever becomes of the list.
 - Several endings may share a pen, and a pair that meets again in one isn't split. A new plan keeps every pair together, and so does a pair rule that can't judge the calf.
 - A calf is paired with every animal whose own tag is the one that it names. One that names its own tag has its mother's number, and may be the calf's sister or its mother. So those two aren't counted as a pair, but there's a warning if they end up apart.
 - "No mother given" names each animal that Settings doesn't surely wean, that no other names as its mother, and whose Dam is filled but gives no tag, as with "?". A blank Dam counts too if the animal plainly fits a pair rule that has a condition.
@@ -80,7 +81,8 @@ These are in site/src/rules, and are proved for every herd and outline. They're 
 |-|-|
 | Unless the list is refused, each row under the headings is one animal. No cell is lost or put under another heading, and a rule sees the animal's own cell. No limit is held against both kilograms and other numbers in one column. Tags and mothers are never read from one column. | Cutting the text into rows and cells, telling headings and odd rows from animals, naming the rows that take several lines, which numbers say kg, that a good list is accepted, and writing it back after a correction. |
 | Every animal is listed once, in exactly one pen, and a pen's count is the sum of the lines that end there. A calf is listed with its cow exactly when their pair is clear and all in that pen. "14's calf" is given to just the animals that share a tag with their mother. | The order of a pen's list. |
-| An animal goes with the first branch that it plainly fits. It ends in the leftover pen if none fits, or if an earlier one can't tell. No condition is answered from a missing detail, except that a blank isn't marked. Unless a cell is in doubt, it's either marked or not, and "no" and FALSE are never marks. An animal just at a limit is "at least" that, and not "under" it. | Which cells count as missing, which spellings are one word, the other words for no, and reading a number from a cell. Also the rules that "Split by" writes, which decide whether a blank is taken as "not marked". |
+| An animal goes with the first branch that it plainly fits. It ends in the leftover pen if none fits, or if an earlier one can't tell. No condition is answered from a missing detail, except that a blank isn't marked. Unless a cell is in doubt, it's either marked or not, and "no" and FALSE are never marks. An animal just at a limit is "at least" that, and not "under" it. | Which cells count as missing, which spellings are one word, the other words for no, and reading a number from a cell. |
+| No split that's offered asks about marks, and so none is answered from a blank, unless every word in that column of the whole list is the same tick. | Which splits are offered, and that their branches take every animal that has an answer. |
 | Each line's count is of just the animals that its branch takes. It equals the sum beneath it, with its leftovers, and the top's is the whole herd. | A line's indent, step number and bar. |
 | The figure to beat is what a counter on the gate would show, as under "How it counts", and the lines' passes add up to it. A herd that ends in several pens costs at least a pass a head. | The time at the gate, and the sentence on what a change cost. |
 | A moved branch lands at the place that was asked for, with all that was under it. No line is lost, repeated or changed, and the others keep their parents and their order. A move is refused only if the branch or its new parent has gone, or if it's into a pen, into itself or ahead of itself. | Turning a drag, a key or a menu item into that place. |

@@ -9,8 +9,8 @@ fn large_plan() -> Plan {
   rows = List.filled_by(3000, at => "{at},brand {at % 10},grade {at / 10 % 5},{at / 2}")
   var large = Plan.blank("Tag,Brand,Grade,Dam\n{rows.join("\n")}")
   everyone = herd_list.read(large.herd_list)
-  split(edit large, none, splits_of(everyone)[0].ways)
-  for id in 1..=10 { split(edit large, id, splits_of(everyone)[1].ways) }
+  split(edit large, none, splits_of(everyone, everyone)[0].ways)
+  for id in 1..=10 { split(edit large, id, splits_of(everyone, everyone)[1].ways) }
   large
 }
 

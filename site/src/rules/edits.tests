@@ -6,7 +6,7 @@ fn empty_plan() -> Plan {
 }
 
 fn split_by(edit day: Plan, within: BranchId?, column: Str) {
-  splits = splits_of(bunch_in(day.outline.branches, small_herd(), within))
+  splits = splits_of(bunch_in(day.outline.branches, small_herd(), within), small_herd())
   split(
     edit day,
     within,
@@ -27,7 +27,7 @@ test "splitting by a column makes a branch and a pen for each word, largest firs
 
 test "numbers split in the middle and marks from blanks, and a column of one value isn't offered" {
   bunch = herd_list.read("Tag,Weight,Cull,Hide,Wean\n1,400,x,red,yes\n2,500,,red,no\n3,600,,red,no")
-  expect splits_of(bunch).flat_map(it => it.ways.map(way => copy way.name))
+  expect splits_of(bunch, bunch).flat_map(it => it.ways.map(way => copy way.name))
     == ["Weight 500 and up", "Weight under 500", "Not cull", "Cull", "Wean no", "Wean yes"]
 }
 
@@ -44,7 +44,8 @@ test "removing a branch removes what's under it, but keeps a pen that has been g
 }
 
 test "a split never takes a missing detail for an answer" {
-  expect splits_of(herd_list.read("Tag,Preg\n1,bred\n2,")).is_empty()
+  herd = herd_list.read("Tag,Preg\n1,bred\n2,")
+  expect splits_of(herd, herd).is_empty()
 }
 
 test "rewriting a branch changes just that one, and only a pen removes what's under it" {
@@ -112,7 +113,7 @@ test "an unnamed branch's name says whose detail it asks" {
 }
 
 fn offers(bunch: Herd) -> List<Text> {
-  splits_of(bunch).map(it => "{it.label}: {it.ways.map(way => copy way.name).join(", ")}")
+  splits_of(bunch, bunch).map(it => "{it.label}: {it.ways.map(way => copy way.name).join(", ")}")
 }
 
 test "pairs and singles are split the larger first, by the head, and pairs first on a tie" {
@@ -217,7 +218,7 @@ test "a split pens just the animals that have an answer, and is offered only for
   var day = empty_plan()
   id = write_branch(edit day, :added(Place {}), "In", Rule.word("Lot", "in"), :to_new_pen)
   bunch = bunch_in(day.outline.branches, herd, id)
-  offered = splits_of(bunch).first_where(it => it.label == detail_name(whose, "Mark"))
+  offered = splits_of(bunch, herd).first_where(it => it.label == detail_name(whose, "Mark"))
 
   // A column of numbers may be split in the middle, which holds back its words too.
   different = Set.of(answers.filter_map(it => it))

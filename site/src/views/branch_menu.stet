@@ -28,7 +28,7 @@ pub view BranchMenu(branch: Branch, on.write: Target, on.close) {
       </menus.MenuItem>
     }
     if branch.below().is_empty() {
-      for i, split in splits_of(bunch_in(day.branches, day.cattle, id)) key i {
+      for i, split in splits_of(bunch_in(day.branches, day.cattle, id), day.cattle) key i {
         <menus.MenuItem on.click={split_by(id, split)}>"Split by {split.label}"</menus.MenuItem>
       }
     }

@@ -110,7 +110,7 @@ view Additions() {
       <p>
         "There are no sorts yet. Make the first one, and then split any branch further from its ⋯ menu."
       </p>
-      for i, split in splits_of(day.cattle) key i {
+      for i, split in splits_of(day.cattle, day.cattle) key i {
         <button on.click={split_by(none, split)}>"Split by {split.label}"</button>
       }
     }
