@@ -1,4 +1,4 @@
-// Sorting by pairs, from writing the conditions to reading the crew sheet.
+// Sorting by pairs, from writing the conditions to reading the crew sheet, and then typing words.
 import test_tabs { BrowserTab, css, open_tab }
 import ../rules/edits { write_branch }
 import ../rules/fixtures { pairs_list, tangled_list }
@@ -197,4 +197,40 @@ test "a condition on being in a pair opens as it was saved, and can become one o
   expect all(tab, ".preview").starts_with("It takes 5 of the 9 head")
   tab.click("Save")
   expect tab.texts(css("[role=tree] .note"))[0] == "calf's weight 450 or more"
+}
+
+const overlapping_list = "Tag,Sex,Preg\n140,female,not bred\n14,female,bred\nB1,male,"
+
+fn enter_word(tab: BrowserTab, number: Int, typed: Str) {
+  tab.type("Words {number}", typed)
+  tab.press("enter")
+}
+
+test "Enter takes the word that was typed, though an earlier one has it inside" {
+  set_time_limit(3m)
+  (column, typed, note, taken) = each(
+    ("Sex", "Male", "sex is male", "B1"),
+    ("Sex", "fem", "sex is female", "14, 140"),
+    ("Tag", "14", "tag is 14", "14"),
+    ("Preg", "bred", "preg is bred", "14"),
+  )
+  tab = open_with_herd(overlapping_list)
+  tab.click("Add a branch")
+  tab.type("Name", "Taken")
+  tab.type("Column 1", column)
+  enter_word(tab, 1, typed)
+  tab.click("Save")
+  expect tab.texts(css("[role=tree] .note"))[0] == note
+  open_pen(tab, "Taken pen")
+  expect all(tab, ".members") == "In it: {taken}"
+}
+
+test "Enter adds nothing for a word that the condition has already" {
+  tab = open_with_herd(overlapping_list)
+  tab.click("Add a branch")
+  tab.type("Column 1", "Preg")
+  pick_word(tab, 1, "bred")
+  enter_word(tab, 1, "bred")
+  tab.click("Save")
+  expect tab.texts(css("[role=tree] .note"))[0] == "preg is bred"
 }
