@@ -1,5 +1,5 @@
 // Sorting by pairs, from writing the conditions to reading the crew sheet, and then typing words.
-import test_tabs { BrowserTab, css, open_tab }
+import test_tabs { BrowserTab, css, open_tab, role }
 import ../rules/edits { write_branch }
 import ../rules/fixtures { pairs_list, tangled_list }
 import ../rules/moves { Place }
@@ -233,4 +233,47 @@ test "Enter adds nothing for a word that the condition has already" {
   enter_word(tab, 1, "bred")
   tab.click("Save")
   expect tab.texts(css("[role=tree] .note"))[0] == "preg is bred"
+}
+
+fn chips(tab: BrowserTab) -> List<Text> {
+  tab.texts(css(".chip")).map(it => Text(it.replace("×", "").trim()))
+}
+
+test "in either dialog, Enter leaves a condition with just the whole words that were typed" {
+  set_time_limit(3m)
+  (dialog, is_list_closed) = (each("Add a branch", "Settings"), each(false, true))
+
+  // Each of these is inside an earlier one, a later one or both.
+  words: List<Text> = ["not bred", "red", "bred", "bred late", "not bred yet"]
+  tab = open_with_herd("Tag,Preg\n{words.map(it => "1,{it}").join("\n")}")
+  tab.click(dialog)
+  if dialog == "Settings" { tab.click("Add a condition") }
+
+  var taken = Set<Text>()
+  for word in [
+    "bred", "bred", "not bred", "red", "red", "bred late", "not bred", "not bred yet", "red",
+  ] {
+    tab.type("Words 1", " {word.upper_ascii()}")
+    if is_list_closed { tab.press("escape") }
+    tab.press("enter")
+    _ = taken.add(word)
+    expect chips(tab) == taken.keys() and tab.value("Words 1") == "" and tab.is_focused("Words 1")
+  }
+}
+
+test "the arrows and the mouse can still take another word than the one that was typed" {
+  set_time_limit(3m)
+  (has_it, is_by_mouse) = (each(false, true), each(false, true))
+  tab = open_with_herd("Tag,Preg\n1,bred\n2,not bred")
+  tab.click("Add a branch")
+  if has_it { pick_word(tab, 1, "bred") }
+  tab.type("Words 1", "bred")
+  if is_by_mouse {
+    tab.click(role(:option, "not bred"))
+  } else {
+    tab.press("down")
+    tab.press("enter")
+  }
+
+  expect chips(tab).join(", ") == if has_it { "bred, not bred" } else { "not bred" }
 }
