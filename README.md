@@ -27,6 +27,7 @@ A page for planning a day of sorting cattle. Paste a herd list, arrange the gate
 - It opens on a sample ranch with an overfull pen, two split pairs and a wasteful order. One move mends the first two.
 - **Move a branch** by dragging it, with Alt+Shift and an arrow, or from its ⋯ menu. A sentence above the outline says what that cost, and how many animals changed pens. Ctrl+Z undoes any change until the page is reloaded.
 - **Edit a branch** with a double click or its pencil. A condition's first field says whose detail it asks, or asks about being in a pair. Its menu adds and removes branches, and splits an ending by a column or by pairs. Click a pen to name it or say how many it holds. A branch that hasn't been named goes by its rule. A pen that the page made for it follows that name, and is removed with the branch, until it's renamed, given a size or shared.
+- **Pick a condition's words** by typing, here or in Settings. If what's typed is a whole word of that column, in any capitals, it heads the list and Enter takes it, or adds nothing if the condition has it already. For part of a word, Enter takes the first that has it. The arrows and the mouse can take any other.
 - **Show me** takes the shortest order that the page has found for the same pens. A branch that it lifts out of a bunch takes along, in its own rule, the conditions of each branch that it's no longer under. It may drop a branch that it has emptied. Pens keep their names, though an unnamed "The rest" goes by its new rule, and moving by hand changes no rule.
 - **Paste your herd** takes rows from a spreadsheet, under any headings. A column headed Dam or Mother ties the pairs, and Settings says which of them stay together. The outline, pens and settings are kept unless you untick that, or they're only the sample's. The Herd tab looks animals up and corrects them.
 - Tabs of one browser share the plan. A dialog warns before it saves, if another tab has changed the plan since it opened.
