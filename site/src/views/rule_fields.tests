@@ -1,13 +1,14 @@
 // Sorting by pairs, from writing the conditions to reading the crew sheet, and then typing words.
 import test_tabs { BrowserTab, css, open_tab, role }
+import ../rules/draft { unfinished_rule }
 import ../rules/edits { write_branch }
 import ../rules/fixtures { pairs_list, tangled_list }
 import ../rules/moves { Place }
 import ../rules/plan { Plan, saved_text }
 import ../rules/rule { Rule }
 import ../steps {
-  all, choose, figure, fullness, keep_only_calves, names, news, open_pen, open_with_herd,
-  paste_herd, pick_word, wean_every_calf,
+  all, choose, complaint, endings, figure, fullness, keep_only_calves, names, news, open_pen,
+  open_with_herd, paste_herd, pick_word, wean_every_calf,
 }
 
 with test_tabs
@@ -276,4 +277,25 @@ test "the arrows and the mouse can still take another word than the one that was
   }
 
   expect chips(tab).join(", ") == if has_it { "bred, not bred" } else { "not bred" }
+}
+
+test "a word that's typed but not picked stops Save, until it's picked or cleared" {
+  set_time_limit(3m)
+  is_picked = each(true, false)
+  tab = open_with_herd("Tag,Preg\n1,bred\n2,late\n3,open")
+  tab.click("Add a branch")
+  tab.type("Name", "Sell")
+  tab.type("Test 1", "isn't")
+  enter_word(tab, 1, "bred")
+  tab.type("Words 1", "late")
+  tab.press("tab")
+  tab.click("Save")
+  expect complaint(tab) == unfinished_rule and tab.value("Words 1") == "late"
+  expect not names(tab).has("Sell")
+
+  if is_picked { pick_word(tab, 1, "late") } else { tab.type("Words 1", "") }
+  tab.click("Name")
+  tab.click("Save")
+  expect endings(tab)
+    == "1; Leftover pen; 2; {if is_picked { "Leftover" } else { "Sell" }} pen; 3; Sell pen"
 }
