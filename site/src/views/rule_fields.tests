@@ -8,7 +8,7 @@ import ../rules/plan { Plan, saved_text }
 import ../rules/rule { Rule }
 import ../steps {
   all, choose, complaint, endings, figure, fullness, keep_only_calves, names, news, open_pen,
-  open_with_herd, paste_herd, pick_word, wean_every_calf,
+  open_with_herd, paste_herd, pick_word, row, wean_every_calf,
 }
 
 with test_tabs
@@ -298,4 +298,70 @@ test "a word that's typed but not picked stops Save, until it's picked or cleare
   tab.click("Save")
   expect endings(tab)
     == "1; Leftover pen; 2; {if is_picked { "Leftover" } else { "Sell" }} pen; 3; Sell pen"
+}
+
+// What she does next, with "late" typed but not picked in the second of three conditions.
+table Then      | leaves_text: Bool {
+  nothing       | true
+  negate        | true
+  add_one       | true
+  remove_first  | true
+  remove_last   | true
+  remove_it     | false
+  type_spaces   | false
+  other_column  | false
+  other_test    | false
+  test_and_back | false
+  hide_and_back | false
+}
+
+fn go_on(tab: BrowserTab, then: Then, dialog: Str) {
+  match then {
+    :nothing => {}
+    :negate => tab.type("Test 2", "isn't")
+    :add_one => {
+      tab.click("Add a condition")
+      tab.type("Test 4", "is marked")
+    }
+    :remove_first => tab.click("Remove condition 1")
+    :remove_last => tab.click("Remove condition 3")
+    :remove_it => tab.click("Remove condition 2")
+    :type_spaces => tab.type("Words 2", "  ")
+    :other_column => {
+      tab.type("Column 2", "Tag")
+      enter_word(tab, 2, "1")
+    }
+    :other_test => tab.type("Test 2", "is marked")
+    :test_and_back => for kind in ["is marked", "is"] { tab.type("Test 2", kind) }
+    :hide_and_back => if dialog == "Settings" {
+      for _ in 0..2 { tab.click("Every calf is being weaned") }
+    } else {
+      for subject in ["Is in a pair", "Its own"] { tab.type("Whose 2", subject) }
+    }
+  }
+}
+
+test "in either dialog, Save refuses exactly while a field of words shows unpicked text" {
+  set_time_limit(5m)
+  dialog = each("Edit Bred", "Settings")
+  rule = Rule { conditions: List.filled(3, Rule.word("Preg", "bred").conditions[0]) }
+  var plan = Plan { ..Plan.blank("Tag,Preg\n1,bred\n2,late"), pairing: :kept(rule) }
+  _ = write_branch(edit plan, :added(Place {}), "Bred", rule, :to_new_pen)
+  tab = open_tab("/")
+  for then in Then.all {
+    tab.store(:local, "sorting-day", saved_text(plan))
+    tab.click(row("Bred"))
+    tab.click(dialog)
+    tab.type("Words 2", "late")
+    tab.press("escape")
+    go_on(tab, then, dialog)
+    tab.focus("Save")
+
+    fields = [1, 2, 3].map(number => "Words {number}").filter(it => tab.is_visible(it))
+    expect fields.count(it => tab.value(it) == "late") == Int(then.leaves_text)
+    tab.click("Save")
+    expect (then, complaint(tab)) == (then, if then.leaves_text { unfinished_rule } else { "" })
+    if then.leaves_text { tab.click("Cancel") }
+    expect tab.count(css("dialog")) == 0
+  }
 }
