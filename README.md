@@ -27,7 +27,7 @@ A page for planning a day of sorting cattle. Paste a herd list, arrange the gate
 - It opens on a sample ranch with an overfull pen, two split pairs and a wasteful order. One move mends the first two.
 - **Move a branch** by dragging it, with Alt+Shift and an arrow, or from its ⋯ menu. A sentence above the outline says what that cost, and how many animals changed pens. Ctrl+Z undoes any change until the page is reloaded.
 - **Edit a branch** with a double click or its pencil. A condition's first field says whose detail it asks, or asks about being in a pair. Its menu adds and removes branches, and splits an ending by a column or by pairs. Click a pen to name it or say how many it holds. A branch that hasn't been named goes by its rule. A pen that the page made for it follows that name, and is removed with the branch, until it's renamed, given a size or shared.
-- **Pick a condition's words** by typing, here or in Settings. If what's typed is a whole word of that column, in any capitals, it heads the list and Enter takes it, or adds nothing if the condition has it already. For part of a word, Enter takes the first that has it. The arrows and the mouse can take any other.
+- **Pick a condition's words** by typing, here or in Settings. If what's typed is a whole word of that column, in any capitals, it heads the list and Enter takes it, or adds nothing if the condition has it already. For part of a word, Enter takes the first that has it. The arrows and the mouse can take any other. While a field of words shows unpicked text, other than spaces, Save refuses and asks for the condition to be finished.
 - **Show me** takes the shortest order that the page has found for the same pens. A branch that it lifts out of a bunch takes along, in its own rule, the conditions of each branch that it's no longer under. It may drop a branch that it has emptied. Pens keep their names, though an unnamed "The rest" goes by its new rule, and moving by hand changes no rule.
 - **Paste your herd** takes rows from a spreadsheet, under any headings. A column headed Dam or Mother ties the pairs, and Settings says which of them stay together. The outline, pens and settings are kept unless you untick that, or they're only the sample's. The Herd tab looks animals up and corrects them.
 - Tabs of one browser share the plan. A dialog warns before it saves, if another tab has changed the plan since it opened.
@@ -84,6 +84,7 @@ These are in site/src/rules, and are proved for every herd and outline. They're 
 | Every animal is listed once, in exactly one pen, and a pen's count is the sum of the lines that end there. A calf is listed with its cow exactly when their pair is clear and all in that pen. "14's calf" is given to just the animals that share a tag with their mother. | The order of a pen's list. |
 | An animal goes with the first branch that it plainly fits. It ends in the leftover pen if none fits, or if an earlier one can't tell. No condition is answered from a missing detail, except that a blank isn't marked. Unless a cell is in doubt, it's either marked or not, and "no" and FALSE are never marks. An animal just at a limit is "at least" that, and not "under" it. | Which cells count as missing, which spellings are one word, the other words for no, and reading a number from a cell. |
 | No split that's offered asks about marks, and so none is answered from a blank, unless every word in that column of the whole list is the same tick. | Which splits are offered, and that their branches take every animal that has an answer. |
+| A dialog's conditions make a rule only if no field of words has unpicked text, and the rule then has just the words that were picked. | Keeping that text as the field shows it, which word Enter takes, and that a finished rule is accepted. |
 | Each line's count is of just the animals that its branch takes. It equals the sum beneath it, with its leftovers, and the top's is the whole herd. | A line's indent, step number and bar. |
 | The figure to beat is what a counter on the gate would show, as under "How it counts", and the lines' passes add up to it. A herd that ends in several pens costs at least a pass a head. | The time at the gate, and the sentence on what a change cost. |
 | A moved branch lands at the place that was asked for, with all that was under it. No line is lost, repeated or changed, and the others keep their parents and their order. A move is refused only if the branch or its new parent has gone, or if it's into a pen, into itself or ahead of itself. | Turning a drag, a key or a menu item into that place. |

@@ -20,11 +20,15 @@ pub table Subject | label: Str        | whose: Role? {
   not_in_pair     | "Isn't in a pair" | none
 }
 
+// `typed` is the unpicked text in its field of words. The `id` keeps that field with its clause
+// when another is removed.
 pub data Clause {
+  key id: Int = 0,
   subject: Subject = :own,
   column: Text,
   kind: Kind = :one_of,
   words: List<Text> = [],
+  typed: Text = "",
   limit: Text = "",
 }
 
@@ -39,7 +43,7 @@ pub fn Clause.about(column: Str, cattle: Herd) -> Clause {
 
 // A condition on being in a pair has no column, so it takes `fresh`'s, in case its subject changes.
 pub fn clauses_of(written: Rule, fresh: Clause) -> List<Clause> {
-  written.conditions.map(condition => {
+  var clauses = written.conditions.map(condition => {
     subject: Subject = match condition.whose {
       none => :own
       some(:cow) => :cow
@@ -58,6 +62,9 @@ pub fn clauses_of(written: Rule, fresh: Clause) -> List<Clause> {
       :not_in_pair => Clause { ..fresh, subject: :not_in_pair }
     }
   })
+
+  for at in 0..clauses.size { clauses[at].id = at }
+  clauses
 }
 
 fn Clause.condition(self) -> Condition? {
@@ -69,7 +76,8 @@ fn Clause.condition(self) -> Condition? {
 }
 
 fn Clause.check(self) -> Check? {
-  if @kind is :one_of | :none_of and @words.is_empty() { return none }
+  has_words = not @words.is_empty() and key_of(@typed).is_empty()
+  if @kind is :one_of | :none_of and not has_words { return none }
   match @kind {
     :one_of => :one_of(@words)
     :none_of => :none_of(@words)
@@ -85,6 +93,19 @@ pub const unfinished_rule =
 
 // Returns none while any clause is unfinished.
 pub fn rule_of(clauses: [Clause]) -> Rule? {
+  // No word that's shown, picked or only typed, is left out of the rule.
+  claim if result is some(rule) {
+    rule.conditions.size == clauses.size and every at, clause in clauses {
+      if clause.subject is :own | :cow | :calf and clause.kind is :one_of | :none_of {
+        key_of(clause.typed).is_empty() and match rule.conditions[at].check {
+          :one_of(words) => clause.kind == :one_of and words == clause.words
+          :none_of(words) => clause.kind == :none_of and words == clause.words
+          else => false
+        }
+      }
+    }
+  }
+
   var conditions = List<Condition>()
   for clause in clauses { conditions.push(try clause.condition()) }
   Rule { conditions }

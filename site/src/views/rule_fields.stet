@@ -16,10 +16,14 @@ pub fn new_clause() -> Clause {
 
 // `if_empty` says what a rule with no conditions means.
 pub view RuleFields(legend: Str, if_empty: Str, offers_pairs: Bool, edit clauses: List<Clause>) {
+  fn add() {
+    @clauses.push(Clause { ..new_clause(), id: (@clauses.last()?.id else 0) + 1 })
+  }
+
   <fieldset tabindex="-1">
     <legend>{legend}</legend>
     if @clauses.is_empty() { <p class="muted">{if_empty}</p> }
-    for i, clause in @clauses key i {
+    for i, clause in @clauses {
       <div class="clause" class.with-subject={offers_pairs}>
         if offers_pairs {
           <select class="subject" aria-label="Whose {i + 1}" value={edit @clauses[i].subject}>
@@ -27,6 +31,7 @@ pub view RuleFields(legend: Str, if_empty: Str, offers_pairs: Bool, edit clauses
           </select>
         }
         if clause.subject is :own | :cow | :calf {
+          // allow(old-index): The number only goes in labels, which follow the row.
           <ClauseFields number={i + 1} clause={edit @clauses[i]}/>
         }
         <button
@@ -39,9 +44,7 @@ pub view RuleFields(legend: Str, if_empty: Str, offers_pairs: Bool, edit clauses
         </button>
       </div>
     }
-    <button type="button" class="link" on.click={@clauses.push(new_clause())}>
-      "Add a condition"
-    </button>
+    <button type="button" class="link" on.click={add()}>"Add a condition"</button>
   </fieldset>
 }
 
@@ -49,7 +52,11 @@ view ClauseFields(number: Int, edit clause: Clause) {
   <select
     aria-label="Column {number}"
     value={@clause.column}
-    on.change={@clause = Clause { ..Clause.about(value, day.cattle), subject: @clause.subject }}
+    on.change={@clause = Clause {
+      ..Clause.about(value, day.cattle),
+      id: @clause.id,
+      subject: @clause.subject,
+    }}
   >
     if not day.cattle.has_column(@clause.column) {
       <option value={@clause.column}>"{@clause.column} (not in the list)"</option>
@@ -66,6 +73,7 @@ view ClauseFields(number: Int, edit clause: Clause) {
         label="Words {number}"
         column={@clause.column}
         words={edit @clause.words}
+        typed={edit @clause.typed}
       />
       :under | :at_least => <input
         aria-label="Number {number}"
@@ -77,14 +85,15 @@ view ClauseFields(number: Int, edit clause: Clause) {
   </div>
 }
 
-view WordPicker(label: Str, column: Str, edit words: List<Text>) {
-  var search = ""
-
+view WordPicker(label: Str, column: Str, edit words: List<Text>, edit typed: Text) {
   // MultiSelect keeps its own text, so it's emptied by starting it over.
   var restarts = 0
 
+  // It also comes back empty after it has been hidden.
+  task forget_typed { @typed = "" }
+
   live known = day.cattle.words_in(column).map(word => key_of(word.text))
-  live wanted = key_of(@search)
+  live wanted = key_of(@typed)
   live is_whole = @known.has(@wanted)
 
   // Enter takes the first option, so a whole word comes before those that it's only part of.
@@ -96,7 +105,7 @@ view WordPicker(label: Str, column: Str, edit words: List<Text>) {
     if not key.in_text_field or not @is_whole { return }
     key.prevent_default()
     if not @words.has(@wanted) { @words.push(@wanted) }
-    (@search, @restarts) = ("", @restarts + 1)
+    (@typed, @restarts) = ("", @restarts + 1)
   }
 
   <div on.keydown.enter={take_whole_word(event)}>
@@ -108,7 +117,7 @@ view WordPicker(label: Str, column: Str, edit words: List<Text>) {
       chosen={options_for(@words)}
       options={@options}
       no_options="Nothing else like that is in this column."
-      on.search={@search = value}
+      on.search={@typed = value}
       on.change={
         @words = value.filter(option => option.value != no_word).map(option => copy option.value)
       }
