@@ -1,5 +1,5 @@
-import test_tabs { css, open_tab, wait }
-import ../steps { all, complaint, figure, fullness, open_with_herd }
+import test_tabs { BrowserTab, css, open_tab, wait }
+import ../steps { all, complaint, figure, fullness, open_with_herd, paste_herd }
 
 with test_tabs
 
@@ -63,4 +63,66 @@ test "a correction that would get the list refused isn't saved" {
   expect complaint(tab) == "That reads as a row of totals, and not as an animal."
   tab.click("Cancel")
   expect all(tab, "tbody button") == "601"
+}
+
+const three_cows = "Tag,Preg,Age\n1,bred,3\n2,bred,4\n3,open,5"
+
+// Returns a tab in which "open" has been typed for cow 2, and another tab.
+fn while_correcting() -> (BrowserTab, BrowserTab) {
+  (first, second) = (open_with_herd(three_cows), open_tab("/"))
+  first.click("Herd")
+  first.click("2")
+  first.type("Preg", "open")
+  (first, second)
+}
+
+fn is_told_to_reopen(tab: BrowserTab) -> Bool {
+  complaint(tab) == "The herd list has changed in another tab. Cancel, and open the animal again."
+}
+
+test "a correction is kept but refused after another tab's, and can then be made afresh" {
+  set_time_limit(3m)
+  (first, second) = while_correcting()
+  second.click("Herd")
+  second.click("2")
+  second.type("Age", "9")
+  second.click("Save")
+  for _ in 0..3 {
+    expect first.value("Preg") == "open"
+    first.click("Save")
+    expect is_told_to_reopen(first)
+  }
+
+  first.click("Cancel")
+  first.click("2")
+  first.type("Preg", "open")
+  first.click("Save")
+  expect all(second, "tbody tr:nth-child(2) > *") == "2; Leftover pen; open; 9"
+}
+
+test "a correction is saved after a warning, if another tab has only added a pen" {
+  set_time_limit(3m)
+  (first, second) = while_correcting()
+  second.click("Add a pen")
+  second.type("Name", "Sick pen")
+  second.click("Save")
+  first.click("Save")
+  expect complaint(first).ends_with("Press Save again to go ahead.")
+  first.click("Save")
+  expect all(first, "tbody tr:nth-child(2) > *") == "2; Leftover pen; open; 4"
+  expect all(second, ".pen-name") == "Sick pen; Leftover pen"
+}
+
+test "a correction doesn't land on another animal when another tab pastes a list" {
+  set_time_limit(3m)
+  list = each(three_cows.replace("Age\n", "Age\n9,bred,2\n"), "Tag,Preg,Age\n1,bred,3")
+  (first, second) = while_correcting()
+  paste_herd(second, list)
+  expect all(first, "dialog h2") == "Tag 2"
+  first.type("Preg", "open")
+  for _ in 0..2 { first.click("Save") }
+  expect is_told_to_reopen(first)
+  second.click("Paste your herd")
+  second.click("Edit the present list")
+  expect second.value("Herd list") == list
 }
