@@ -30,7 +30,10 @@ A page for planning a day of sorting cattle. Paste a herd list, arrange the gate
 - **Pick a condition's words** by typing, here or in Settings. If what's typed is a whole word of that column, in any capitals, it heads the list and Enter takes it, or adds nothing if the condition has it already. For part of a word, Enter takes the first that has it. The arrows and the mouse can take any other. While a field of words shows unpicked text, other than spaces, Save refuses and asks for the condition to be finished.
 - **Show me** takes the shortest order that the page has found for the same pens. A branch that it lifts out of a bunch takes along, in its own rule, the conditions of each branch that it's no longer under. It may drop a branch that it has emptied. Pens keep their names, though an unnamed "The rest" goes by its new rule, and moving by hand changes no rule.
 - **Paste your herd** takes rows from a spreadsheet, under any headings. A column headed Dam or Mother ties the pairs, and Settings says which of them stay together. The outline, pens and settings are kept unless you untick that, or they're only the sample's. The Herd tab looks animals up and corrects them.
-- Tabs of one browser share the plan. A dialog warns before it saves, if another tab has changed the plan since it opened.
+- Tabs of one browser share the plan. A dialog warns before it saves, if another tab has changed the plan since it opened. It keeps what was typed, and stays on the animal, branch or pen that was opened. Save refuses, and says why:
+  - for an animal, once another tab has changed the herd list. Open the animal again.
+  - for a branch or a pen, once another tab has removed it, or has changed both it and the herd list, as loading the sample does. That goes for the branch that a new one is to be inside, too.
+  - for a branch whose chosen pen has been removed, or whose bunch now ends in a pen.
 - **Print** gives the crew the warnings, the sorts in order, the tags for each pen, and a list by tag. A pen's list, there and in its dialog, has "14's calf" for an animal that names its own tag as its dam's, if another wears that tag as its own. A clear pair that's wholly in the pen is one entry, at the cow's place: "1 with 601", or "3 with 603 and 604".
 
 ## How it counts

@@ -62,7 +62,7 @@ view Page() {
       <tabs.Panel id="sheets">
         match @sheet {
           :outline => <Desk/>
-          :herd => <HerdTable key={day.cattle.columns}/>
+          :herd => <HerdTable/>
           :crew => <CrewSheet/>
         }
       </tabs.Panel>

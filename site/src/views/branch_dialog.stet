@@ -6,8 +6,11 @@ import ../rules/flow { flow_of }
 import ../rules/lines { lines_of }
 import ../rules/outline { Branch, BranchId }
 import ../rules/rule { Rule }
+import ../rules/topic { Topic }
 import ./form { FormDialog }
 import ./rule_fields { RuleFields, new_clause }
+
+const no_place = "Its place in the outline has been removed in another tab."
 
 // The select's values are pens' ids, and these two.
 const new_pen = "new"
@@ -32,6 +35,13 @@ fn branch_at(target: Target) -> Branch? {
   outline.find(day.branches, id)
 }
 
+fn topic_of(target: Target) -> Topic {
+  match target {
+    :existing(id) => :branch(id)
+    :added(place) => :branch(place.parent else return :whole_plan)
+  }
+}
+
 pub view BranchDialog(target: Target, on.save: BranchId, on.close) {
   var name: Text = branch_at(target).map(given_name) else ""
   var clauses: List<Clause> =
@@ -40,7 +50,16 @@ pub view BranchDialog(target: Target, on.save: BranchId, on.close) {
 
   live written = rule_of(@clauses)
   live suggested = @written.map(name_for) else ""
-  live problem: Str? = if @written is none { unfinished_rule } else { none }
+  live forecast = preview(target, try @written, onward_of(@choice))
+  live problem: Str? = if @written is none {
+    unfinished_rule
+  } else if @forecast is none {
+    no_place
+  } else if onward_of(@choice) is :to_pen(pen) and not day.outcome.loads.has(pen) {
+    "That pen has been removed in another tab. Choose another."
+  } else {
+    none
+  }
 
   fn save() {
     finished = copy (@written else return)
@@ -56,6 +75,7 @@ pub view BranchDialog(target: Target, on.save: BranchId, on.close) {
 
   <FormDialog
     title={branch_at(target)?.name else "A new branch"}
+    topic={topic_of(target)}
     problem={@problem}
     on.save={save()}
     on.close={on.close()}
@@ -71,8 +91,8 @@ pub view BranchDialog(target: Target, on.save: BranchId, on.close) {
       choice={edit @choice}
       lines_below={branch_at(target).map(it => outline.flatten(it.below()).size) else 0}
     />
-    if @written is some(finished) {
-      <p class="preview" role="status">{preview(target, finished, onward_of(@choice))}</p>
+    if @written is not none {
+      <p class="preview" role="status">{@forecast else no_place}</p>
     }
   </FormDialog>
 }
@@ -95,11 +115,11 @@ view OnwardField(edit choice: Text, lines_below: Int) {
   </label>
 }
 
-fn preview(target: Target, written: Rule, onward: Onward) -> Text {
+// Returns none if the branch would be nowhere in the outline.
+fn preview(target: Target, written: Rule, onward: Onward) -> Text? {
   var trial = copy day.plan
   id = write_branch(edit trial, target, "", written, onward)
   counts = flow_of(trial.outline.branches, day.cattle.animals)
-  line = lines_of(trial.outline.branches, counts).first_where(it => it.branch == id)
-    else return "Its place in the outline has been removed in another tab."
+  line = try lines_of(trial.outline.branches, counts).first_where(it => it.branch == id)
   "It takes {line.head.with_commas()} of the {line.standing.with_commas()} head that reach it, and the day comes to {counts.passes().with_commas()} passes."
 }

@@ -2,7 +2,6 @@
 import fields
 import extra/data_table { DataTable }
 import ../day
-import ../rules/herd { Animal }
 import ../rules/herd_list
 import ../rules/route { route_of }
 import ./form { FormDialog }
@@ -39,6 +38,15 @@ fn detail_columns() -> List<data_table.Column> {
 
 pub view HerdTable() {
   var correcting: Int? = none
+
+  // New columns start the table over, but not the dialog.
+  <Animals key={day.cattle.columns} on.open={@correcting = value}/>
+  if @correcting is some(position) {
+    <AnimalDialog key={position} position={position} on.close={@correcting = none}/>
+  }
+}
+
+view Animals(on.open: Int) {
   live entries = List.filled_by(day.cattle.animals.size, at => entry_at(at))
   live table = data_table.table(@entries, entry => "{entry.position}", @columns)
 
@@ -49,22 +57,13 @@ pub view HerdTable() {
     <DataTable table={@table} label="Animals">
       view cell(entry, field) {
         match field {
-          "tag" => <button class="link" on.click={@correcting = entry.position}>{entry.tag}</button>
+          "tag" => <button class="link" on.click={on.open(entry.position)}>{entry.tag}</button>
           "pen" => <b>{entry.pen}</b>
           else => if field.to_int() is some(at) { {entry.cells.get(at) else ""} }
         }
       }
     </DataTable>
   </section>
-  if @correcting is some(position) and day.cattle.animals.get(position) is some(animal) {
-    // The key starts the form over if another tab changes this row.
-    <AnimalDialog
-      key={animal.cells}
-      position={position}
-      animal={animal}
-      on.close={@correcting = none}
-    />
-  }
 }
 
 // A row that the reader refuses would take the whole herd with it.
@@ -77,27 +76,36 @@ fn problem_with(headings: [Text], cells: List<Text>) -> Text? {
   none
 }
 
-view AnimalDialog(position: Int, animal: Animal, on.close) {
-  var cells = copy animal.cells
-  live stops = route_of(day.branches, animal).path.map(id => day.branch_name(id))
-  live problem = problem_with(day.cattle.columns, @cells)
+// `position` is the animal's place in the list as it is when this opens.
+view AnimalDialog(position: Int, on.close) {
+  var columns = copy day.cattle.columns
+  var animal = copy day.cattle.animals[position]
+  var cells = copy day.cattle.animals[position].cells
+  live stops = route_of(day.branches, @animal).path.map(id => day.branch_name(id))
+  live problem = problem_with(@columns, @cells)
 
   fn save() {
     var rows = day.cattle.animals.map(it => copy it.cells)
     rows[position] = @cells
-    text = herd_list.write(day.cattle.columns, rows)
-    if @cells != animal.cells {
-      day.change("Corrected {animal.tag}", it => it.herd_list = copy text)
+    text = herd_list.write(@columns, rows)
+    if @cells != @animal.cells {
+      day.change("Corrected {@animal.tag}", it => it.herd_list = copy text)
     }
   }
 
-  <FormDialog title="Tag {animal.tag}" problem={@problem} on.save={save()} on.close={on.close()}>
+  <FormDialog
+    title="Tag {@animal.tag}"
+    topic={:animal}
+    problem={@problem}
+    on.save={save()}
+    on.close={on.close()}
+  >
     <p class="route muted">
-      {(["Whole herd"] + @stops + [day.pen_name(route.pen_for(day.branches, animal))]).join(" → ")}
+      {(["Whole herd"] + @stops + [day.pen_name(route.pen_for(day.branches, @animal))]).join(" → ")}
     </p>
     <div class="cells">
-      for at, _ in @cells key at {
-        <label>{day.cattle.columns.get(at) else ""} <input value={edit @cells[at]}/></label>
+      for at, column in @columns key at {
+        <label>{column} <input value={edit @cells[at]}/></label>
       }
     </div>
   </FormDialog>

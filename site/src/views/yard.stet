@@ -3,6 +3,7 @@ import icons { Icon }
 import ../day
 import ../rules/outline { PenId, leftover_pen }
 import ../rules/pens { Load, Pen, Room }
+import ../rules/topic { Topic }
 import ./form { FormDialog }
 
 type Editing = new_pen | pen(PenId)
@@ -20,9 +21,15 @@ pub view Pens() {
     </button>
   </section>
   match @editing {
-    some(:new_pen) => <PenDialog key="new" load={none} on.close={@editing = none}/>
+    some(:new_pen) => <PenDialog
+      key="new"
+      topic={:whole_plan}
+      load={none}
+      on.close={@editing = none}
+    />
     some(:pen(id)) => <PenDialog
       key={id}
+      topic={:pen(id)}
       load={day.outcome.loads.get(id)}
       on.close={@editing = none}
     />
@@ -55,7 +62,7 @@ pub view Fullness(load: Load) {
 }
 
 // `load` is none for a new pen.
-view PenDialog(load: Load?, on.close) {
+view PenDialog(topic: Topic, load: Load?, on.close) {
   var name: Text = load?.pen.name else ""
   var room_text = load?.pen.room.map(it => "{it}") else ""
 
@@ -86,6 +93,7 @@ view PenDialog(load: Load?, on.close) {
 
   <FormDialog
     title={load?.pen.name else "A new pen"}
+    topic={topic}
     problem={@problem}
     on.save={save()}
     on.close={on.close()}
