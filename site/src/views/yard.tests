@@ -1,5 +1,5 @@
-import test_tabs { css, open_tab }
-import ../steps { all, complaint, fullness, open_pen }
+import test_tabs { BrowserTab, css, open_tab }
+import ../steps { all, choose, complaint, fullness, open_pen, open_with_herd, pick_word }
 
 with test_tabs
 
@@ -55,4 +55,92 @@ test "the leftover pen is flagged like any other, on the page and for the crew" 
     == ["Leftover pen is overfull by 3 head.", "Loadout is overfull by 2 head."]
   expect all(tab, "main .pen-tags .fullness:has(.flag)")
     == "2 too many · 18 of 16; 3 too many · 3 of 0"
+}
+
+const five_head = "Tag,Class\n1,cow\n2,cow\n3,cow\nB1,bull\nS1,steer"
+
+fn pen_names(tab: BrowserTab) -> Text { all(tab, ".pen-name") }
+
+fn send(tab: BrowserTab, word: Str, pen: Str) {
+  tab.click("Add a branch")
+  pick_word(tab, 1, word)
+  tab.click("Name")
+  tab.type("Then", "Turn them into {pen}")
+  tab.click("Save")
+}
+
+fn add_word(tab: BrowserTab, branch: Str, word: Str) {
+  choose(tab, branch, "Edit")
+  pick_word(tab, 1, word)
+  tab.click("Name")
+  tab.click("Save")
+}
+
+fn save_name(tab: BrowserTab, name: Str) {
+  tab.type("Name", name)
+  tab.click("Save")
+}
+
+test "a pen that she added stays, though it has just the name that the page would have given it" {
+  set_time_limit(3m)
+  tab = open_with_herd(five_head)
+  tab.click("Add a pen")
+  save_name(tab, "Bull pen")
+  send(tab, "bull", "Bull pen")
+  tab.reload()
+  add_word(tab, "Bull", "steer")
+  expect pen_names(tab) == "Bull pen; Leftover pen"
+  choose(tab, "Bull or steer", "Edit")
+  save_name(tab, "Herd sires")
+  expect pen_names(tab) == "Bull pen; Leftover pen"
+  choose(tab, "Herd sires", "Remove")
+  expect pen_names(tab) == "Bull pen; Leftover pen"
+}
+
+test "the leftover pen isn't renamed with a branch" {
+  set_time_limit(3m)
+  tab = open_with_herd("Tag,Group\n1,leftover\n2,sale\n3,")
+  send(tab, "leftover", "Leftover pen")
+  add_word(tab, "Leftover", "sale")
+  expect pen_names(tab) == "Leftover pen"
+}
+
+test "after a reload, a pen that she renamed stays, and the page's own still follow their branches" {
+  set_time_limit(3m)
+  tab = open_with_herd(five_head)
+  tab.click("Split by Class")
+  open_pen(tab, "Steer pen")
+  save_name(tab, "Steer pen 3")
+
+  // Saving a pen as it is doesn't make it hers.
+  open_pen(tab, "Bull pen")
+  tab.click("Save")
+  tab.reload()
+  choose(tab, "Steer", "Remove")
+  expect pen_names(tab) == "Cow pen; Bull pen; Steer pen 3; Leftover pen"
+  expect fullness(tab) == "3 head; 1 head; 0 head; 1 head"
+  choose(tab, "Cow", "Edit")
+  save_name(tab, "Mothers")
+  choose(tab, "Bull", "Remove")
+  expect pen_names(tab) == "Mothers pen; Steer pen 3; Leftover pen"
+}
+
+test "every pen of a plan that was saved before pens had makers is hers" {
+  set_time_limit(3m)
+  tab = open_tab("/")
+  tab.store(
+    :local,
+    "sorting-day",
+    `{"title":"Fall sort","herd_list":"Tag,Class\n1,cow","branches":[{"id":1,"name":"Cow",`
+      + `"rule":{"conditions":[{"column":"class","check":{"one_of":["cow"]}}]},"next":{"pen":1}}],`
+      + `"pens":[[0,{"name":"Leftover pen"}],[1,{"name":"Cow pen"}]],`
+      + `"pairing":{"kept":{"conditions":[]}},"seconds_a_pass":15}`,
+  )
+  tab.reload()
+  choose(tab, "Cow", "Edit")
+  save_name(tab, "Mothers")
+  expect pen_names(tab) == "Cow pen; Leftover pen"
+  tab.click("Undo")
+  choose(tab, "Cow", "Remove")
+  expect pen_names(tab) == "Cow pen; Leftover pen"
 }
