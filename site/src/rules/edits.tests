@@ -1,3 +1,4 @@
+import json
 import ./fixtures { ending, fork, paired_herd, pairs_list, small_herd, small_list, small_outline }
 import ./herd_list
 
@@ -229,5 +230,123 @@ test "a split pens just the animals that have an answer, and is offered only for
   for at, animal in bunch.animals {
     is_held = route.pen_for(day.outline.branches, animal) == outline.leftover_pen
     if answers[at] is none { expect is_held } else if not may_be_numbers { expect not is_held }
+  }
+}
+
+// So few names are drawn that hers and the page's are often the same.
+table Stock | title: Str {
+  cow       | "Cow"
+  leftover  | "Leftover"
+}
+
+type Few = Int where 0 <= it < 4
+type Sending = into(Few) | into_new | on_again
+
+type Step =
+  | add_pen(Stock)
+  | change_pen(pen: Few, name: Stock?, is_sized: Bool)
+  | add_branch(parent: Few?, word: Stock, sending: Sending)
+  | rewrite(branch: Few, word: Stock, name: Stock?, sending: Sending?)
+  | remove(Few)
+  | split_up(Few)
+  | reload
+
+// `makers` has the branch that each of the page's pens was made for, by the ticket's words. Any
+// other pen is hers.
+type Ranch { day: Plan, makers: Map<PenId, BranchId> = Map() }
+
+fn Ranch.pen_at(self, at: Few) -> PenId { @day.pens.keys()[at % @day.pens.size] }
+
+fn Ranch.branch_at(self, at: Few) -> Branch? {
+  all = outline.flatten(@day.outline.branches)
+  all.get(at % max(all.size, 1))
+}
+
+fn Ranch.onward(self, sending: Sending) -> Onward {
+  match sending {
+    :into(at) => :to_pen(@pen_at(at))
+    :into_new => :to_new_pen
+    :on_again => :sort_again
+  }
+}
+
+// Returns the pen that a branch ends in, if it's still the page's and made for that branch.
+fn Ranch.own_pen(self, branch: Branch) -> PenId? {
+  if branch.next is :pen(pen) and @makers.get(pen) == branch.id { pen } else { none }
+}
+
+fn Ranch.write(edit self, target: Target, name: Str, rule: Rule, onward: Onward) {
+  id = write_branch(edit @day, target, name, rule, onward)
+  :pen(pen) = (outline.find(@day.outline.branches, id) else return).next else return
+  if onward == :to_new_pen {
+    @makers[pen] = id
+  } else if @makers.get(pen) != id {
+    _ = @makers.swap_remove(pen)
+  }
+}
+
+// Returns the pens that the step may change.
+fn Ranch.take_step(edit self, step: Step) -> List<PenId> {
+  match step {
+    :add_pen(name) => _ = @day.add_pen(Pen { name: "{name.title} pen" })
+    :change_pen(at, name, is_sized) => {
+      id = @pen_at(at)
+      was = copy @day.pens[id]
+      (title, room) =
+        (name.map(it => "{it.title} pen 2") else was.name, if is_sized { some(9) } else { none })
+      @day.change_pen(id, title, room)
+      if title != was.name or room != was.room { _ = @makers.swap_remove(id) }
+      return [id]
+    }
+    :add_branch(at, word, sending) => {
+      parent = at.map(it => @branch_at(it)) else none
+      place = Place { parent: if parent?.next is some(:sorts(_)) { parent?.id } else { none } }
+      @write(:added(place), word.title, Rule.word("Class", word.name), @onward(sending))
+    }
+    :rewrite(at, word, name, sending) => {
+      was = @branch_at(at) else return []
+      own = @own_pen(was)
+      as_it_is: Onward = if was.next is :pen(pen) { :to_pen(pen) } else { :sort_again }
+      onward = sending.map(it => @onward(it)) else as_it_is
+      @write(:existing(was.id), (name else word).title, Rule.word("Class", word.name), onward)
+      return [own else return []]
+    }
+    :remove(at) => {
+      was = @branch_at(at) else return []
+      remove_branch(edit @day, was.id)
+      return outline.flatten([was]).filter_map(it => @own_pen(it))
+    }
+    :split_up(at) => {
+      was = @branch_at(at) else return []
+      if not was.below().is_empty() { return [] }
+      own = @own_pen(was)
+      split(edit @day, was.id, [Way { name: "Cow", rule: Rule.word("Class", "cow") }])
+      way = (outline.find(@day.outline.branches, was.id) else panic("it has gone")).below()[0]
+      if way.next is :pen(pen) { @makers[pen] = way.id }
+      return [own else return []]
+    }
+    :reload => @day = json.decode<Plan>(plan.saved_text(@day))
+  }
+
+  []
+}
+
+test "whatever she does, a pen changes only by her hand, or with the branch that it was made for" (
+  steps: [Step],
+) {
+  var ranch = Ranch { day: Plan.blank(small_list) }
+  for step in steps {
+    before = copy ranch.day.pens
+    may_change = ranch.take_step(step)
+    for id, was in before {
+      now = ranch.day.pens.get(id)
+      expect may_change.has(id) or (now?.name == was.name and now?.room == was.room)
+    }
+
+    // A pen or a branch that's given the number of one that has gone is another.
+    day = copy ranch.day
+    ranch.makers.retain(
+      (pen, maker) => day.pens.has(pen) and outline.find(day.outline.branches, maker) is not none
+    )
   }
 }

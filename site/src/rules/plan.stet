@@ -3,7 +3,7 @@ import json { Json }
 import ./herd { key_of }
 import ./outline { Outline, PenId, leftover_pen, pens_used }
 import ./pairs { Pairing }
-import ./pens { Pen }
+import ./pens { Pen, Room }
 import ./rule { Rule }
 
 pub type Seconds = Int where 1 <= it <= 600, "Give from 1 to 600 seconds."
@@ -29,6 +29,10 @@ pub fn Plan.add_pen(edit self, take pen: Pen) -> PenId {
   id = ((@pens.keys() + pens_used(@outline.branches)).max() else leftover_pen) + 1
   @pens[id] = pen
   id
+}
+
+pub fn Plan.change_pen(edit self, id: PenId, name: Str, room: Room?) {
+  @pens[id] = Pen { name, room }
 }
 
 pub fn Plan.needs_pen(self, id: PenId) -> Bool {

@@ -80,7 +80,7 @@ view PenDialog(topic: Topic, load: Load?, on.close) {
   fn save() {
     pen = Pen { name: @name.trim(), room: @room }
     if load?.id is some(id) {
-      day.change("Changed {pen.name}", it => it.pens[id] = copy pen)
+      day.change("Changed {pen.name}", it => it.change_pen(id, pen.name, pen.room))
     } else {
       day.change("Added {pen.name}", it => _ = it.add_pen(copy pen))
     }
