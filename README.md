@@ -26,7 +26,8 @@ A page for planning a day of sorting cattle. Paste a herd list, arrange the gate
 
 - It opens on a sample ranch with an overfull pen, two split pairs and a wasteful order. One move mends the first two.
 - **Move a branch** by dragging it, with Alt+Shift and an arrow, or from its ⋯ menu. A sentence above the outline says what that cost, and how many animals changed pens. Ctrl+Z undoes any change until the page is reloaded.
-- **Edit a branch** with a double click or its pencil. A condition's first field says whose detail it asks, or asks about being in a pair. Its menu adds and removes branches, and splits an ending by a column or by pairs. Click a pen to name it or say how many it holds. A branch that hasn't been named goes by its rule. A pen that the page made for it follows that name, and is removed with the branch, until it's renamed, given a size or shared.
+- **Edit a branch** with a double click or its pencil. A condition's first field says whose detail it asks, or asks about being in a pair. Its menu adds and removes branches, and splits an ending by a column or by pairs. Click a pen to name it or say how many it holds. A branch that hasn't been named goes by its rule.
+- **Your pens stay as they are,** whatever they're called. Only a pen that the page made for a branch follows that branch's name, or goes when it's removed or split, and only while the branch ends there. It follows an unnamed branch's rule, and the name that's then given, but no later name. One that no longer has its branch's name stays. A pen is yours for good once it's renamed, given a size, or has another branch sent to it. So are the leftover pen, the sample's pens, and all pens of a plan that was saved before this rule. A reload changes none of this.
 - **Pick a condition's words** by typing, here or in Settings. If what's typed is a whole word of that column, in any capitals, it heads the list and Enter takes it, or adds nothing if the condition has it already. For part of a word, Enter takes the first that has it. The arrows and the mouse can take any other. While a field of words shows unpicked text, other than spaces, Save refuses and asks for the condition to be finished.
 - **Show me** takes the shortest order that the page has found for the same pens. A branch that it lifts out of a bunch takes along, in its own rule, the conditions of each branch that it's no longer under. It may drop a branch that it has emptied. Pens keep their names, though an unnamed "The rest" goes by its new rule, and moving by hand changes no rule.
 - **Paste your herd** takes rows from a spreadsheet, under any headings. A column headed Dam or Mother ties the pairs, and Settings says which of them stay together. The outline, pens and settings are kept unless you untick that, or they're only the sample's. The Herd tab looks animals up and corrects them.
@@ -91,7 +92,8 @@ These are in site/src/rules, and are proved for every herd and outline. They're 
 | Each line's count is of just the animals that its branch takes. It equals the sum beneath it, with its leftovers, and the top's is the whole herd. | A line's indent, step number and bar. |
 | The figure to beat is what a counter on the gate would show, as under "How it counts", and the lines' passes add up to it. A herd that ends in several pens costs at least a pass a head. | The time at the gate, and the sentence on what a change cost. |
 | A moved branch lands at the place that was asked for, with all that was under it. No line is lost, repeated or changed, and the others keep their parents and their order. A move is refused only if the branch or its new parent has gone, or if it's into a pen, into itself or ahead of itself. | Turning a drag, a key or a menu item into that place. |
-| No two branches share the hidden number by which edits and warnings find them. A saved plan's numbers are checked as it's read, and mended if one repeats. | That adding, rewriting, splitting or removing a branch does what was asked, and which pens it renames or removes. |
+| No two branches share the hidden number by which edits and warnings find them. A saved plan's numbers are checked as it's read, and mended if one repeats. | That adding, rewriting, splitting or removing a branch does what was asked. |
+| Adding, rewriting, splitting or removing a branch renames, resizes or removes no pen, except one that's marked as made for that branch, or on removing, for a branch that's then gone. None of those puts that mark on any other pen that's already there. A pen loses the mark when it's renamed, given a size, or has another branch sent to it. | That just the page's own pens start with that mark, that it's saved, that a new branch doesn't inherit it, and that such a pen does follow its branch. |
 | A pen is flagged exactly when it has more head than room, and by the right number. | |
 | The pairs meant to stay together are exactly those that the tags and Settings give, each once. A calf that should stay with the mother that it names is either paired or reported as having none in the list. Any other animal with that tag counts as a possible mother. "No mother given" has exactly the animals that "How it counts" says. | Finding the columns for tags and mothers, which cells count as tags, and the warning of repeated tags. |
 | Each pair that should stay together and ends in two pens is in one "split" warning, and no other pair is. Each animal in the leftover pen is given one reason. Warnings and reasons name the branches that the animal really follows. A reason names just the missing details, or the unclear pair, that held it. | Putting a warning or a reason beside the right lines. |

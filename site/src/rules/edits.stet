@@ -26,10 +26,25 @@ pub fn write_branch(
   rule: Rule,
   onward: Onward,
 ) -> BranchId {
+  claim every id, pen in old day.pens {
+    (target == :existing(result) and pen.made_for == result) or is_as_it_was(pen, day.pens.get(id))
+  }
+
+  // A pen that's shared is hers.
+  claim if onward is :to_pen(id) and day.pens.get(id)?.made_for is some(maker) { maker == result }
+
   id = if target is :existing(own) { own } else { outline.unused_id(day.outline.branches) }
+
+  for other, edit pen in day.pens {
+    // A new branch may have the number of one that has gone, but doesn't inherit its pens.
+    is_orphan = pen.made_for == id and target is :added(_)
+    is_shared = pen.made_for != id and onward == :to_pen(other)
+    if is_orphan or is_shared { pen.made_for = none }
+  }
+
   pen: PenId? = match onward {
     :to_pen(chosen) => chosen
-    :to_new_pen => day.add_pen(Pen { name: free_pen_name(day, name) })
+    :to_new_pen => day.add_pen(Pen { name: free_pen_name(day, name), made_for: id })
     :sort_again => none
   }
 
@@ -67,21 +82,24 @@ fn free_pen_name(day: Plan, branch_name: Str) -> Text {
 fn rename_pen_for(edit day: Plan, was: Branch, new_name: Str) {
   if new_name == was.name or not given_name(was).is_empty() { return }
   id = pen_made_for(day, was) else return
-  if outline.pens_used(day.outline.branches).count(it => it == id) == 1 {
-    day.pens[id] = Pen { name: free_pen_name(day, new_name) }
-  }
+  day.pens[id] = Pen { name: free_pen_name(day, new_name), made_for: was.id }
 }
 
-// A pen that was only made for a branch goes with it, unless it has been renamed or given a size.
 fn drop_pen_for(edit day: Plan, branch: Branch) {
   if pen_made_for(day, branch) is some(id) { day.remove_pen(id) }
 }
 
+// Returns the pen that a branch ends in, if the page made it for that one and it still has its
+// name.
 fn pen_made_for(day: Plan, branch: Branch) -> PenId? {
   :pen(id) = branch.next else return none
   pen = try day.pens.get(id)
-  number = (try pen.name.strip_prefix("{branch.name} pen")).trim()
-  if pen.room is none and number.bytes.all(byte => byte.is_digit()) { id } else { none }
+  if pen.made_for == branch.id and pen.name.starts_with("{branch.name} pen") { id } else { none }
+}
+
+// A pen may become hers, but never the page's.
+spec fn is_as_it_was(was: Pen, now: Pen?) -> Bool {
+  now == was or now == Pen { ..was, made_for: none }
 }
 
 pub fn move_branch(edit day: Plan, move: Move) {
@@ -93,6 +111,12 @@ pub fn move_branch(edit day: Plan, move: Move) {
 }
 
 pub fn remove_branch(edit day: Plan, id: BranchId) {
+  // The only pens that go were made for branches that go.
+  claim every pen_id, pen in old day.pens {
+    day.pens.get(pen_id) == pen
+      or (pen.made_for is some(maker) and outline.id_count(day.outline.branches, maker) == 0)
+  }
+
   var branches = copy day.outline.branches
   removed = take_out(edit branches, id) else return
   day.outline = Outline(branches)
@@ -219,6 +243,10 @@ fn has_only_ticks(herd: Herd, column: Str) -> Bool {
 
 // Sorts an ending further, or starts an empty outline, with a new pen for each way.
 pub fn split(edit day: Plan, within: BranchId?, ways: [Way]) {
+  claim every id, pen in old day.pens {
+    (within is not none and pen.made_for == within) or is_as_it_was(pen, day.pens.get(id))
+  }
+
   if within is some(id) {
     branch = outline.find(day.outline.branches, id) else return
     _ = write_branch(edit day, :existing(id), branch.name, branch.rule, :sort_again)

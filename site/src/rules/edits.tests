@@ -350,3 +350,40 @@ test "whatever she does, a pen changes only by her hand, or with the branch that
     )
   }
 }
+
+fn rename(edit day: Plan, id: BranchId, name: Str, pen: PenId) {
+  _ = write_branch(edit day, :existing(id), name, Rule.word("Class", name), :to_pen(pen))
+}
+
+type Taking = renamed | sized | shared
+
+test "a pen stays hers, even once its name, its size or its sharing is put back" {
+  var day = empty_plan()
+  split_by(edit day, none, "Class")
+  match each(Taking.all) {
+    :renamed => for name in ["Creek", "Bull pen"] { day.change_pen(3, name, none) }
+    :sized => for room in [some(9), none] { day.change_pen(3, "Bull pen", room) }
+    :shared => for pen in [3, 2] { rename(edit day, 2, "Cow", pen) }
+  }
+
+  rename(edit day, 3, "Stag", 3)
+  rename(edit day, 3, "Bull", 3)
+  remove_branch(edit day, 3)
+  expect pen_names(day) == "Calf pen, Cow pen, Bull pen"
+}
+
+test "a branch that's sent elsewhere and back keeps its pen, and a new one with its number doesn't" {
+  var day = empty_plan()
+  split_by(edit day, none, "Class")
+  rename(edit day, 3, "Bull", 2)
+  is_new = each(false, true)
+  if is_new {
+    remove_branch(edit day, 3)
+    expect write_branch(edit day, :added(Place {}), "Bull", Rule.word("Class", "bull"), :sort_again)
+      == 3
+  }
+
+  rename(edit day, 3, "Bull", 3)
+  rename(edit day, 3, "Stag", 3)
+  expect pen_names(day) == "Calf pen, Cow pen, {if is_new { "Bull" } else { "Stag" }} pen"
+}

@@ -3,13 +3,15 @@ import json { Json }
 import ./flow { Flow, delivered, is_flow_of, passes_in }
 import ./gate { gate_passes }
 import ./herd { Animal }
-import ./outline { Branch, PenId }
+import ./outline { Branch, BranchId, PenId }
 import ./route { ends_in, pen_for }
 
 pub type Room = Int where it >= 0, "A pen can't hold fewer than none."
 
-// `room` is how many head the pen holds, or none if that's no concern.
-pub data Pen { name: Text, room: Room? = none }
+// `room` is how many head the pen holds, or none if that's no concern. `made_for` is the branch
+// that the page made it for, or none if the pen is hers, as it is once it's renamed, sized or
+// shared.
+pub data Pen { name: Text, room: Room? = none, made_for: BranchId? = none }
 pub Pen is Json
 
 // `members` are positions in the herd's list.

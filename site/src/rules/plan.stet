@@ -32,6 +32,13 @@ pub fn Plan.add_pen(edit self, take pen: Pen) -> PenId {
 }
 
 pub fn Plan.change_pen(edit self, id: PenId, name: Str, room: Room?) {
+  // A pen that she renames or sizes is hers.
+  claim @pens.get(id) is some(now)
+    and now.name == name
+    and now.room == room
+    and (now.made_for is none or now == old @pens.get(id))
+
+  if @pens.get(id) is some(was) and was.name == name and was.room == room { return }
   @pens[id] = Pen { name, room }
 }
 

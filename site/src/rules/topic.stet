@@ -12,7 +12,12 @@ pub fn Topic.loss_between(self, opened: Plan, now: Plan) -> Text? {
     :whole_plan => none
     :animal if is_same_list => none
     :animal => "The herd list has changed in another tab. Cancel, and open the animal again."
-    :branch(id) if is_kept(outline.find(opened.outline.branches, id), outline.find(now.outline.branches, id), is_same_list) => none
+    :branch(id)
+      if is_kept(
+        outline.find(opened.outline.branches, id),
+        outline.find(now.outline.branches, id),
+        is_same_list,
+      ) => none
     :branch(_) => "The branch has been removed or replaced in another tab. Cancel, and start again."
     :pen(id) if is_kept(opened.pens.get(id), now.pens.get(id), is_same_list) => none
     :pen(_) => "The pen has been removed or replaced in another tab. Cancel, and start again."
