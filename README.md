@@ -8,28 +8,56 @@ A page for planning a day of sorting cattle. Paste a herd list, arrange the gate
 
 ## Limits
 
-- After Show me, an animal that's corrected or added so that it fits two branches goes with whichever now comes first.
+Show me:
+
+- It may move a branch into a bunch, and an animal that's corrected or added later can then miss that branch. If "Cull is marked" goes under Cow, a bull that's marked afterward stays in the bull pen, with no warning.
+- It may put a broad branch ahead of a narrow one, such as the cows ahead of the culls. An animal that's corrected or added so that it fits both goes with whichever now comes first.
 - A plan that an earlier version's Show me reordered isn't mended, since it doesn't record where its branches came from. Check those rules by hand.
-- With every pair kept, a calf with a blank under Dam can't be told from a cow, and isn't reported.
-- A calf that wears its mother's number isn't flagged if its row is pasted twice, since it may be a twin. Warnings and "Hold back" give such a calf its bare tag.
-- A warning names 6 tags beside the outline and 30 on the crew sheet, and counts the rest.
-- "1.250" is a decimal, and words such as "not checked" are answers, so they fit "isn't bred".
+
+Reading the list:
+
+- "1.250" is a decimal, and words such as "not checked" are answers, so they fit "isn't bred". So are LibreOffice's errors, such as Err:502, and "####".
+- Only No, N, FALSE, 0 and none say no. So "keep", "No.", "F", "0.00", "☐" and "####" all fit "is marked", with no warning.
+- A word among numbers is missing to any limit. After a split of Months bred, a cow that says "open" is left over as "missing months bred", even if a later branch asks for "open".
 - An unquoted 1,250 is still two cells if its row leaves off a later one, or if the headings end in a spare comma.
 - Only the odd rows under "How it counts" are refused. One that says "Grand total" or "Average" is an animal, and so may be one with tabs in a list with commas.
-- Twins that differ go with the first branch that either fits. So a split by calf can leave a branch with nobody in it, and one by a mark sends a marked calf to "not marked" if its twin isn't marked.
+- A second sheet in one paste is read under the first one's headings, unless its tags are in the same column under a heading such as Tag.
+- A rule that's kept for a new list isn't flagged if its column has none of its words. "Preg isn't bred" takes every cow of a list that says P and O.
+
+Pairs:
+
+- With every pair kept, a calf with a blank under Dam can't be told from a cow, and isn't reported. It counts as not in a pair, while the page may say that none is split.
 - With every pair kept, a cow whose own Dam is filled in is a calf too, so her pair is unclear. A rule in Settings such as "Class is calf" mends that.
+- A calf that wears its mother's number isn't flagged if its row is pasted twice, since it may be a twin. Warnings and "Hold back" give such a calf its bare tag.
+- Twins that differ go with the first branch that either fits. So a split by calf can leave a branch with nobody in it, and one by a mark sends a marked calf to "not marked" if its twin isn't marked. A twin whose detail is missing goes by the other's, if that fits first.
+- Twins can fit a rule that neither fits alone. A 390 lb steer and a 450 lb heifer go with "calf's sex is steer, calf's weight 400 or more".
+- The warnings count a cow with twins as 2 pairs, though she's sorted as one.
+- Saving "Every calf is being weaned" forgets the pair rule, so unticking it later keeps every pair.
 - A condition on the calf is slow if thousands of calves name one mother: about 6 seconds a change for 3,000.
-- A tab that's still running a version from before pairs reads "calf's sex" as the animal's own, and can't read "is in a pair". Reload it before changing the plan there.
+
+Pens and the crew sheet:
+
+- Turning a whole bunch into a pen removes the lines under it, but leaves their pens, empty. Splitting it again then gives "Steer pen 2".
+- Naming a branch so that only its capitals change gives its pen a needless number, as in "OCC Legend pen 2".
+- A pen that's yours keeps any old limit in its name. "Weight under 500 pen", once it has a size, is still called that when the limit is raised to 575.
+- The list by tag can give one name two pens, as with weaned twins that are both "14's calf", or a cow and her weaned calf that are both "14".
+- A warning names 6 tags beside the outline and 30 on the crew sheet, and counts the rest.
+
+Changes and saving:
+
+- After a split, or its Undo, the sentence on the change can count too few animals as changing pens.
+- Undo goes back 200 changes at most, and doesn't say when it has dropped older ones.
+- A tab that's still running an earlier version should be reloaded before the plan is changed there. It goes by pens' names, and makes all pens yours when it saves. One from before pairs also reads "calf's sex" as the animal's own, and can't read "is in a pair".
 - There's no export, and a browser that's killed can lose its last minute. Escape drops what's in a dialog without asking.
 
 ## Using it
 
 - It opens on a sample ranch with an overfull pen, two split pairs and a wasteful order. One move mends the first two.
-- **Move a branch** by dragging it, with Alt+Shift and an arrow, or from its ⋯ menu. A sentence above the outline says what that cost, and how many animals changed pens. Ctrl+Z undoes any change until the page is reloaded.
+- **Move a branch** by dragging it, with Alt+Shift and an arrow, or from its ⋯ menu. A sentence above the outline says what that cost, and how many animals the move sent to other pens. Ctrl+Z undoes up to the last 200 changes, until the page is reloaded or another tab changes the plan.
 - **Edit a branch** with a double click or its pencil. A condition's first field says whose detail it asks, or asks about being in a pair. Its menu adds and removes branches, and splits an ending by a column or by pairs. Click a pen to name it or say how many it holds. A branch that hasn't been named goes by its rule.
 - **Your pens stay as they are,** whatever they're called. Only a pen that the page made for a branch follows that branch's name, or goes when it's removed or split, and only while the branch ends there. It follows an unnamed branch's rule, and the name that's then given, but no later name. One that no longer has its branch's name stays. A pen is yours for good once it's renamed, given a size, or has another branch sent to it. So are the leftover pen, the sample's pens, and all pens of a plan that was saved before this rule. A reload changes none of this.
 - **Pick a condition's words** by typing, here or in Settings. If what's typed is a whole word of that column, in any capitals, it heads the list and Enter takes it, or adds nothing if the condition has it already. For part of a word, Enter takes the first that has it. The arrows and the mouse can take any other. While a field of words shows unpicked text, other than spaces, Save refuses and asks for the condition to be finished.
-- **Show me** takes the shortest order that the page has found for the same pens. A branch that it lifts out of a bunch takes along, in its own rule, the conditions of each branch that it's no longer under. It may drop a branch that it has emptied. Pens keep their names, though an unnamed "The rest" goes by its new rule, and moving by hand changes no rule.
+- **Show me** takes the shortest order that the page has found for the same pens. A branch that it lifts out of a bunch takes along, in its own rule, the conditions of each branch that it's no longer under. It may move a branch into a bunch, which an animal that's corrected or added later can then miss, and it may drop a branch that it has emptied. Pens keep their names, though an unnamed "The rest" goes by its new rule, and moving by hand changes no rule.
 - **Paste your herd** takes rows from a spreadsheet, under any headings. A column headed Dam or Mother ties the pairs, and Settings says which of them stay together. The outline, pens and settings are kept unless you untick that, or they're only the sample's. The Herd tab looks animals up and corrects them.
 - Tabs of one browser share the plan. A dialog warns before it saves, if another tab has changed the plan since it opened. It keeps what was typed, and stays on the animal, branch or pen that was opened. Save refuses, and says why:
   - for an animal, once another tab has changed the herd list. Open the animal again.
@@ -43,14 +71,14 @@ The brief leaves these open, so they're the owner's later answers or this page's
 
 - A gate sorts two ways. Branches at one indent are sorted off one bunch from the top down, and each costs a pass for every animal still standing. One that takes all of them, or none, costs nothing.
 - An animal goes with the first branch that it fits. If a branch can't tell, because a detail is missing, the animal stands through that bunch's later sorts and ends in the leftover pen. So does one that no branch fits. A missing detail that no branch needs holds nobody back, and a blank is an answer to "is marked" and "isn't marked".
-- A detail is missing if its cell is blank, has a question mark anywhere, is only dashes or dots, is a spreadsheet's error such as #REF!, or says NA, N/A, unk, unknown or TBD.
+- A detail is missing if its cell is blank, has a question mark anywhere, is only dashes or dots, starts with # and ends in ! as #REF! does, or says NA, N/A, #N/A, unk, unknown or TBD.
 - Where some of a column's numbers say kg and others don't, those that say kg are missing details to any limit. Nothing is converted.
-- No, N, FALSE, 0 and none aren't marks. Like a blank, they fit "isn't marked".
+- No, N, FALSE, 0 and none aren't marks. Like a blank, they fit "isn't marked". Any other word is a mark.
 - A split takes a blank for "not marked" only if its column has just one word in the whole list, and that's a tick: x, Y, yes, TRUE, 1, * or ✓. Otherwise the blank is a missing detail, and a bunch with only one answer isn't offered that split. That goes for splits by calf or cow too. A rule that's already written stays as it is, whatever becomes of the list.
 - Several endings may share a pen, and a pair that meets again in one isn't split. A new plan keeps every pair together, and so does a pair rule that can't judge the calf.
 - A calf is paired with every animal whose own tag is the one that it names. One that names its own tag has its mother's number, and may be the calf's sister or its mother. So those two aren't counted as a pair, but there's a warning if they end up apart.
 - "No mother given" names each animal that Settings doesn't surely wean, that no other names as its mother, and whose Dam is filled but gives no tag, as with "?". A blank Dam counts too if the animal plainly fits a pair rule that has a condition.
-- The list's first row is its headings. A list is refused if that row has no heading for tags and looks like an animal, or if a later row has a heading such as Tag for its tag. With no heading for tags, the first column that isn't the mothers' is used.
+- The list's first row is its headings. A list is refused if that row has no heading for tags and looks like an animal, or if a later row has a heading such as Tag in the column of tags. With no heading for tags, the first column that isn't the mothers' is used.
 - A list is refused for a row whose first filled cell is Total or Totals, and for one with a comma and no tab, if the list has tabs and several headings. It's refused for a row with more cells than headings too, unless the extra ones are blank and the list isn't separated by commas. A saved list that's refused is kept for mending.
 - A list is refused if quotation marks may have run rows together, as ditto marks do. A quoted cell may go on over several lines, as a wrapped note does, if it has no separator in it and its row has a cell for each of two or more headings. Stray marks that happen to make just that shape, which takes a row with cells left off, can't be told from such a note. So a paste's preview names every row that takes several lines, even the headings. Each line under the headings that says anything is an animal, or is named there, or the list is refused.
 - The time at the gate is just the passes times a pace, which starts at a guess of 15 seconds.
@@ -76,7 +104,7 @@ The crew sheet ends with "By tag", for whoever runs the gate. It's always of the
 - The pen with the most head isn't listed tag by tag. One line above the entries stands for it: "Any other tag → Hay meadow". A tie goes to the first under "Who ends in each pen", where the leftover pen is last.
 - It's set in columns, which are wider if a pen in them has a long name.
 - If the whole herd ends in one pen, there's only that line. With no animals, there's no section.
-- There's one exception, which is this page's choice. An animal in that pen is listed after all if one in another pen wears the same tag, or if neither has a tag. Otherwise "14 → South" alone would send cow 14's calf, which wears her number, to the wrong pen.
+- There's one exception, which the owner has confirmed. An animal in that pen is listed after all if one in another pen wears the same tag, or if neither has a tag. Otherwise "14 → South" alone would send cow 14's calf, which wears her number, to the wrong pen.
 
 ## The rules that it keeps
 
@@ -106,7 +134,7 @@ Show me's search is only tested, so a still shorter order may exist. But each or
 - It takes fewer passes, and every animal in the present list keeps its pen.
 - No animal, even one corrected or added later, can reach a branch without fitting that branch's old rule and the rules of those that it was under.
 
-The check doesn't promise a later animal the pen that the old order would have given it, since another branch that it fits may now come first. Nor does it check that a branch with nobody in it today is still there, or has the same pen.
+The check doesn't promise a later animal the pen that the old order would have given it, since another branch that it fits may now come first, or its own may now be inside a bunch that it isn't in. Nor does it check that a branch with nobody in it today is still there, or has the same pen.
 
 ## Stet's parts
 
