@@ -1,6 +1,6 @@
 // What a dialog is about. Animals, branches and pens are found by numbers, which another tab may
 // take away or hand on to something else.
-import ./outline { BranchId, PenId }
+import ./outline { Branch, BranchId, PenId }
 import ./plan { Plan }
 
 pub type Topic = whole_plan | animal | branch(BranchId) | pen(PenId)
@@ -12,17 +12,14 @@ pub fn Topic.loss_between(self, opened: Plan, now: Plan) -> Text? {
     :whole_plan => none
     :animal if is_same_list => none
     :animal => "The herd list has changed in another tab. Cancel, and open the animal again."
-    :branch(id)
-      if is_kept(
-        outline.find(opened.outline.branches, id),
-        outline.find(now.outline.branches, id),
-        is_same_list,
-      ) => none
+    :branch(id) if is_kept(branch_in(opened, id), branch_in(now, id), is_same_list) => none
     :branch(_) => "The branch has been removed or replaced in another tab. Cancel, and start again."
     :pen(id) if is_kept(opened.pens.get(id), now.pens.get(id), is_same_list) => none
     :pen(_) => "The pen has been removed or replaced in another tab. Cancel, and start again."
   }
 }
+
+fn branch_in(day: Plan, id: BranchId) -> Branch? { outline.find(day.outline.branches, id) }
 
 // One that has changed along with the list may be another plan's, such as the sample's.
 fn is_kept<T: Equal>(was: T?, now: T?, is_same_list: Bool) -> Bool {

@@ -3,8 +3,9 @@ import widgets/dialog
 import ../day
 import ../rules/topic { Topic }
 
-// `problem` says why the form can't be saved yet, and shows once someone has tried. A click outside
-// doesn't close the dialog, since that would lose what's been typed.
+// `problem` says why the form can't be saved yet, and shows once someone has tried. It can't be
+// saved at all once another tab has taken its `topic` away. A click outside doesn't close the
+// dialog, since that would lose what's been typed.
 pub view FormDialog(
   title: Str,
   accept: Str = "Save",
@@ -21,6 +22,8 @@ pub view FormDialog(
   var plan_opened = copy day.plan
   var plan_seen = copy day.plan
   var is_overtaken = false
+
+  // The title stays with what was opened.
   var heading: Text = title
 
   // A loss is final, since the next branch or pen that's added may be given the same number.
