@@ -1,6 +1,9 @@
 import test_tabs { BrowserTab, css, open_tab }
 import ./rules/edits { split, splits_of }
-import ./steps { all, choose, complaint, figure, fullness, open_pen, open_with_herd, row }
+import ./steps {
+  all, choose, complaint, correct, edit_present_list, figure, fullness, news, open_pen,
+  open_with_herd, open_with_plan, row, store_text, stored_text,
+}
 
 with test_tabs
 
@@ -16,19 +19,18 @@ fn large_plan() -> Plan {
 
 test "a large ranch is counted and rearranged" {
   set_time_limit(3m)
-  tab = open_tab("/")
-  tab.store(:local, "sorting-day", saved_text(large_plan()))
+  tab = open_with_plan(large_plan())
 
   // That's 300 × (10 + 9 + … + 2), and then ten times 60 × (5 + 4 + 3 + 2).
   expect figure(tab) == "24,600"
   tab.click(row("Brand 0"))
   for _ in 0..5 { tab.press("alt+shift+down") }
-  expect all(tab, ".news") == "Moved Brand 0: as many passes, and every animal keeps its pen."
+  expect news(tab) == "Moved Brand 0: as many passes, and every animal keeps its pen."
 }
 
 test "a damaged save isn't passed off as her plan" {
   tab = open_tab("/")
-  tab.store(:local, "sorting-day", "\{")
+  store_text(tab, "\{")
   tab.reload()
   expect tab.is_visible("Your saved plan couldn't be read, so this is the sample.")
 }
@@ -43,12 +45,10 @@ test "a change that can't be saved is still made, with a warning" {
 }
 
 test "a saved list that's now refused isn't passed off as an empty herd, and can be mended" {
-  tab = open_tab("/")
   dittoed = "Tag,Sex\n1,steer\n2,\"\n3,\""
-  tab.store(:local, "sorting-day", saved_text(Plan.blank(dittoed)))
+  tab = open_with_plan(Plan.blank(dittoed))
   expect all(tab, "main > [role=alert]").contains("under Paste your herd. Line 3 can't be read.")
-  tab.click("Paste your herd")
-  tab.click("Edit the present list")
+  edit_present_list(tab)
   expect tab.value("Herd list") == dittoed
   tab.type("Herd list", dittoed.replace("\"", "steer"))
   tab.click("Use this list")
@@ -56,12 +56,10 @@ test "a saved list that's now refused isn't passed off as an empty herd, and can
 }
 
 test "a saved list with a row of totals is kept for mending, along with its outline" {
-  tab = open_tab("/")
   totaled = "Tag,Class\n90,bull\nTotal,1"
-  tab.store(:local, "sorting-day", saved_text(Plan { ..sample_plan(), herd_list: totaled }))
+  tab = open_with_plan(Plan { ..sample_plan(), herd_list: totaled })
   expect all(tab, "main > [role=alert]").contains("Line 3 is a row of totals")
-  tab.click("Paste your herd")
-  tab.click("Edit the present list")
+  edit_present_list(tab)
   expect tab.value("Herd list") == totaled
   tab.type("Herd list", "Tag,Class\n90,bull")
   tab.click("Use this list")
@@ -70,12 +68,8 @@ test "a saved list with a row of totals is kept for mending, along with its outl
 
 test "a list that's left open for editing doesn't wipe out another tab's correction" {
   (first, second) = (open_with_herd("Tag,Preg\n14,open"), open_tab("/"))
-  first.click("Paste your herd")
-  first.click("Edit the present list")
-  second.click("Herd")
-  second.click("14")
-  second.type("Preg", "bred")
-  second.click("Save")
+  edit_present_list(first)
+  correct(second, "14", "Preg", "bred")
   first.click("Use this list")
   expect all(second, "tbody tr > :last-child") == "bred"
   expect complaint(first).contains("another tab")
@@ -109,6 +103,6 @@ test "no form saves over another tab's newer work until she has been told" {
 
   for kept in ["Newer", "Older"] {
     first.click(save)
-    expect first.stored(:local, "sorting-day") is some(text) and text.contains(kept)
+    expect stored_text(first).contains(kept)
   }
 }

@@ -1,6 +1,8 @@
-import test_tabs { css, open_tab, role }
+import test_tabs { open_tab }
 import ../rules/fixtures { pairs_list }
-import ../steps { all, choose, complaint, figure, fullness, names, news, open_with_herd, row }
+import ../steps {
+  all, choose, complaint, figure, fullness, names, news, open_with_herd, pen_names, pick_word, row,
+}
 
 with test_tabs
 
@@ -29,8 +31,7 @@ test "a half-filled branch isn't saved, and a finished one gets a name and a pen
   tab.click("Save")
   expect complaint(tab) == unfinished_rule
   tab.type("Column 1", "Tag")
-  tab.type("Words 1", "1821")
-  tab.click(role(:option, "1821"))
+  pick_word(tab, 1, "1821")
   tab.click("Name")
   tab.click("Save")
   expect names(tab)[1..4] == ["Cows", "1821", "Open cows"]
@@ -105,7 +106,7 @@ test "a name that the page gave follows any change to the rule, and one that she
   }
 
   name = names(tab)[1]
-  expect names(tab)[0] == name and all(tab, ".pen-name") == "{name} pen; {name} pen 2; Leftover pen"
+  expect names(tab)[0] == name and pen_names(tab) == "{name} pen; {name} pen 2; Leftover pen"
 }
 
 test "a herd is split by pairs, and then its pairs by their cows" {

@@ -1,11 +1,13 @@
 import test_tabs { css, open_tab }
-import ../steps { all, choose, fullness, hold_above, keep_only_calves, open_with_herd }
+import ../steps {
+  all, choose, fullness, hold_above, keep_only_calves, open_with_herd, warnings, wean_every_calf,
+}
 
 with test_tabs
 
 test "the sample's troubles are named, and one move mends the pairs and the pen" {
   tab = open_tab("/")
-  expect tab.texts(css("aside .checks li")) == [
+  expect warnings(tab) == [
     "Loadout is overfull by 2 head.",
     "2 pairs are split, calf with Late calves and mother with Open cows: 693 from 2439, 691 from 2048.",
     "2 left over from Cows, missing preg: 1821, 2113.",
@@ -17,7 +19,7 @@ test "the sample's troubles are named, and one move mends the pairs and the pen"
 
   hold_above(tab, "Late calvers", "Open cows")
   tab.pointer_up()
-  expect tab.texts(css("aside .checks li"))[0] == "8 pairs stay together, and none is split."
+  expect warnings(tab)[0] == "8 pairs stay together, and none is split."
   expect tab.count(css(".flag")) == 0
   expect fullness(tab).starts_with("4 of 6; 16 of 16; 16 of 20")
 }
@@ -25,16 +27,13 @@ test "the sample's troubles are named, and one move mends the pairs and the pen"
 test "animals that no branch takes are left over" {
   tab = open_tab("/")
   choose(tab, "Steers", "Move out of its branch")
-  expect all(tab, "aside .checks li").contains("52 left over from Calves, no branch fits")
+  expect warnings(tab).any(it => it.starts_with("52 left over from Calves, no branch fits"))
   expect fullness(tab).ends_with("0 of 55; 55 head")
 }
 
 test "a repeated tag and a missing mother are pointed out, but not a calf with its mother's tag" {
-  tab = open_tab("/")
-  tab.click("Paste your herd")
-  tab.paste("Herd list", "Tag,Dam\n1,\n1,1\n2,\n2,\n3,77")
-  tab.click("Use this list")
-  expect tab.texts(css("aside .checks li"))[..3] == [
+  tab = open_with_herd("Tag,Dam\n1,\n1,1\n2,\n2,\n3,77")
+  expect warnings(tab)[..3] == [
     "1 pair stays together, and none is split.",
     "No mother in the list for 3.",
     "Listed more than once, and counted each time: 2.",
@@ -44,17 +43,16 @@ test "a repeated tag and a missing mother are pointed out, but not a calf with i
 test "a calf isn't parted in silence from a mother who wears her own dam's number" {
   tab = open_with_herd("Tag,Class,Lot,Dam\n14,cow,keep,\n14,cow,sell,14\n601,calf,keep,14")
   keep_only_calves(tab)
-  expect all(tab, "aside .checks li")
-    .starts_with("1 pair stays together, and none is split.; 3 left")
+  expect warnings(tab)[0] == "1 pair stays together, and none is split."
+  expect warnings(tab)[1].starts_with("3 left")
   tab.click("Split by Lot")
-  expect all(tab, "aside .checks li")
-    == "1 pair may be split, if an animal that wears its dam's number has calved: 601 from 14."
+  expect warnings(tab)
+    == ["1 pair may be split, if an animal that wears its dam's number has calved: 601 from 14."]
 }
 
 test "calves whose mothers aren't found aren't said to need none" {
   tab = open_with_herd("Tag,Dam\n014,\n601,14")
-  expect tab.texts(css("aside .checks li"))[..2]
-    == ["No pair could be checked.", "No mother in the list for 601."]
+  expect warnings(tab)[..2] == ["No pair could be checked.", "No mother in the list for 601."]
 }
 
 test "no pairs are said to be meant only if no calf names a mother" {
@@ -67,21 +65,18 @@ test "a calf with no mother given is named, on the crew sheet too, unless it's w
   tab = open_with_herd(
     "Tag,Class,Dam\n1,cow,\n2,cow,?\n601,calf,1\n602,calf,?\n603,calf,\n604,calf,2"
   )
-  expect tab.texts(css("aside .checks li"))[1] == "No mother given for 602."
+  expect warnings(tab)[1] == "No mother given for 602."
 
   keep_only_calves(tab)
-  expect tab.texts(css("aside .checks li"))[1] == "No mother given for 602, 603."
+  expect warnings(tab)[1] == "No mother given for 602, 603."
   tab.click("Crew sheet")
   expect tab.texts(css("main .checks li"))[1] == "No mother given for 602, 603."
 
-  tab.click("Settings")
-  tab.click("Every calf is being weaned")
-  tab.click("Save")
+  wean_every_calf(tab)
   expect not all(tab, "main .checks li").contains("No mother given")
 }
 
 test "whatever is written under Dam, a calf that's in no pair is named" {
   tab = open_with_herd("Tag,Dam\n1,?\n2,Unknown\n3,n/a\n4,—")
-  expect tab.texts(css("aside .checks li"))[..2]
-    == ["No pair could be checked.", "No mother given for 1, 2, 3, 4."]
+  expect warnings(tab)[..2] == ["No pair could be checked.", "No mother given for 1, 2, 3, 4."]
 }

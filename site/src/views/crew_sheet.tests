@@ -1,11 +1,14 @@
-import test_tabs { BrowserTab, css, open_tab, role }
+import test_tabs { BrowserTab, css, open_tab }
 import ../rules/edits { write_branch }
 import ../rules/fixtures { pairs_list }
 import ../rules/moves { Place }
 import ../rules/pens { Pen }
-import ../rules/plan { Plan, saved_text }
+import ../rules/plan { Plan }
 import ../rules/rule { Rule }
-import ../steps { all, choose, figure, open_pen, open_with_herd, paste_herd, wean_every_calf }
+import ../steps {
+  all, choose, correct, figure, open_pen, open_with_herd, open_with_plan, paste_herd, save_name,
+  store_plan, wean_every_calf,
+}
 
 with test_tabs
 
@@ -70,7 +73,7 @@ test "pairs are listed together in a plan that doesn't sort by them, and fit a p
 }
 
 // The rules send animals to North, South and Trap, in that order.
-fn open_with(list: Str, rules: [Rule]) -> BrowserTab {
+fn three_pen_plan(list: Str, rules: [Rule]) -> Plan {
   var plan = Plan.blank(list)
   for at, name in ["North", "South", "Trap"] {
     pen = plan.add_pen(Pen { name })
@@ -78,9 +81,7 @@ fn open_with(list: Str, rules: [Rule]) -> BrowserTab {
     _ = write_branch(edit plan, :added(Place {}), "To {name}", rule, :to_pen(pen))
   }
 
-  tab = open_tab("/")
-  tab.store(:local, "sorting-day", saved_text(plan))
-  tab
+  plan
 }
 
 fn by_calf() -> List<Rule> {
@@ -102,7 +103,7 @@ fn by_tag(tab: BrowserTab) -> Text {
 }
 
 test "the list by tag follows a move, and its undoing" {
-  tab = open_with(pairs_list, by_calf())
+  tab = open_with_plan(three_pen_plan(pairs_list, by_calf()))
   first = "Any other tag → North / 2 → South / 4 → Trap / 602 → South / B1 → Trap"
   expect by_tag(tab) == first
   choose(tab, "To South", "Move up")
@@ -112,15 +113,11 @@ test "the list by tag follows a move, and its undoing" {
 }
 
 test "the list by tag follows a correction and a pen's new name" {
-  tab = open_with(pairs_list, by_calf())
-  tab.click("Herd")
-  tab.click("602")
-  tab.type("Sex", "?")
-  tab.click("Save")
+  tab = open_with_plan(three_pen_plan(pairs_list, by_calf()))
+  correct(tab, "602", "Sex", "?")
   tab.click("Outline")
   open_pen(tab, "Trap")
-  tab.type("Name", "Bull trap")
-  tab.click("Save")
+  save_name(tab, "Bull trap")
   expect by_tag(tab)
     == "Any other tag → North / 2 → Leftover pen / 4 → Bull trap / 602 → Leftover pen / B1 → Bull trap"
 
@@ -130,7 +127,7 @@ test "the list by tag follows a correction and a pen's new name" {
 }
 
 test "the first of two pens that tie isn't listed by tag, and a new herd is listed afresh" {
-  tab = open_with(pairs_list, by_class())
+  tab = open_with_plan(three_pen_plan(pairs_list, by_class()))
   expect by_tag(tab)
     == "Any other tag → North / 601 → South / 602 → South / 603 → South / 604 → South / B1 → Trap"
 
@@ -143,23 +140,23 @@ test "the first of two pens that tie isn't listed by tag, and a new herd is list
 }
 
 test "the leftover pen loses a tie, but stands for any other tag if it has the most head" {
-  tab = open_with("Tag,Class\n1,?\n2,bull", by_class())
+  tab = open_with_plan(three_pen_plan("Tag,Class\n1,?\n2,bull", by_class()))
   expect by_tag(tab) == "Any other tag → Trap / 1 → Leftover pen"
   paste_herd(tab, "Tag,Class\n1,?\n2,bull\n3,?")
   expect by_tag(tab) == "Any other tag → Leftover pen / 2 → Trap"
 }
 
 test "a calf in the largest pen isn't sent after the cow whose number it wears" {
-  tab = open_with("Tag,Class,Dam\n14,cow,\n14,calf,14\n15,calf,", by_class())
+  tab = open_with_plan(three_pen_plan("Tag,Class,Dam\n14,cow,\n14,calf,14\n15,calf,", by_class()))
   expect by_tag(tab) == "Any other tag → South / 14 → North / 14's calf → South"
 }
 
 test "a herd in one pen gets one line by tag, and no herd gets no section" {
-  tab = open_with(pairs_list, [Rule {}])
+  tab = open_with_plan(three_pen_plan(pairs_list, [Rule {}]))
   expect by_tag(tab) == "Any other tag → North"
   tab.click("Crew sheet")
   expect tab.texts(css("main h2")).last() == "By tag"
-  tab.store(:local, "sorting-day", saved_text(Plan.blank("")))
+  store_plan(tab, Plan.blank(""))
   expect tab.texts(css("main h2")).last() == "Who ends in each pen" and by_tag(tab) == ""
 }
 
@@ -190,8 +187,7 @@ test "the list by tag is in columns, which widen for a long name and still fit a
 
   tab.click("Outline")
   open_pen(tab, "Barn lot")
-  tab.type("Name", "Northwestreplacementheiferpastureandtrap behind the old windmill")
-  tab.click("Save")
+  save_name(tab, "Northwestreplacementheiferpastureandtrap behind the old windmill")
   tab.click("Crew sheet")
   expect columns_by_tag(tab) == 1
   expect not tab.overflows_horizontally(css("html, .by-tag li"))

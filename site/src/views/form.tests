@@ -6,7 +6,7 @@ import ../rules/pens { Pen }
 import ../rules/plan { Plan, saved_text }
 import ../rules/rule { Rule }
 import ../rules/sample { sample_plan }
-import ../steps { all, choose, complaint, open_pen }
+import ../steps { all, choose, complaint, open_pen, store_plan, store_text, stored_text }
 
 with test_tabs
 
@@ -83,15 +83,15 @@ test "a dialog keeps what was typed, and saves it to what was opened or says why
   form = each(Form.all)
   tab = open_tab("/")
   for upset in Upset.all {
-    tab.store(:local, "sorting-day", saved_text(ranch()))
+    store_plan(tab, ranch())
     field = fill_in(tab, form)
     title = all(tab, "dialog h2")
     saves = saves_for(upset).map(saved_text)
-    for text in saves { tab.store(:local, "sorting-day", text) }
+    for text in saves { store_text(tab, text) }
     expect (upset, all(tab, "dialog h2"), tab.value(field)) == (upset, title, "Mine")
 
     for _ in 0..2 { tab.click("Save") }
-    stored = tab.stored(:local, "sorting-day") else ""
+    stored = stored_text(tab)
     if can_be_saved(form, upset) {
       expect (upset, tab.count(css("dialog"))) == (upset, 0) and stored.contains("Mine")
     } else {

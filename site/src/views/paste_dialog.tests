@@ -1,6 +1,8 @@
 import test_tabs { css, open_tab }
 import ../rules/fixtures { small_list }
-import ../steps { all, choose, complaint, figure, fullness, names, open_pen, paste_herd }
+import ../steps {
+  all, choose, complaint, figure, fullness, names, open_pen, paste_herd, save_name, warnings,
+}
 
 with test_tabs
 
@@ -27,9 +29,7 @@ test "a pasted herd starts in the leftover pen, and is sorted in a few clicks" {
 
 test "a list that can't be read is refused, and what was typed is kept" {
   tab = open_tab("/")
-  tab.click("Paste your herd")
-  tab.paste("Herd list", "Tag,Weight\n1,1,250")
-  tab.click("Use this list")
+  paste_herd(tab, "Tag,Weight\n1,1,250")
   expect complaint(tab).starts_with("Line 2 has more cells")
   expect tab.value("Herd list") == "Tag,Weight\n1,1,250"
   tab.click("Cancel")
@@ -43,15 +43,16 @@ test "an outline that's kept flags the columns that the new list lacks" {
   tab.click("Keep the present outline and pens")
   tab.click("Use this list")
   expect all(tab, "[role=tree] .flag") == "the list has no weight; the list has no weight"
-  expect all(tab, "aside .checks li")
-    == "Pairs aren't checked, since the list has no Dam or Mother column.; 1 left over from Heifers, missing weight: 1."
+  expect warnings(tab) == [
+    "Pairs aren't checked, since the list has no Dam or Mother column.",
+    "1 left over from Heifers, missing weight: 1.",
+  ]
 }
 
 test "a pen that she sets up before pasting her herd isn't thrown out with the sample" {
   tab = open_tab("/")
   open_pen(tab, "Loadout")
-  tab.type("Name", "Scale pen")
-  tab.click("Save")
+  save_name(tab, "Scale pen")
   paste_herd(tab, small_list)
   expect tab.texts(css(".pen-name")).has("Scale pen")
 }

@@ -4,11 +4,12 @@ import ../rules/draft { unfinished_rule }
 import ../rules/edits { write_branch }
 import ../rules/fixtures { pairs_list, tangled_list }
 import ../rules/moves { Place }
-import ../rules/plan { Plan, saved_text }
+import ../rules/plan { Plan }
 import ../rules/rule { Rule }
 import ../steps {
-  all, choose, complaint, endings, figure, fullness, keep_only_calves, names, news, open_pen,
-  open_with_herd, paste_herd, pick_word, row, wean_every_calf,
+  all, choose, complaint, correct, endings, figure, fullness, keep_only_calves, names, news, notes,
+  open_pen, open_with_herd, open_with_plan, paste_herd, pick_word, row, store_plan, warnings,
+  wean_every_calf,
 }
 
 with test_tabs
@@ -20,7 +21,8 @@ table Sort | title: Str {
   singles  | "Singles"
 }
 
-fn open_with(list: Str, sorts: [Sort]) -> BrowserTab {
+// Each sort has a pen of its own.
+fn plan_of_sorts(list: Str, sorts: [Sort]) -> Plan {
   var plan = Plan.blank(list)
   for sort in sorts {
     rule = match sort {
@@ -33,9 +35,7 @@ fn open_with(list: Str, sorts: [Sort]) -> BrowserTab {
     _ = write_branch(edit plan, :added(Place {}), sort.title, rule, :to_new_pen)
   }
 
-  tab = open_tab("/")
-  tab.store(:local, "sorting-day", saved_text(plan))
-  tab
+  plan
 }
 
 // Reads the pens' lists from the printed sheet, with a bar before each pen but the first.
@@ -49,8 +49,6 @@ fn printed_pens(tab: BrowserTab) -> Text {
   lists.filter(it => it != "").join(" | ")
 }
 
-fn warnings(tab: BrowserTab) -> List<Text> { tab.texts(css("aside .checks li")) }
-
 fn ask(tab: BrowserTab, number: Int, whose: Str, column: Str, kind: Str, word: Str) {
   tab.type("Whose {number}", whose)
   tab.type("Column {number}", column)
@@ -60,7 +58,7 @@ fn ask(tab: BrowserTab, number: Int, whose: Str, column: Str, kind: Str, word: S
 }
 
 test "steer pairs, heifer pairs and singles go to their own pens, and twins with the first that fits" {
-  tab = open_with(pairs_list, [:steers, :heifers, :singles])
+  tab = open_with_plan(plan_of_sorts(pairs_list, [:steers, :heifers, :singles]))
   expect figure(tab) == "13" and fullness(tab) == "5 head; 2 head; 2 head; 0 head"
   expect warnings(tab) == ["4 pairs stay together, and none is split."]
   expect all(tab, "[role=tree] .note")
@@ -75,12 +73,9 @@ test "steer pairs, heifer pairs and singles go to their own pens, and twins with
 }
 
 test "a twin's missing sex holds back the whole pair, but only where it's needed" {
-  tab = open_with(pairs_list, [:steers, :heifers, :singles])
+  tab = open_with_plan(plan_of_sorts(pairs_list, [:steers, :heifers, :singles]))
   before = printed_pens(tab)
-  tab.click("Herd")
-  tab.click("604")
-  tab.type("Sex", "?")
-  tab.click("Save")
+  correct(tab, "604", "Sex", "?")
   tab.click("Outline")
   expect printed_pens(tab) == before
 
@@ -126,7 +121,7 @@ test "an ordinary condition beside one on the calf still judges the animal alone
 }
 
 test "changing Settings sorts the pairs afresh, and its own rule can't ask about them" {
-  tab = open_with(pairs_list, [:heifers, :steers, :singles])
+  tab = open_with_plan(plan_of_sorts(pairs_list, [:heifers, :steers, :singles]))
   tab.click("Settings")
   tab.click("Add a condition")
   expect tab.count(css(".clause select")) == 2 and not all(tab, ".clause").contains("pair")
@@ -148,7 +143,7 @@ test "changing Settings sorts the pairs afresh, and its own rule can't ask about
 }
 
 test "animals whose pairs are unclear are neither pairs nor singles" {
-  tab = open_with(tangled_list, [:pairs, :singles])
+  tab = open_with_plan(plan_of_sorts(tangled_list, [:pairs, :singles]))
   expect figure(tab) == "10"
     and printed_pens(tab) == "8 with 8's calf | 1; 2; 5; 5; 601; 605; 606; 607"
   expect warnings(tab).any(it => it.starts_with("8 left over from the herd, pair unclear:"))
@@ -188,7 +183,7 @@ test "sorting off the sample's pairs first mends it, and Show me keeps every ani
 }
 
 test "a condition on being in a pair opens as it was saved, and can become one on a detail" {
-  tab = open_with(pairs_list, [:singles])
+  tab = open_with_plan(plan_of_sorts(pairs_list, [:singles]))
   choose(tab, "Singles", "Edit")
   expect tab.value("Whose 1") == "not_in_pair" and not tab.is_visible("Column 1")
   tab.type("Whose 1", "Calf's")
@@ -197,7 +192,7 @@ test "a condition on being in a pair opens as it was saved, and can become one o
   tab.type("Number 1", "450")
   expect all(tab, ".preview").starts_with("It takes 5 of the 9 head")
   tab.click("Save")
-  expect tab.texts(css("[role=tree] .note"))[0] == "calf's weight 450 or more"
+  expect notes(tab)[0] == "calf's weight 450 or more"
 }
 
 const overlapping_list = "Tag,Sex,Preg\n140,female,not bred\n14,female,bred\nB1,male,"
@@ -221,7 +216,7 @@ test "Enter takes the word that was typed, though an earlier one has it inside" 
   tab.type("Column 1", column)
   enter_word(tab, 1, typed)
   tab.click("Save")
-  expect tab.texts(css("[role=tree] .note"))[0] == note
+  expect notes(tab)[0] == note
   open_pen(tab, "Taken pen")
   expect all(tab, ".members") == "In it: {taken}"
 }
@@ -233,7 +228,7 @@ test "Enter adds nothing for a word that the condition has already" {
   pick_word(tab, 1, "bred")
   enter_word(tab, 1, "bred")
   tab.click("Save")
-  expect tab.texts(css("[role=tree] .note"))[0] == "preg is bred"
+  expect notes(tab)[0] == "preg is bred"
 }
 
 fn chips(tab: BrowserTab) -> List<Text> {
@@ -349,7 +344,7 @@ test "in either dialog, Save refuses exactly while a field of words shows unpick
   _ = write_branch(edit plan, :added(Place {}), "Bred", rule, :to_new_pen)
   tab = open_tab("/")
   for then in Then.all {
-    tab.store(:local, "sorting-day", saved_text(plan))
+    store_plan(tab, plan)
     tab.click(row("Bred"))
     tab.click(dialog)
     tab.type("Words 2", "late")

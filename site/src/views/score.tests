@@ -1,8 +1,10 @@
-import test_tabs { BrowserTab, css, open_tab, wait }
+import test_tabs { BrowserTab, open_tab }
 import ../rules/fixtures { ending, fork }
 import ../rules/outline { Outline }
-import ../rules/plan { Plan, saved_text }
-import ../steps { all, choose, figure, fullness, hold_above, news }
+import ../rules/plan { Plan }
+import ../steps {
+  all, figure, fullness, hold_above, news, notes, open_with_plan, pen_names, search_herd, warnings,
+}
 
 with test_tabs
 
@@ -21,9 +23,7 @@ test "the shorter order that's offered fills the same pens, in the passes that i
 }
 
 fn correct_647_to_a_light_male(tab: BrowserTab, class: Str) {
-  tab.click("Herd")
-  tab.type(css(".herd input[type=search]"), "647")
-  wait(1s)
+  search_herd(tab, "647")
   tab.click("647")
   tab.type("Class", class)
   tab.type("Sex", "bull")
@@ -42,21 +42,21 @@ test "a calf that's corrected to a bull after Show me doesn't go with the sale h
 
   correct_647_to_a_light_male(tab, "calf")
   expect fullness(tab).ends_with("17 of 35; 52 of 55; 3 head")
-  expect all(tab, "aside .checks li").contains("no branch fits: 647.")
+  expect warnings(tab).any(it => it.ends_with("no branch fits: 647."))
 }
 
 test "a lifted branch shows what it took along, and one undo puts it all back" {
   tab = open_tab("/")
-  (lines, pens) = (all(tab, "[role=tree] .line"), all(tab, ".pen-name"))
+  (lines, pens) = (all(tab, "[role=tree] .line"), pen_names(tab))
   tab.click("Show me")
-  expect tab.texts(css("[role=tree] .note"))[6..11] == [
+  expect notes(tab)[6..11] == [
     "splits 2 pairs · late is marked, class is calf",
     "sex is steer, class is calf",
     "weight 530 or more, sex is heifer, class is calf",
     "sex is heifer, class is calf",
     "weight under 530",
   ]
-  expect all(tab, ".pen-name") == pens
+  expect pen_names(tab) == pens
   tab.click("Undo")
   expect all(tab, "[role=tree] .line") == lines and tab.is_disabled("Undo")
 }
@@ -68,11 +68,10 @@ test "an order isn't called unbeaten if a move by hand, which changes no rule, w
   list = "Tag,Class,Lot,Size\n1,cow,dry,big\n2,calf,early,big\n"
     + "x,cow,late,big\nx,calf,late,small\n".repeat(3)
   outline = Outline.checked([cows, calves]) else panic("an id is repeated")
-  tab = open_tab("/")
-  tab.store(:local, "sorting-day", saved_text(Plan { ..Plan.blank(list), outline }))
+  tab = open_with_plan(Plan { ..Plan.blank(list), outline })
   expect all(tab, ".rival").ends_with("unless it changes what a branch means.")
   hold_above(tab, "late", "cow")
   tab.pointer_up()
   expect news(tab) == "Moved late: 6 passes fewer, and every animal keeps its pen."
-  expect tab.texts(css("[role=tree] .note"))[0] == "lot is late"
+  expect notes(tab)[0] == "lot is late"
 }

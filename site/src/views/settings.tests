@@ -1,5 +1,5 @@
 import test_tabs { css, open_tab }
-import ../steps { all, choose, complaint, figure }
+import ../steps { all, choose, complaint, figure, wean_every_calf }
 
 with test_tabs
 
@@ -24,9 +24,7 @@ test "the warnings follow which pairs are meant to stay together" {
   tab.click("Save")
   expect tab.texts(css("[role=tree] .note .flag")).has("splits 52 pairs")
 
-  tab.click("Settings")
-  tab.click("Every calf is being weaned")
-  tab.click("Save")
+  wean_every_calf(tab)
   expect tab.count(css("[role=tree] .note .flag")) == 0
   expect tab.is_visible("No pairs are meant to stay together.")
 }

@@ -1,5 +1,8 @@
 import test_tabs { BrowserTab, css, open_tab }
-import ../steps { all, choose, complaint, fullness, open_pen, open_with_herd, pick_word }
+import ../steps {
+  add_pen, all, choose, complaint, fullness, open_pen, open_with_herd, pen_names, pick_word,
+  save_name, store_text,
+}
 
 with test_tabs
 
@@ -59,8 +62,6 @@ test "the leftover pen is flagged like any other, on the page and for the crew" 
 
 const five_head = "Tag,Class\n1,cow\n2,cow\n3,cow\nB1,bull\nS1,steer"
 
-fn pen_names(tab: BrowserTab) -> Text { all(tab, ".pen-name") }
-
 fn send(tab: BrowserTab, word: Str, pen: Str) {
   tab.click("Add a branch")
   pick_word(tab, 1, word)
@@ -76,16 +77,10 @@ fn add_word(tab: BrowserTab, branch: Str, word: Str) {
   tab.click("Save")
 }
 
-fn save_name(tab: BrowserTab, name: Str) {
-  tab.type("Name", name)
-  tab.click("Save")
-}
-
 test "a pen that she added stays, though it has just the name that the page would have given it" {
   set_time_limit(3m)
   tab = open_with_herd(five_head)
-  tab.click("Add a pen")
-  save_name(tab, "Bull pen")
+  add_pen(tab, "Bull pen")
   send(tab, "bull", "Bull pen")
   tab.reload()
   add_word(tab, "Bull", "steer")
@@ -128,9 +123,8 @@ test "after a reload, a pen that she renamed stays, and the page's own still fol
 test "every pen of a plan that was saved before pens had makers is hers" {
   set_time_limit(3m)
   tab = open_tab("/")
-  tab.store(
-    :local,
-    "sorting-day",
+  store_text(
+    tab,
     `{"title":"Fall sort","herd_list":"Tag,Class\n1,cow","branches":[{"id":1,"name":"Cow",`
       + `"rule":{"conditions":[{"column":"class","check":{"one_of":["cow"]}}]},"next":{"pen":1}}],`
       + `"pens":[[0,{"name":"Leftover pen"}],[1,{"name":"Cow pen"}]],`
