@@ -1,9 +1,6 @@
-import test_tabs { BrowserTab, css, open_tab }
+import test_tabs { open_tab }
 import ./rules/edits { split, splits_of }
-import ./steps {
-  all, choose, complaint, correct, edit_present_list, figure, fullness, news, open_pen,
-  open_with_herd, open_with_plan, row, store_text, stored_text,
-}
+import ./steps { all, edit_present_list, figure, fullness, news, open_with_plan, row, store_text }
 
 with test_tabs
 
@@ -64,45 +61,4 @@ test "a saved list with a row of totals is kept for mending, along with its outl
   tab.type("Herd list", "Tag,Class\n90,bull")
   tab.click("Use this list")
   expect fullness(tab).starts_with("1 of 6;") and all(tab, ".whole .head") == "1"
-}
-
-test "a list that's left open for editing doesn't wipe out another tab's correction" {
-  (first, second) = (open_with_herd("Tag,Preg\n14,open"), open_tab("/"))
-  edit_present_list(first)
-  correct(second, "14", "Preg", "bred")
-  first.click("Use this list")
-  expect all(second, "tbody tr > :last-child") == "bred"
-  expect complaint(first).contains("another tab")
-}
-
-type Form = list | settings | pen | branch
-
-fn fill_in(tab: BrowserTab, form: Form, word: Str) {
-  match form {
-    :list => tab.click("Paste your herd")
-    :settings => tab.click("Settings")
-    :pen => open_pen(tab, "Loadout")
-    :branch => choose(tab, "Bulls", "Edit")
-  }
-
-  match form {
-    :list => tab.type("Herd list", "Tag\n{word}")
-    :settings => tab.type("Title", word)
-    :pen | :branch => tab.type("Name", word)
-  }
-}
-
-test "no form saves over another tab's newer work until she has been told" {
-  set_time_limit(3m)
-  form = each(Form.list, :settings, :pen, :branch)
-  (first, second) = (open_tab("/"), open_tab("/"))
-  save = css("dialog .primary")
-  fill_in(first, form, "Older")
-  fill_in(second, form, "Newer")
-  second.click(save)
-
-  for kept in ["Newer", "Older"] {
-    first.click(save)
-    expect stored_text(first).contains(kept)
-  }
 }

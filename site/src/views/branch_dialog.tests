@@ -58,15 +58,6 @@ test "penning a whole branch says what it will remove" {
   expect names(tab).last() == "Calves" and fullness(tab).contains("43 too many · 98 of 55")
 }
 
-test "a branch that another tab removes isn't brought back by an open dialog" {
-  (first, second) = (open_tab("/"), open_tab("/"))
-  choose(first, "Bulls", "Edit")
-  choose(second, "Bulls", "Remove")
-  expect all(first, ".preview").contains("removed in another tab")
-  for _ in 0..2 { first.click("Save") }
-  expect not names(first).has("Bulls")
-}
-
 test "a branch that's added inside another comes last there, and doesn't take the held cows" {
   tab = open_tab("/")
   choose(tab, "Cows", "Add a branch inside")

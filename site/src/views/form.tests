@@ -1,4 +1,4 @@
-// What each dialog does when another tab changes the thing that it was opened for.
+// What each dialog does when another tab changes the plan.
 import test_tabs { BrowserTab, css, open_tab }
 import ../rules/edits { remove_branch, write_branch }
 import ../rules/moves { Place }
@@ -6,9 +6,66 @@ import ../rules/pens { Pen }
 import ../rules/plan { Plan, saved_text }
 import ../rules/rule { Rule }
 import ../rules/sample { sample_plan }
-import ../steps { all, choose, complaint, open_pen, store_plan, store_text, stored_text }
+import ../steps {
+  add_pen, all, choose, complaint, correct, edit_present_list, names, open_animal, open_pen,
+  open_with_herd, paste_herd, pen_names, store_plan, store_text, stored_text,
+}
 
 with test_tabs
+
+type Form =
+  | list
+  | settings
+  | animal(tag: Text)
+  | branch(name: Text)
+  | inside_branch(name: Text)
+  | into_pen(branch: Text, pen: Text)
+  | pen(name: Text)
+
+// Opens a form and types a word in it. Returns the field that has the word.
+fn fill_in(tab: BrowserTab, form: Form, word: Str) -> Text {
+  tab.click("Outline")
+  match form {
+    :list => tab.click("Paste your herd")
+    :settings => tab.click("Settings")
+    :animal(tag) => open_animal(tab, tag)
+    :branch(name) => choose(tab, name, "Edit")
+    :inside_branch(name) => {
+      choose(tab, name, "Add a branch inside")
+      tab.click("Remove condition 1")
+    }
+    :into_pen(branch, pen) => {
+      choose(tab, branch, "Edit")
+      tab.type("Then", "Turn them into {pen}")
+    }
+    :pen(name) => open_pen(tab, name)
+  }
+
+  field = match form {
+    :list => "Herd list"
+    :settings => "Title"
+    :animal(_) => "Class"
+    else => "Name"
+  }
+
+  tab.type(field, if form == :list { "Tag\n{word}" } else { word })
+  field
+}
+
+test "no form saves over another tab's newer work until she has been told" {
+  set_time_limit(3m)
+  form = each(Form.list, :settings, :pen("Loadout"), :branch("Bulls"))
+  (first, second) = (open_tab("/"), open_tab("/"))
+  save = css("dialog .primary")
+  _ = fill_in(first, form, "Older")
+  _ = fill_in(second, form, "Newer")
+  second.click(save)
+
+  for kept in ["Newer", "Older"] {
+    first.click(save)
+    expect stored_text(first).contains(kept)
+  }
+}
 
 // Cows is the last branch and Sick pen the last pen, so the next of each gets the same number.
 fn ranch(cow_tag: Str = "2", branch: Str = "Cows", pen: Str = "Sick pen") -> Plan {
@@ -16,27 +73,6 @@ fn ranch(cow_tag: Str = "2", branch: Str = "Cows", pen: Str = "Sick pen") -> Pla
   _ = write_branch(edit plan, :added(Place {}), branch, Rule.word("Class", "cow"), :sort_again)
   _ = plan.add_pen(Pen { name: pen })
   plan
-}
-
-type Form = animal | branch | inside_branch | into_pen | pen
-
-// Returns the field that now says "Mine".
-fn fill_in(tab: BrowserTab, form: Form) -> Text {
-  tab.click(if form == :animal { "Herd" } else { "Outline" })
-  match form {
-    :animal => tab.click("2")
-    :branch | :into_pen => choose(tab, "Cows", "Edit")
-    :inside_branch => {
-      choose(tab, "Cows", "Add a branch inside")
-      tab.click("Remove condition 1")
-    }
-    :pen => open_pen(tab, "Sick pen")
-  }
-
-  if form == :into_pen { tab.type("Then", "Turn them into Sick pen") }
-  field = if form == :animal { "Class" } else { "Name" }
-  tab.type(field, "Mine")
-  field
 }
 
 type Upset =
@@ -70,21 +106,28 @@ fn saves_for(upset: Upset) -> List<Plan> {
 }
 
 table can_be_saved(form: Form, upset: Upset) -> Bool {
-  _                 | :retitle                              => true
-  _                 | :remove_all or :replace_all or :load_sample => false
-  :animal           | :paste_longer or :paste_other_columns => false
-  :inside_branch    | :pen_cows                             => false
-  :into_pen or :pen | :remove_pen                           => false
-  _                 | _                                     => true
+  _                          | :retitle                              => true
+  _                          | :remove_all or :replace_all or :load_sample => false
+  :animal(_)                 | :paste_longer or :paste_other_columns => false
+  :inside_branch(_)          | :pen_cows                             => false
+  :into_pen(_, _) or :pen(_) | :remove_pen                           => false
+  _                          | _                                     => true
 }
 
 test "a dialog keeps what was typed, and saves it to what was opened or says why it won't" {
   set_time_limit(5m)
-  form = each(Form.all)
+  form = each(
+    Form.animal("2"),
+    :branch("Cows"),
+    :inside_branch("Cows"),
+    :into_pen("Cows", "Sick pen"),
+    :pen("Sick pen"),
+  )
+
   tab = open_tab("/")
   for upset in Upset.all {
     store_plan(tab, ranch())
-    field = fill_in(tab, form)
+    field = fill_in(tab, form, "Mine")
     title = all(tab, "dialog h2")
     saves = saves_for(upset).map(saved_text)
     for text in saves { store_text(tab, text) }
@@ -100,4 +143,77 @@ test "a dialog keeps what was typed, and saves it to what was opened or says why
       tab.click("Cancel")
     }
   }
+}
+
+test "a list that's left open for editing doesn't wipe out another tab's correction" {
+  (first, second) = (open_with_herd("Tag,Preg\n14,open"), open_tab("/"))
+  edit_present_list(first)
+  correct(second, "14", "Preg", "bred")
+  first.click("Use this list")
+  expect all(second, "tbody tr > :last-child") == "bred"
+  expect complaint(first).contains("another tab")
+}
+
+test "a branch that another tab removes isn't brought back by an open dialog" {
+  (first, second) = (open_tab("/"), open_tab("/"))
+  choose(first, "Bulls", "Edit")
+  choose(second, "Bulls", "Remove")
+  expect all(first, ".preview").contains("removed in another tab")
+  for _ in 0..2 { first.click("Save") }
+  expect not names(first).has("Bulls")
+}
+
+const three_cows = "Tag,Preg,Age\n1,bred,3\n2,bred,4\n3,open,5"
+
+// Returns a tab in which "open" has been typed for cow 2, and another tab.
+fn while_correcting() -> (BrowserTab, BrowserTab) {
+  (first, second) = (open_with_herd(three_cows), open_tab("/"))
+  open_animal(first, "2")
+  first.type("Preg", "open")
+  (first, second)
+}
+
+fn is_told_to_reopen(tab: BrowserTab) -> Bool {
+  complaint(tab) == "The herd list has changed in another tab. Cancel, and open the animal again."
+}
+
+test "a correction is kept but refused after another tab's, and can then be made afresh" {
+  set_time_limit(3m)
+  (first, second) = while_correcting()
+  correct(second, "2", "Age", "9")
+  for _ in 0..3 {
+    expect first.value("Preg") == "open"
+    first.click("Save")
+    expect is_told_to_reopen(first)
+  }
+
+  first.click("Cancel")
+  first.click("2")
+  first.type("Preg", "open")
+  first.click("Save")
+  expect all(second, "tbody tr:nth-child(2) > *") == "2; Leftover pen; open; 9"
+}
+
+test "a correction is saved after a warning, if another tab has only added a pen" {
+  set_time_limit(3m)
+  (first, second) = while_correcting()
+  add_pen(second, "Sick pen")
+  first.click("Save")
+  expect complaint(first).ends_with("Press Save again to go ahead.")
+  first.click("Save")
+  expect all(first, "tbody tr:nth-child(2) > *") == "2; Leftover pen; open; 4"
+  expect pen_names(second) == "Sick pen; Leftover pen"
+}
+
+test "a correction doesn't land on another animal when another tab pastes a list" {
+  set_time_limit(3m)
+  list = each(three_cows.replace("Age\n", "Age\n9,bred,2\n"), "Tag,Preg,Age\n1,bred,3")
+  (first, second) = while_correcting()
+  paste_herd(second, list)
+  expect all(first, "dialog h2") == "Tag 2"
+  first.type("Preg", "open")
+  for _ in 0..2 { first.click("Save") }
+  expect is_told_to_reopen(first)
+  edit_present_list(second)
+  expect second.value("Herd list") == list
 }
