@@ -23,6 +23,8 @@ pub const small_list = """
 
 pub fn small_herd() -> Herd { herd_list.read(small_list) }
 
+pub const five_head = "Tag,Class\n1,cow\n2,cow\n3,cow\nB1,bull\nS1,steer"
+
 // Cow 3 has twins, and cow 4 is dry.
 pub const pairs_list = """
   Tag,Class,Sex,Weight,Preg,Dam

@@ -1,7 +1,8 @@
 import test_tabs { open_tab }
 import ../rules/fixtures { pairs_list }
 import ../steps {
-  all, choose, complaint, figure, fullness, names, news, open_with_herd, pen_names, pick_word, row,
+  all, choose, complaint, figure, fullness, names, news, notes, open_with_herd, paste_herd,
+  pen_names, pick_word, row,
 }
 
 with test_tabs
@@ -112,4 +113,19 @@ test "a herd is split by pairs, and then its pairs by their cows" {
   expect all(tab, "[role=tree] .head") == "7; 5; 2; 2" and figure(tab) == "16"
   tab.click("Undo")
   expect names(tab) == ["In a pair", "Not in a pair"] and figure(tab) == "9"
+}
+
+test "a rule on a column that has left the list opens, and saving it untouched is no change" {
+  set_time_limit(3m)
+  tab = open_with_herd("Tag,Weight\n1,400\n2,500\n3,600")
+  tab.click("Split by Weight")
+  paste_herd(tab, "Tag,Class\n1,cow\n2,cow")
+  choose(tab, "Weight 500 and up", "Edit")
+  expect tab.value("Column 1") == "weight"
+  expect all(tab, "dialog option[value=weight]") == "weight (not in the list)"
+  tab.click("Save")
+  expect not tab.is_visible("Save") and all(tab, ".whole .head") == "2"
+  expect notes(tab)[0] == "the list has no weight · weight 500 or more"
+  tab.click("Undo")
+  expect all(tab, ".whole .head") == "3"
 }

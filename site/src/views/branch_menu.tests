@@ -1,5 +1,5 @@
 import test_tabs { BrowserTab, css }
-import ../steps { all, choose, endings, open_with_herd, row }
+import ../steps { all, choose, endings, figure, open_with_herd, paste_herd, row }
 
 with test_tabs
 
@@ -44,4 +44,20 @@ test "where the whole list has just one tick, a blank isn't marked, and a questi
   choose(tab, "Heifer", "Split by Cull")
   expect endings(tab).ends_with("11; Cull pen; 12; Not cull pen; 13; Leftover pen")
   expect all(tab, "[role=tree] .left-over .note") == "missing cull"
+}
+
+fn list_of_lots(count: Size) -> Text {
+  "Tag,Lot\n{List.filled_by(count, at => "{at + 1},L{at + 1}").join("\n")}"
+}
+
+test "a column of twelve words is offered to split by, and one of thirteen isn't" {
+  set_time_limit(3m)
+  tab = open_with_herd(list_of_lots(12))
+  tab.click("Split by Lot")
+
+  // That's 12 + 11 + … + 2.
+  expect figure(tab) == "77"
+  tab.click("Undo")
+  paste_herd(tab, list_of_lots(13))
+  expect all(tab, ".whole .head") == "13" and all(tab, ".additions button") == "Add a branch"
 }

@@ -80,3 +80,13 @@ test "whatever is written under Dam, a calf that's in no pair is named" {
   tab = open_with_herd("Tag,Dam\n1,?\n2,Unknown\n3,n/a\n4,—")
   expect warnings(tab)[..2] == ["No pair could be checked.", "No mother given for 1, 2, 3, 4."]
 }
+
+test "a warning names 6 tags beside the outline and 30 for the crew, whose pen list has them all" {
+  tags = List.filled_by(31, at => "{at + 1}")
+  tab = open_with_herd("Tag,Class\n{tags.map(tag => "{tag},cow").join("\n")}")
+  start = "31 left over from the herd, no branch fits:"
+  expect warnings(tab).last() == "{start} 1, 2, 3, 4, 5, 6 and 25 more."
+  tab.click("Crew sheet")
+  expect tab.texts(css("main .checks li")).last() == "{start} {tags[..30].join(", ")} and 1 more."
+  expect tab.texts(css("main .pen-tags li")) == tags
+}

@@ -1,14 +1,16 @@
 // What each dialog does when another tab changes the plan.
 import test_tabs { BrowserTab, css, open_tab }
 import ../rules/edits { remove_branch, write_branch }
+import ../rules/fixtures { five_head }
 import ../rules/moves { Place }
 import ../rules/pens { Pen }
 import ../rules/plan { Plan, saved_text }
 import ../rules/rule { Rule }
 import ../rules/sample { sample_plan }
 import ../steps {
-  add_pen, all, choose, complaint, correct, edit_present_list, names, open_animal, open_pen,
-  open_with_herd, paste_herd, pen_names, store_plan, store_text, stored_text,
+  add_pen, all, choose, complaint, correct, edit_present_list, fullness, names, open_animal,
+  open_pen, open_with_herd, open_with_plan, paste_herd, pen_names, store_plan, store_text,
+  stored_text,
 }
 
 with test_tabs
@@ -163,6 +165,44 @@ test "a branch that another tab removes isn't brought back by an open dialog" {
   expect not names(first).has("Bulls")
 }
 
+test "a branch whose pen another tab removes is refused, and with another pen is warned and saved" {
+  set_time_limit(3m)
+  (first, second) = (open_with_herd(five_head), open_tab("/"))
+  first.click("Split by Class")
+  add_pen(first, "Trap")
+  choose(first, "Bull", "Edit")
+  first.type("Then", "Turn them into Trap")
+  open_pen(second, "Trap")
+  second.click("Remove this pen")
+  first.click("Save")
+  expect complaint(first) == "That pen has been removed in another tab. Choose another."
+
+  first.type("Then", "Turn them into Steer pen")
+  expect complaint(first) == ""
+  first.click("Save")
+  expect complaint(first)
+    == "The plan has changed in another tab, and this may undo that. Press Save again to go ahead."
+  first.click("Save")
+  expect pen_names(first) == "Cow pen; Bull pen; Steer pen; Leftover pen"
+  expect fullness(first) == "3 head; 0 head; 2 head; 0 head"
+}
+
+test "a new branch is refused only for as long as another tab has its bunch ending in a pen" {
+  set_time_limit(3m)
+  tab = open_with_plan(ranch())
+  _ = fill_in(tab, :inside_branch("Cows"), "Mine")
+  store_plan(tab, saves_for(:pen_cows)[0])
+  no_place = "Its place in the outline has been removed in another tab."
+  expect all(tab, ".preview") == no_place and complaint(tab) == ""
+  tab.click("Save")
+  expect complaint(tab) == no_place
+
+  store_plan(tab, ranch())
+  expect all(tab, ".preview").starts_with("It takes 2 of the 2 head")
+  tab.click("Save")
+  expect names(tab) == ["Cows", "Mine"]
+}
+
 const three_cows = "Tag,Preg,Age\n1,bred,3\n2,bred,4\n3,open,5"
 
 // Returns a tab in which "open" has been typed for cow 2, and another tab.
@@ -216,4 +256,19 @@ test "a correction doesn't land on another animal when another tab pastes a list
   expect is_told_to_reopen(first)
   edit_present_list(second)
   expect second.value("Herd list") == list
+}
+
+test "a correction is still refused after another tab undoes its own" {
+  set_time_limit(3m)
+  (first, second) = (open_with_herd(five_head), open_tab("/"))
+  open_animal(first, "2")
+  first.type("Class", "bull")
+  correct(second, "3", "Class", "steer")
+  second.click("Undo")
+  for _ in 0..3 {
+    first.click("Save")
+    expect is_told_to_reopen(first)
+  }
+
+  expect all(second, "tbody tr > :last-child") == "cow; cow; cow; bull; steer"
 }

@@ -47,6 +47,16 @@ test "Enter adds nothing for a word that the condition has already" {
   expect notes(tab)[0] == "preg is bred"
 }
 
+test "a word that's already chosen heads the list, and one that isn't in the column is said not to be" {
+  tab = open_with_herd("Tag,Preg\n1,not bred\n2,bred")
+  tab.click("Add a branch")
+  pick_word(tab, 1, "bred")
+  tab.type("Words 1", "bred")
+  expect all(tab, "[role=option]") == "bred (already chosen); not bred"
+  tab.type("Words 1", "open")
+  expect tab.is_visible("Nothing else like that is in this column.")
+}
+
 fn chips(tab: BrowserTab) -> List<Text> {
   tab.texts(css(".chip")).map(it => Text(it.replace("×", "").trim()))
 }

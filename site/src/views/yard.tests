@@ -1,6 +1,7 @@
 import test_tabs { BrowserTab, css, open_tab }
+import ../rules/fixtures { five_head }
 import ../steps {
-  add_pen, all, choose, complaint, fullness, open_pen, open_with_herd, pen_names, pick_word,
+  add_pen, all, choose, complaint, fullness, names, open_pen, open_with_herd, pen_names, pick_word,
   save_name, store_text,
 }
 
@@ -60,8 +61,6 @@ test "the leftover pen is flagged like any other, on the page and for the crew" 
     == "2 too many · 18 of 16; 3 too many · 3 of 0"
 }
 
-const five_head = "Tag,Class\n1,cow\n2,cow\n3,cow\nB1,bull\nS1,steer"
-
 fn send(tab: BrowserTab, word: Str, pen: Str) {
   tab.click("Add a branch")
   pick_word(tab, 1, word)
@@ -77,6 +76,11 @@ fn add_word(tab: BrowserTab, branch: Str, word: Str) {
   tab.click("Save")
 }
 
+fn name_branch(tab: BrowserTab, branch: Str, name: Str) {
+  choose(tab, branch, "Edit")
+  save_name(tab, name)
+}
+
 test "a pen that she added stays, though it has just the name that the page would have given it" {
   set_time_limit(3m)
   tab = open_with_herd(five_head)
@@ -85,8 +89,7 @@ test "a pen that she added stays, though it has just the name that the page woul
   tab.reload()
   add_word(tab, "Bull", "steer")
   expect pen_names(tab) == "Bull pen; Leftover pen"
-  choose(tab, "Bull or steer", "Edit")
-  save_name(tab, "Herd sires")
+  name_branch(tab, "Bull or steer", "Herd sires")
   expect pen_names(tab) == "Bull pen; Leftover pen"
   choose(tab, "Herd sires", "Remove")
   expect pen_names(tab) == "Bull pen; Leftover pen"
@@ -114,10 +117,37 @@ test "after a reload, a pen that she renamed stays, and the page's own still fol
   choose(tab, "Steer", "Remove")
   expect pen_names(tab) == "Cow pen; Bull pen; Steer pen 3; Leftover pen"
   expect fullness(tab) == "3 head; 1 head; 0 head; 1 head"
-  choose(tab, "Cow", "Edit")
-  save_name(tab, "Mothers")
+  name_branch(tab, "Cow", "Mothers")
   choose(tab, "Bull", "Remove")
   expect pen_names(tab) == "Mothers pen; Steer pen 3; Leftover pen"
+}
+
+test "a pen that the page had to number goes with its branch, and hers of that name stays" {
+  set_time_limit(3m)
+  tab = open_with_herd(five_head)
+  add_pen(tab, "Cow pen")
+  tab.click("Split by Class")
+  expect pen_names(tab) == "Cow pen; Cow pen 2; Bull pen; Steer pen; Leftover pen"
+  choose(tab, "Cow", "Remove")
+  expect pen_names(tab) == "Cow pen; Bull pen; Steer pen; Leftover pen"
+}
+
+test "a pen takes only its branch's first given name, and goes with it only under that name" {
+  set_time_limit(3m)
+  tab = open_with_herd(five_head)
+  tab.click("Split by Class")
+  all_four = "Mothers pen; Bull pen; Steer pen; Leftover pen"
+  name_branch(tab, "Cow", "Mothers")
+  expect pen_names(tab) == all_four
+  name_branch(tab, "Mothers", "Dams")
+  expect pen_names(tab) == all_four
+  choose(tab, "Dams", "Remove")
+  expect pen_names(tab) == all_four and not names(tab).has("Dams")
+
+  tab.click("Undo")
+  name_branch(tab, "Dams", "Mothers")
+  choose(tab, "Mothers", "Remove")
+  expect pen_names(tab) == "Bull pen; Steer pen; Leftover pen"
 }
 
 test "every pen of a plan that was saved before pens had makers is hers" {
@@ -131,8 +161,7 @@ test "every pen of a plan that was saved before pens had makers is hers" {
       + `"pairing":{"kept":{"conditions":[]}},"seconds_a_pass":15}`,
   )
   tab.reload()
-  choose(tab, "Cow", "Edit")
-  save_name(tab, "Mothers")
+  name_branch(tab, "Cow", "Mothers")
   expect pen_names(tab) == "Cow pen; Leftover pen"
   tab.click("Undo")
   choose(tab, "Cow", "Remove")
