@@ -36,7 +36,7 @@ test "removing a branch removes what's under it, but keeps a pen that has been g
   var day = empty_plan()
   split_by(edit day, none, "Class")
   split_by(edit day, 1, "Sex")
-  day.pens[day.pen_named("Steer pen") else 0] = Pen { name: "Steer pen", room: 9 }
+  day.change_pen(day.pen_named("Steer pen") else panic("the steers have no pen"), "Steer pen", 9)
   remove_branch(edit day, 1)
   expect day.outline.branches.size == 2 and pen_names(day) == "Cow pen, Bull pen, Steer pen"
 
@@ -63,7 +63,7 @@ test "rewriting a branch changes just that one, and only a pen removes what's un
 test "a pen that she has renamed outlasts its branch, even if she only added to the name" {
   var day = empty_plan()
   split_by(edit day, none, "Class")
-  day.pens[3] = Pen { name: "Bull pen by the creek" }
+  day.change_pen(3, "Bull pen by the creek", none)
   remove_branch(edit day, 3)
   expect pen_names(day) == "Calf pen, Cow pen, Bull pen by the creek"
 }
@@ -74,17 +74,21 @@ test "removing or splitting a branch drops its pen only if she has left that as 
   split_by(edit day, none, "Class")
   id = outline.pens_used(day.outline.branches)[0]
   made = copy (day.pens.get(id) else panic("the calves have no pen"))
-  hers = Pen { name: made.name + each("", "s", " B", " 2 north", " #2"), room: each(none, some(9)) }
-  day.pens[id] = copy hers
+  (name, room) = (made.name + each("", "s", " B", " 2 north", " #2"), each(none, some(9)))
+  day.change_pen(id, name, room)
 
   if each(false, true) { remove_branch(edit day, 1) } else { split_by(edit day, 1, "Sex") }
-  expect day.pens.values().has(hers) == (hers != made)
+  if name == made.name and room is none {
+    expect not day.pens.has(id)
+  } else {
+    expect day.pens.get(id) == Pen { name, room }
+  }
 }
 
 test "a pen isn't renamed with its branch if it has been given a size, or is shared" {
   var day = empty_plan()
   split_by(edit day, none, "Class")
-  day.pens[1] = Pen { name: "Calf pen", room: 9 }
+  day.change_pen(1, "Calf pen", 9)
   _ = write_branch(edit day, :added(Place {}), "Strays", Rule {}, :to_pen(2))
   for id in 1..=3 {
     _ = write_branch(edit day, :existing(id), "Stag", Rule {}, :to_pen(id))
