@@ -1,5 +1,6 @@
 import test_tabs { open_tab }
-import ./rules/edits { split, splits_of }
+import ./rules/edits { split }
+import ./rules/splits { splits_of }
 import ./steps { all, edit_present_list, figure, fullness, news, open_with_plan, row, store_text }
 
 with test_tabs

@@ -3,8 +3,9 @@ import ./families { paired_up }
 import ./herd { Herd }
 import ./herd_list
 import ./moves { Place }
-import ./outline { Branch }
+import ./outline { Branch, Outline }
 import ./pairs { Pairing, pairs_in }
+import ./plan { Plan }
 import ./rule { Rule }
 
 pub const small_list = """
@@ -22,6 +23,10 @@ pub const small_list = """
   """
 
 pub fn small_herd() -> Herd { herd_list.read(small_list) }
+
+pub fn empty_plan() -> Plan {
+  Plan { title: "", herd_list: small_list, outline: Outline([]), pens: Map(), pairing: :all_weaned }
+}
 
 pub const five_head = "Tag,Class\n1,cow\n2,cow\n3,cow\nB1,bull\nS1,steer"
 

@@ -1,6 +1,6 @@
 // What a branch takes along when Show me lifts it out of its bunch.
-import ./edits { name_for }
 import ./herd { Animal }
+import ./naming { goes_by_rule, name_for }
 import ./outline { Branch, BranchId, flatten }
 import ./route { fits_way_to }
 import ./rule { Rule }
@@ -43,9 +43,9 @@ pub fn Origins.taken_along(self, id: BranchId, path: [BranchId]) -> Rule {
 pub fn Origins.spelled_out(self, order: [Branch], path: [BranchId] = []) -> List<Branch> {
   var branches: List<Branch> = order
   for edit branch in branches {
-    goes_by_rule = branch.name == name_for(branch.rule)
+    is_unnamed = goes_by_rule(branch)
     branch.rule.add(@taken_along(branch.id, path))
-    if goes_by_rule { branch.name = name_for(branch.rule) }
+    if is_unnamed { branch.name = name_for(branch.rule) }
     if branch.next is :sorts(below) {
       branch.next = :sorts(@spelled_out(below, path + [branch.id]))
     }

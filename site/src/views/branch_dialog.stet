@@ -1,9 +1,10 @@
 // The dialog that writes one branch.
 import ../day
 import ../rules/draft { Clause, clauses_of, rule_of, unfinished_rule }
-import ../rules/edits { Onward, Target, given_name, name_for, write_branch }
+import ../rules/edits { Onward, Target, write_branch }
 import ../rules/flow { flow_of }
 import ../rules/lines { lines_of }
+import ../rules/naming { given_name, name_for }
 import ../rules/outline { Branch, BranchId }
 import ../rules/rule { Rule }
 import ../rules/topic { Topic }

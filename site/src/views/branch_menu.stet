@@ -2,9 +2,10 @@
 import extra/tree_view/movable
 import widgets/menus
 import ../day
-import ../rules/edits { Split, Target, bunch_in, splits_of }
+import ../rules/edits { Target }
 import ../rules/moves { Place }
 import ../rules/outline { Branch, BranchId }
+import ../rules/splits { Split, bunch_in, splits_of }
 import ./tree_items { line_at, step_of }
 
 // `on.write` asks for the dialog that writes a branch.

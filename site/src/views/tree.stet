@@ -3,9 +3,10 @@ import icons { Icon }
 import extra/tree_view
 import extra/tree_view/movable
 import ../day
-import ../rules/edits { Target, splits_of }
+import ../rules/edits { Target }
 import ../rules/moves { Place }
 import ../rules/outline { BranchId }
+import ../rules/splits { splits_of }
 import ./branch_dialog { BranchDialog }
 import ./branch_menu { BranchMenu, split_by }
 import ./line { LineText, TopLines }
