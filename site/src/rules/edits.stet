@@ -1,6 +1,6 @@
 // Adding, changing, moving, splitting and removing branches.
+import ./made_pens { add_pen_for, drop_pen_for, rename_pen_for, unmark_if_shared, unmark_orphans }
 import ./moves { Move, Place, moved, put_in, take_out }
-import ./naming { goes_by_rule }
 import ./outline { Branch, BranchId, Next, Outline, PenId }
 import ./pens { Pen }
 import ./plan { Plan }
@@ -26,24 +26,17 @@ pub fn write_branch(
   claim if onward is :to_pen(id) and day.pens.get(id)?.made_for is some(maker) { maker == result }
 
   id = if target is :existing(own) { own } else { outline.unused_id(day.outline.branches) }
-
-  for other, edit pen in day.pens {
-    // A new branch may have the number of one that has gone, but doesn't inherit its pens.
-    is_orphan = pen.made_for == id and target is :added(_)
-    is_shared = pen.made_for != id and onward == :to_pen(other)
-    if is_orphan or is_shared { pen.made_for = none }
-  }
+  if target is :added(_) { unmark_orphans(edit day, id) }
+  if onward is :to_pen(chosen) { unmark_if_shared(edit day, chosen, id) }
 
   pen: PenId? = match onward {
     :to_pen(chosen) => chosen
-    :to_new_pen => day.add_pen(Pen { name: free_pen_name(day, name), made_for: id })
+    :to_new_pen => add_pen_for(edit day, id, name)
     :sort_again => none
   }
 
-  if outline.find(day.outline.branches, id) is some(was)
-      and pen is some(kept)
-      and was.next == :pen(kept) {
-    rename_pen_for(edit day, was, name)
+  if outline.find(day.outline.branches, id) is some(was) {
+    rename_pen_for(edit day, was, name, pen)
   }
 
   var branches = copy day.outline.branches
@@ -57,41 +50,6 @@ pub fn write_branch(
 
   day.outline = Outline(branches)
   id
-}
-
-fn free_pen_name(day: Plan, branch_name: Str) -> Text {
-  var name = "{branch_name} pen", number = 1
-  while day.pen_named(name) is not none {
-    number += 1
-    name = "{branch_name} pen {number}"
-  }
-
-  name
-}
-
-// A pen that was named after a rule, such as "Weight under 500 pen", mustn't go on giving an old
-// one.
-fn rename_pen_for(edit day: Plan, was: Branch, new_name: Str) {
-  if new_name == was.name or not goes_by_rule(was) { return }
-  id = pen_made_for(day, was) else return
-  day.pens[id] = Pen { name: free_pen_name(day, new_name), made_for: was.id }
-}
-
-fn drop_pen_for(edit day: Plan, branch: Branch) {
-  if pen_made_for(day, branch) is some(id) { day.remove_pen(id) }
-}
-
-// Returns the pen that a branch ends in, if the page made it for that one and it still has its
-// name.
-fn pen_made_for(day: Plan, branch: Branch) -> PenId? {
-  :pen(id) = branch.next else return none
-  pen = try day.pens.get(id)
-  if pen.made_for == branch.id and pen.name.starts_with("{branch.name} pen") { id } else { none }
-}
-
-// A pen may become hers, but never the page's.
-spec fn is_as_it_was(was: Pen, now: Pen?) -> Bool {
-  now == was or now == Pen { ..was, made_for: none }
 }
 
 pub fn move_branch(edit day: Plan, move: Move) {
@@ -130,4 +88,11 @@ pub fn split(edit day: Plan, within: BranchId?, ways: [Way]) {
   for way in ways {
     _ = write_branch(edit day, :added(Place { parent: within }), way.name, way.rule, :to_new_pen)
   }
+}
+
+// The rest of this file gives the claims their words.
+
+// A pen may become hers, but never the page's.
+spec fn is_as_it_was(was: Pen, now: Pen?) -> Bool {
+  now == was or now == Pen { ..was, made_for: none }
 }

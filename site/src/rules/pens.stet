@@ -9,8 +9,7 @@ import ./route { ends_in, pen_for }
 pub type Room = Int where it >= 0, "A pen can't hold fewer than none."
 
 // `room` is how many head the pen holds, or none if that's no concern. `made_for` is the branch
-// that the page made it for, or none if the pen is hers, as it is once it's renamed, sized or
-// shared.
+// that the page made it for, or none if the pen is hers. Its rules are in made_pens.stet.
 pub data Pen { name: Text, room: Room? = none, made_for: BranchId? = none }
 pub Pen is Json
 
