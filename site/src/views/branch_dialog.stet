@@ -7,11 +7,9 @@ import ../rules/lines { lines_of }
 import ../rules/naming { given_name, name_for }
 import ../rules/outline { Branch, BranchId }
 import ../rules/rule { Rule }
-import ../rules/topic { Topic }
+import ../rules/saving { has_place, no_place }
 import ./form { FormDialog }
 import ./rule_fields { RuleFields, new_clause }
-
-const no_place = "Its place in the outline has been removed in another tab."
 
 // The select's values are pens' ids, and these two.
 const new_pen = "new"
@@ -36,13 +34,6 @@ fn branch_at(target: Target) -> Branch? {
   outline.find(day.branches, id)
 }
 
-fn topic_of(target: Target) -> Topic {
-  match target {
-    :existing(id) => :branch(id)
-    :added(place) => :branch(place.parent else return :whole_plan)
-  }
-}
-
 pub view BranchDialog(target: Target, on.save: BranchId, on.close) {
   var name: Text = branch_at(target).map(given_name) else ""
   var clauses: List<Clause> =
@@ -51,22 +42,15 @@ pub view BranchDialog(target: Target, on.save: BranchId, on.close) {
 
   live written = rule_of(@clauses)
   live suggested = @written.map(name_for) else ""
-  live forecast = preview(target, try @written, onward_of(@choice))
-  live problem: Str? = if @written is none {
-    unfinished_rule
-  } else if @forecast is none {
-    no_place
-  } else if onward_of(@choice) is :to_pen(pen) and not day.outcome.loads.has(pen) {
-    "That pen has been removed in another tab. Choose another."
-  } else {
-    none
-  }
+  live onward = onward_of(@choice)
+  live forecast: Text? = preview(target, try @written, @onward)
+  live problem: Str? = if @written is none { unfinished_rule } else { none }
 
   fn save() {
     finished = copy (@written else return)
     title: Text = if @name.is_blank() { @suggested } else { @name.trim() }
     var next = copy day.plan
-    id = write_branch(edit next, target, title, finished, onward_of(@choice))
+    id = write_branch(edit next, target, title, finished, @onward)
     day.change(
       "{if target is :added(_) { "Added" } else { "Changed" }} {title}",
       it => it = copy next,
@@ -76,7 +60,7 @@ pub view BranchDialog(target: Target, on.save: BranchId, on.close) {
 
   <FormDialog
     title={branch_at(target)?.name else "A new branch"}
-    topic={topic_of(target)}
+    topic={:branch(target, @onward)}
     problem={@problem}
     on.save={save()}
     on.close={on.close()}
@@ -92,8 +76,8 @@ pub view BranchDialog(target: Target, on.save: BranchId, on.close) {
       choice={edit @choice}
       lines_below={branch_at(target).map(it => outline.flatten(it.below()).size) else 0}
     />
-    if @written is not none {
-      <p class="preview" role="status">{@forecast else no_place}</p>
+    if @forecast is some(text) {
+      <p class="preview" role="status">{text}</p>
     }
   </FormDialog>
 }
@@ -116,11 +100,12 @@ view OnwardField(edit choice: Text, lines_below: Int) {
   </label>
 }
 
-// Returns none if the branch would be nowhere in the outline.
-fn preview(target: Target, written: Rule, onward: Onward) -> Text? {
+fn preview(target: Target, written: Rule, onward: Onward) -> Text {
+  if not has_place(target, day.plan) { return no_place }
   var trial = copy day.plan
   id = write_branch(edit trial, target, "", written, onward)
   counts = flow_of(trial.outline.branches, day.cattle.animals)
-  line = try lines_of(trial.outline.branches, counts).first_where(it => it.branch == id)
+  line = lines_of(trial.outline.branches, counts).first_where(it => it.branch == id)
+    else panic("a branch that has a place has a line")
   "It takes {line.head.with_commas()} of the {line.standing.with_commas()} head that reach it, and the day comes to {counts.passes().with_commas()} passes."
 }

@@ -3,37 +3,23 @@ import icons { Icon }
 import ../day
 import ../rules/outline { PenId, leftover_pen }
 import ../rules/pens { Load, Pen, Room }
-import ../rules/topic { Topic }
+import ../rules/saving { PenTarget }
 import ./form { FormDialog }
 
-type Editing = new_pen | pen(PenId)
-
 pub view Pens() {
-  var editing: Editing? = none
+  var editing: PenTarget? = none
 
   <section class="pens" aria-label="Pens">
     <h2 class="caption">"Pens"</h2>
     for load in day.loads {
-      <PenRow load={load} on.click={@editing = :pen(load.id)}/>
+      <PenRow load={load} on.click={@editing = :existing(load.id)}/>
     }
-    <button class="ghost small add" on.click={@editing = :new_pen}>
+    <button class="ghost small add" on.click={@editing = :added}>
       <Icon name={icons.plus}/>"Add a pen"
     </button>
   </section>
-  match @editing {
-    some(:new_pen) => <PenDialog
-      key="new"
-      topic={:whole_plan}
-      load={none}
-      on.close={@editing = none}
-    />
-    some(:pen(id)) => <PenDialog
-      key={id}
-      topic={:pen(id)}
-      load={day.outcome.loads.get(id)}
-      on.close={@editing = none}
-    />
-    none => {}
+  if @editing is some(target) {
+    <PenDialog key={target} target={target} on.close={@editing = none}/>
   }
 }
 
@@ -61,15 +47,16 @@ pub view Fullness(load: Load) {
   </span>
 }
 
-// `load` is none for a new pen.
-view PenDialog(topic: Topic, load: Load?, on.close) {
-  var name: Text = load?.pen.name else ""
-  var room_text = load?.pen.room.map(it => "{it}") else ""
+view PenDialog(target: PenTarget, on.close) {
+  live load = if target is :existing(id) { day.outcome.loads.get(id) } else { none }
+
+  var name: Text = @load?.pen.name else ""
+  var room_text = @load?.pen.room.map(it => "{it}") else ""
 
   live room = read_room(@room_text)
   live problem: Text? = if @name.is_blank() {
     "Give the pen a name."
-  } else if day.plan.pen_named(@name) is some(other) and other != load?.id {
+  } else if day.plan.pen_named(@name) is some(other) and other != @load?.id {
     "There's already a pen with that name."
   } else if @room is none and not @room_text.is_blank() {
     "Give the room as a whole number of head, or leave it blank."
@@ -79,7 +66,7 @@ view PenDialog(topic: Topic, load: Load?, on.close) {
 
   fn save() {
     pen = Pen { name: @name.trim(), room: @room }
-    if load?.id is some(id) {
+    if @load?.id is some(id) {
       day.change("Changed {pen.name}", it => it.change_pen(id, pen.name, pen.room))
     } else {
       day.change("Added {pen.name}", it => _ = it.add_pen(copy pen))
@@ -92,21 +79,21 @@ view PenDialog(topic: Topic, load: Load?, on.close) {
   }
 
   <FormDialog
-    title={load?.pen.name else "A new pen"}
-    topic={topic}
+    title={@load?.pen.name else "A new pen"}
+    topic={:pen(target)}
     problem={@problem}
     on.save={save()}
     on.close={on.close()}
   >
-    <label>"Name" <input value={edit @name} disabled={load?.id == leftover_pen}/></label>
+    <label>"Name" <input value={edit @name} disabled={@load?.id == leftover_pen}/></label>
     <label>
       "Head it holds" <input inputmode="numeric" placeholder="No limit" value={edit @room_text}/>
     </label>
-    if load is some(held) and not held.members.is_empty() {
+    if @load is some(held) and not held.members.is_empty() {
       <Members load={held}/>
     }
     view extra() {
-      if load?.id is some(id) and not day.plan.needs_pen(id) {
+      if @load?.id is some(id) and not day.plan.needs_pen(id) {
         <button type="button" on.click={remove(id)}>"Remove this pen"</button>
       }
     }
