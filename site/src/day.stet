@@ -4,13 +4,13 @@ import extra/undo
 import ./rules/by_tag { TagEntry, tag_entries, wearers_in }
 import ./rules/edits
 import ./rules/entries { Listing, entries_in, listings_of }
-import ./rules/families { paired_up }
+import ./rules/bonds as families { paired_up }
 import ./rules/herd { Herd }
 import ./rules/herd_list
 import ./rules/lines { lines_of }
 import ./rules/moves { Move }
 import ./rules/outline { BranchId, PenId }
-import ./rules/pairs { apart, labels_in, pairs_in, repeated_tags }
+import ./rules/links { apart, labels_in, links_in, repeated_tags }
 import ./rules/pens { Load, Outcome }
 import ./rules/plan { Plan, saved_text }
 import ./rules/sample { sample_plan }
@@ -43,8 +43,8 @@ live pairing = @plan.pairing
 // A list is read before it's saved, but an older page may have taken one that's now refused.
 live listed = herd_list.read(@list) catch _ { Herd {} }
 
-pub live bonds = pairs_in(@listed, @pairing)
-pub live cattle = paired_up(@listed, @pairing, @bonds)
+pub live links = links_in(@listed, @pairing)
+pub live cattle = paired_up(@listed, @pairing, @links)
 
 pub live list_problem = if @cattle.animals.is_empty() {
   herd_list.problem_with(@list)
@@ -60,8 +60,8 @@ pub live all_lines = lines_of(@branches, @outcome.flow)
 pub live loads = @outcome.loads.values().sorted_by(load => load.id == outline.leftover_pen)
 
 pub live repeated = repeated_tags(@listed)
-pub live partings = warnings.partings(@branches, @cattle, @bonds.kept, @outcome.ends)
-pub live maybe_split = apart(@bonds.doubtful, @outcome.ends)
+pub live partings = warnings.partings(@branches, @cattle, @links.kept, @outcome.ends)
+pub live maybe_split = apart(@links.doubtful, @outcome.ends)
 pub live leftovers = warnings.leftovers(@branches, @cattle, @outcome.ends)
 
 live labels = labels_in(@listed)

@@ -2,7 +2,7 @@
 import extra/text_order
 import ./herd { Herd, tag_key }
 import ./outline { PenId }
-import ./pairs { labels_in }
+import ./links { labels_in }
 import ./pens { Load }
 
 // `animal` is a position in the herd's list.

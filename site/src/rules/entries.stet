@@ -1,6 +1,6 @@
 // The list of who ends in a pen.
 import extra/text_order
-import ./families { agree_on_families }
+import ./bonds { agree_on_families }
 import ./herd { Family, Herd, in_lookup_order }
 import ./outline { PenId }
 

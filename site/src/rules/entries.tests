@@ -1,5 +1,5 @@
 import ./fixtures { paired_herd, pairs_list, tangled_list }
-import ./pairs { labels_in }
+import ./links { labels_in }
 
 fn listed_in(pen: PenId, list: Str, ends: [PenId]) -> Text {
   herd = paired_herd(list)

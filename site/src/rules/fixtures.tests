@@ -1,10 +1,10 @@
 // A herd that's small enough to sort by hand, and ways to build outlines for it.
-import ./families { paired_up }
+import ./bonds { paired_up }
 import ./herd { Herd }
 import ./herd_list
 import ./moves { Place }
 import ./outline { Branch, Outline }
-import ./pairs { Pairing, pairs_in }
+import ./links { Pairing, links_in }
 import ./plan { Plan }
 import ./rule { Rule }
 
@@ -61,7 +61,7 @@ pub const tangled_list = """
 
 pub fn paired_herd(list: Str, pairing: Pairing = :kept(Rule {})) -> Herd {
   listed = herd_list.read(list)
-  paired_up(listed, pairing, pairs_in(listed, pairing))
+  paired_up(listed, pairing, links_in(listed, pairing))
 }
 
 pub fn ending(id: Int, column: Str, word: Str, pen: Int) -> Branch {

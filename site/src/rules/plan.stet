@@ -2,7 +2,7 @@
 import json { Json }
 import ./herd { key_of }
 import ./outline { Outline, PenId, leftover_pen, pens_used }
-import ./pairs { Pairing }
+import ./links { Pairing }
 import ./pens { Pen, Room }
 import ./rule { Rule }
 

@@ -1,37 +1,38 @@
 // What the rancher should look at, gathered by the line of the outline where it happens.
 import ./herd { Herd }
 import ./outline { Branch, BranchId, PenId, leftover_pen }
-import ./pairs { Pair, apart }
+import ./links { Link, apart }
 import ./route { Route, Stop, is_route_of, route_of }
 import ./rule { Gap, detail_name }
 
-// Pairs that end up apart, and whose calves all go one way and mothers another.
-pub data Parting { calves: Route, mothers: Route, pairs: List<Pair> = [] }
+// Calves that end up apart from their mothers, where all the calves go one way and all the mothers
+// another. A warning counts each link as a pair.
+pub data Parting { calves: Route, mothers: Route, links: List<Link> = [] }
 
 // `ends` has each animal's pen under these branches.
-pub fn partings(branches: [Branch], herd: Herd, kept: [Pair], ends: [PenId]) -> List<Parting> {
-  // Each pair that's apart is in one warning, and no other pair is in any.
-  claim every pair: Pair {
-    result.sum(it => it.pairs.count_of(pair))
-      == if ends.get(pair.calf) == ends.get(pair.mother) { 0 } else { kept.count_of(pair) }
+pub fn partings(branches: [Branch], herd: Herd, kept: [Link], ends: [PenId]) -> List<Parting> {
+  // Each link that's apart is in one warning, and no other link is in any.
+  claim every link: Link {
+    result.sum(it => it.links.count_of(link))
+      == if ends.get(link.calf) == ends.get(link.mother) { 0 } else { kept.count_of(link) }
   }
 
   claim every parting in result { is_true_parting(parting, branches, herd) }
 
   var found = Map<(Route, Route), Parting>()
   split = apart(kept, ends)
-  for done, pair in split {
-    invariant every other: Pair {
-      found.values().sum(it => it.pairs.count_of(other)) == split[..done].count_of(other)
+  for done, link in split {
+    invariant every other: Link {
+      found.values().sum(it => it.links.count_of(other)) == split[..done].count_of(other)
     }
 
     invariant every routes, parting in found {
       routes == (parting.calves, parting.mothers) and is_true_parting(parting, branches, herd)
     }
 
-    calves = route_of(branches, herd.animals[pair.calf])
-    mothers = route_of(branches, herd.animals[pair.mother])
-    found.get_or_insert((calves, mothers), Parting { calves, mothers }).pairs.push(pair)
+    calves = route_of(branches, herd.animals[link.calf])
+    mothers = route_of(branches, herd.animals[link.mother])
+    found.get_or_insert((calves, mothers), Parting { calves, mothers }).links.push(link)
   }
 
   found.values()
@@ -93,9 +94,9 @@ pub fn Held.is_pair_unclear(self) -> Bool { @stop is :missing(gaps) and gaps.has
 
 // Whether all of its calves, and all of its mothers, go the ways that it says.
 spec fn is_true_parting(parting: Parting, branches: [Branch], herd: Herd) -> Bool {
-  not parting.pairs.is_empty() and every pair in parting.pairs {
-    goes(herd, pair.calf, parting.calves, branches)
-      and goes(herd, pair.mother, parting.mothers, branches)
+  not parting.links.is_empty() and every link in parting.links {
+    goes(herd, link.calf, parting.calves, branches)
+      and goes(herd, link.mother, parting.mothers, branches)
   }
 }
 

@@ -25,17 +25,17 @@ test "each pair that's apart is warned of once, on the two lines where they end"
 ) {
   (branches, herd) = (drawn_outline(twigs), drawn_herd(marks))
   ends = herd.animals.map(it => route.pen_for(branches, it))
-  kept = List.filled_by(marks.size, at => Pair { calf: at + 1, mother: at / 2 })
+  kept = List.filled_by(marks.size, at => Link { calf: at + 1, mother: at / 2 })
   lines = lines_of(branches, flow_of(branches, herd.animals))
   found = partings(branches, herd, kept, ends)
-  for pair in kept {
-    warned = found.filter(it => it.pairs.has(pair))
-    expect warned.size == Int(ends[pair.calf] != ends[pair.mother])
+  for link in kept {
+    warned = found.filter(it => it.links.has(link))
+    expect warned.size == Int(ends[link.calf] != ends[link.mother])
     for parting in warned {
       expect lines.filter(it => it.is_end_of(parting.calves)).map(it => it.pen)
-        == [some(ends[pair.calf])]
+        == [some(ends[link.calf])]
       expect lines.filter(it => it.is_end_of(parting.mothers)).map(it => it.pen)
-        == [some(ends[pair.mother])]
+        == [some(ends[link.mother])]
     }
   }
 }

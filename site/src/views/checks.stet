@@ -1,6 +1,6 @@
 // The warnings, in sentences.
 import ../day
-import ../rules/pairs { Pair }
+import ../rules/links { Link }
 import ../rules/route { Route }
 import ../rules/warnings { Held, Parting }
 import ../rules/wording { listed }
@@ -13,16 +13,16 @@ pub view Checks(most_tags: Size) {
     }
     for i, parting in day.partings key i { <PartingItem parting={parting} most_tags={most_tags}/> }
     if not day.maybe_split.is_empty() {
-      <DoubtItem pairs={day.maybe_split} most_tags={most_tags}/>
+      <DoubtItem links={day.maybe_split} most_tags={most_tags}/>
     } else if day.partings.is_empty() {
       <li class="muted">{all_together()}</li>
     }
-    if not day.bonds.motherless.is_empty() {
-      tags = day.cattle.tags_of(day.bonds.motherless.map(it => Int(it)))
+    if not day.links.motherless.is_empty() {
+      tags = day.cattle.tags_of(day.links.motherless.map(it => Int(it)))
       <li><b>"No mother in the list"</b> " for {listed(tags, most_tags)}."</li>
     }
-    if not day.bonds.untraced.is_empty() {
-      tags = day.cattle.tags_of(day.bonds.untraced.map(it => Int(it)))
+    if not day.links.untraced.is_empty() {
+      tags = day.cattle.tags_of(day.links.untraced.map(it => Int(it)))
       <li><b>"No mother given"</b> " for {listed(tags, most_tags)}."</li>
     }
     if not day.repeated.is_empty() {
@@ -40,30 +40,30 @@ fn all_together() -> Text {
     return "Pairs aren't checked, since the list has no Dam or Mother column."
   }
 
-  if day.bonds.kept.is_empty() {
-    if day.bonds.motherless.is_empty() and day.bonds.untraced.is_empty() {
+  if day.links.kept.is_empty() {
+    if day.links.motherless.is_empty() and day.links.untraced.is_empty() {
       return "No pairs are meant to stay together."
     }
 
     return "No pair could be checked."
   }
 
-  "{day.bonds.kept.size.with_noun("pair stays", "pairs stay")} together, and none is split."
+  "{day.links.kept.size.with_noun("pair stays", "pairs stay")} together, and none is split."
 }
 
 view PartingItem(parting: Parting, most_tags: Size) {
   <li>
-    <span class="flag">"{parting.pairs.size.with_noun("pair is", "pairs are")} split"</span>
+    <span class="flag">"{parting.links.size.with_noun("pair is", "pairs are")} split"</span>
     ", calf with {bunch_name(parting.calves)} and mother with {bunch_name(parting.mothers)}: "
-    "{listed(parting.pairs.map(it => pair_text(it)), most_tags)}."
+    "{listed(parting.links.map(it => link_text(it)), most_tags)}."
   </li>
 }
 
-view DoubtItem(pairs: [Pair], most_tags: Size) {
+view DoubtItem(links: [Link], most_tags: Size) {
   <li>
-    <span class="flag">"{pairs.size.with_noun("pair", "pairs")} may be split"</span>
+    <span class="flag">"{links.size.with_noun("pair", "pairs")} may be split"</span>
     ", if an animal that wears its dam's number has calved: "
-    "{listed(pairs.map(it => pair_text(it)), most_tags)}."
+    "{listed(links.map(it => link_text(it)), most_tags)}."
   </li>
 }
 
@@ -71,8 +71,8 @@ fn bunch_name(route: Route) -> Text {
   route.ending().map(id => day.branch_name(id)) else "the leftovers"
 }
 
-fn pair_text(pair: Pair) -> Text {
-  "{day.cattle.animals[pair.calf].tag} from {day.cattle.animals[pair.mother].tag}"
+fn link_text(link: Link) -> Text {
+  "{day.cattle.animals[link.calf].tag} from {day.cattle.animals[link.mother].tag}"
 }
 
 view HeldItem(held: Held, most_tags: Size) {

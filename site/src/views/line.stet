@@ -47,7 +47,7 @@ pub view LineText(line: Line, ...span) {
 pub view Note(line: Line) {
   live parted = day.partings
     .filter(it => line.is_end_of(it.calves) or line.is_end_of(it.mothers))
-    .sum(it => it.pairs.size)
+    .sum(it => it.links.size)
 
   <small class="note">
     if @parted > 0 {

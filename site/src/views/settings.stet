@@ -2,7 +2,7 @@
 import widgets/dialog
 import ../day
 import ../rules/draft { Clause, clauses_of, rule_of, unfinished_rule }
-import ../rules/pairs { Pairing }
+import ../rules/links { Pairing }
 import ../rules/plan { Plan, Seconds }
 import ../rules/sample { sample_plan }
 import ./form { FormDialog }

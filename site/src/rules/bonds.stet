@@ -1,12 +1,12 @@
 // Which pair each animal is in, where that's clear.
 import ./herd { Animal, Bond, Family, Herd, Relative, Role }
 import ./outline { Branch }
-import ./pairs { Pair, Pairing, Pairs }
+import ./links { Link, Pairing, Links }
 import ./route { ends_in }
 import ./rule { Condition }
 
-// Gives each animal its bond. `pairs` has to be what `pairs_in` finds for this herd and pairing.
-pub fn paired_up(herd: Herd, pairing: Pairing, pairs: Pairs) -> Herd {
+// Gives each animal its bond. `links` has to be what `links_in` finds for this herd and pairing.
+pub fn paired_up(herd: Herd, pairing: Pairing, links: Links) -> Herd {
   // Nothing else changes.
   claim identical(result, Herd { ..herd, animals: result.animals })
   claim result.animals.size == herd.animals.size and every at, animal in result.animals {
@@ -15,30 +15,30 @@ pub fn paired_up(herd: Herd, pairing: Pairing, pairs: Pairs) -> Herd {
 
   // A cow and her calf are in one clear pair, or else both are unclear. So doubt runs the length of
   // any chain.
-  claim every pair in pairs.kept {
-    are_bonded(result.animals[pair.mother], result.animals[pair.calf])
+  claim every link in links.kept {
+    are_bonded(result.animals[link.mother], result.animals[link.calf])
   }
 
-  claim every at, animal in result.animals { is_bond_of(animal.bond, at, herd, pairing, pairs) }
-  claim agree_on_families(result.animals) by { bonds_agree(result.animals, herd, pairing, pairs) }
+  claim every at, animal in result.animals { is_bond_of(animal.bond, at, herd, pairing, links) }
+  claim agree_on_families(result.animals) by { bonds_agree(result.animals, herd, pairing, links) }
 
-  ties = ties_in(pairs.kept, herd.animals.size)
-  odd = odd_ones(herd, pairing, pairs, ties)
+  ties = ties_in(links.kept, herd.animals.size)
+  odd = odd_ones(herd, pairing, links, ties)
   families = List.filled_by(ties.size, cow => family_of(cow, herd, ties, odd))
   prove every cow, found in families {
     if found is some(family) {
-      family.cow.at == cow and is_family(family, herd, pairs.kept)
+      family.cow.at == cow and is_family(family, herd, links.kept)
     } else {
-      ties[cow].calves.is_empty() or has_odd_one(herd, pairing, pairs, cow)
+      ties[cow].calves.is_empty() or has_odd_one(herd, pairing, links, cow)
     }
   }
 
   // A cow and her calf both take their bonds from her place in `families`.
-  prove every pair in pairs.kept {
-    ties[pair.mother].calves.has(pair.calf)
-      and (odd[pair.calf] or (ties[pair.calf].mothers is [only] and only == pair.mother))
-      and (odd[pair.mother] or ties[pair.mother].mothers.is_empty())
-      and if odd[pair.calf] or odd[pair.mother] { families[pair.mother] is none }
+  prove every link in links.kept {
+    ties[link.mother].calves.has(link.calf)
+      and (odd[link.calf] or (ties[link.calf].mothers is [only] and only == link.mother))
+      and (odd[link.mother] or ties[link.mother].mothers.is_empty())
+      and if odd[link.calf] or odd[link.mother] { families[link.mother] is none }
   }
 
   animals = List.filled_by(ties.size, at => Animal {
@@ -52,27 +52,27 @@ pub fn paired_up(herd: Herd, pairing: Pairing, pairs: Pairs) -> Herd {
 // The animals that one is kept with.
 data Ties { mothers: List<Size> = [], calves: List<Size> = [] }
 
-fn ties_in(kept: [Pair], head: Size) -> List<Ties> {
+fn ties_in(kept: [Link], head: Size) -> List<Ties> {
   claim result.size == head and are_ties_of(result, kept)
 
   var ties = List.filled(head, Ties {})
-  for done, pair in kept {
+  for done, link in kept {
     invariant ties.size == head and are_ties_of(ties, kept[..done])
 
-    ties[pair.calf].mothers.push(pair.mother)
-    ties[pair.mother].calves.push(pair.calf)
+    ties[link.calf].mothers.push(link.mother)
+    ties[link.mother].calves.push(link.calf)
   }
 
   ties
 }
 
 // Says of each animal whether its pair is unclear on its own account.
-fn odd_ones(herd: Herd, pairing: Pairing, pairs: Pairs, ties: [Ties]) -> List<Bool> {
-  proved require ties.size == herd.animals.size and are_ties_of(ties, pairs.kept)
+fn odd_ones(herd: Herd, pairing: Pairing, links: Links, ties: [Ties]) -> List<Bool> {
+  proved require ties.size == herd.animals.size and are_ties_of(ties, links.kept)
   claim result.size == ties.size
-    and every at, it in result { it == is_odd(herd, pairing, pairs, at) }
+    and every at, it in result { it == is_odd(herd, pairing, links, at) }
 
-  reported = Set.of(pairs.motherless + pairs.untraced)
+  reported = Set.of(links.motherless + links.untraced)
   List.filled_by(ties.size, at => {
     is_unjudged = pairing is :kept(rule) and rule.judge(herd.animals[at]) == :cannot_tell
     herd.mother_column is none or reported.has(at) or match ties[at].mothers.size {
@@ -83,7 +83,7 @@ fn odd_ones(herd: Herd, pairing: Pairing, pairs: Pairs, ties: [Ties]) -> List<Bo
   })
 }
 
-// A chain of pairs can only go on past a cow and her calves through one of them that's odd. So
+// A chain of links can only go on past a cow and her calves through one of them that's odd. So
 // however long it is, there's no need to look further.
 fn family_of(cow: Size, herd: Herd, ties: [Ties], odd: [Bool]) -> Frozen<Family>? {
   claim if result is some(family) {
@@ -138,14 +138,14 @@ pub proof fn ignores_bonds(branches: [Branch], animal: Animal, other: Animal) {
   if branches[at].next is :sorts(below) { ignores_bonds(below, animal, other) }
 }
 
-proof fn bonds_agree(animals: [Animal], herd: Herd, pairing: Pairing, pairs: Pairs) {
-  require every pair in pairs.kept {
-    pair.mother < animals.size
-      and pair.calf < animals.size
-      and are_bonded(animals[pair.mother], animals[pair.calf])
+proof fn bonds_agree(animals: [Animal], herd: Herd, pairing: Pairing, links: Links) {
+  require every link in links.kept {
+    link.mother < animals.size
+      and link.calf < animals.size
+      and are_bonded(animals[link.mother], animals[link.calf])
   }
 
-  require every at, animal in animals { is_bond_of(animal.bond, at, herd, pairing, pairs) }
+  require every at, animal in animals { is_bond_of(animal.bond, at, herd, pairing, links) }
   claim agree_on_families(animals)
 }
 
@@ -186,49 +186,49 @@ spec fn has_bond(animals: [Animal], at: Size, role: Role, family: Family) -> Boo
 }
 
 // Whether the animal's pair is unclear, whoever it's linked to.
-spec fn is_odd(herd: Herd, pairing: Pairing, pairs: Pairs, at: Size) -> Bool {
-  mothers = pairs.kept.count(it => it.calf == at)
+spec fn is_odd(herd: Herd, pairing: Pairing, links: Links, at: Size) -> Bool {
+  mothers = links.kept.count(it => it.calf == at)
   is_unjudged = pairing is :kept(rule)
     and herd.animals.get(at) is some(animal)
     and rule.judge(animal) == :cannot_tell
   herd.mother_column is none
-    or pairs.untraced.has(at)
-    or pairs.motherless.has(at)
+    or links.untraced.has(at)
+    or links.motherless.has(at)
     or (mothers > 0 and is_unjudged)
     or mothers > 1
-    or (mothers > 0 and pairs.kept.count(it => it.mother == at) > 0)
+    or (mothers > 0 and links.kept.count(it => it.mother == at) > 0)
 }
 
-spec fn has_odd_one(herd: Herd, pairing: Pairing, pairs: Pairs, cow: Size) -> Bool {
-  is_odd(herd, pairing, pairs, cow) or any pair in pairs.kept {
-    pair.mother == cow and is_odd(herd, pairing, pairs, pair.calf)
+spec fn has_odd_one(herd: Herd, pairing: Pairing, links: Links, cow: Size) -> Bool {
+  is_odd(herd, pairing, links, cow) or any link in links.kept {
+    link.mother == cow and is_odd(herd, pairing, links, link.calf)
   }
 }
 
-spec fn is_bond_of(bond: Bond, at: Size, herd: Herd, pairing: Pairing, pairs: Pairs) -> Bool {
-  if is_odd(herd, pairing, pairs, at) { return bond is :unclear }
+spec fn is_bond_of(bond: Bond, at: Size, herd: Herd, pairing: Pairing, links: Links) -> Bool {
+  if is_odd(herd, pairing, links, at) { return bond is :unclear }
   match bond {
     // Any other is unclear only on account of its mother, its twin or its calf.
-    :unclear => any own in pairs.kept {
-      (own.calf == at or own.mother == at) and has_odd_one(herd, pairing, pairs, own.mother)
+    :unclear => any own in links.kept {
+      (own.calf == at or own.mother == at) and has_odd_one(herd, pairing, links, own.mother)
     }
-    :single => every pair in pairs.kept { pair.calf != at and pair.mother != at }
-    :paired(:cow, family) => is_family(family, herd, pairs.kept) and family.cow.at == at
+    :single => every link in links.kept { link.calf != at and link.mother != at }
+    :paired(:cow, family) => is_family(family, herd, links.kept) and family.cow.at == at
     :paired(:calf, family) =>
-      is_family(family, herd, pairs.kept) and family.calves.count(it => it.at == at) == 1
+      is_family(family, herd, links.kept) and family.calves.count(it => it.at == at) == 1
   }
 }
 
 // Whether it has just the calves that are kept with its cow, and each animal's own details.
-spec fn is_family(family: Family, herd: Herd, kept: [Pair]) -> Bool {
+spec fn is_family(family: Family, herd: Herd, kept: [Link]) -> Bool {
   not family.calves.is_empty()
     and is_from(herd, family.cow)
     and (every calf in family.calves {
-      is_from(herd, calf) and kept.has(Pair { calf: calf.at, mother: family.cow.at })
+      is_from(herd, calf) and kept.has(Link { calf: calf.at, mother: family.cow.at })
     })
     and every calf: Size {
       family.calves.count(it => it.at == calf)
-        == kept.count_of(Pair { calf, mother: family.cow.at })
+        == kept.count_of(Link { calf, mother: family.cow.at })
     }
 }
 
@@ -236,16 +236,16 @@ spec fn is_from(herd: Herd, member: Relative) -> Bool {
   member.at < herd.animals.size and identical(member.details, herd.animals[member.at].details)
 }
 
-spec fn are_ties_of(ties: [Ties], kept: [Pair]) -> Bool {
-  (every pair in kept { pair.calf < ties.size and pair.mother < ties.size })
+spec fn are_ties_of(ties: [Ties], kept: [Link]) -> Bool {
+  (every link in kept { link.calf < ties.size and link.mother < ties.size })
     and every at, own in ties {
       own.mothers.size == kept.count(it => it.calf == at)
         and own.calves.size == kept.count(it => it.mother == at)
-        and (every calf in own.calves { kept.has(Pair { calf, mother: at }) })
-        and (every mother in own.mothers { kept.has(Pair { calf: at, mother }) })
+        and (every calf in own.calves { kept.has(Link { calf, mother: at }) })
+        and (every mother in own.mothers { kept.has(Link { calf: at, mother }) })
         and every other: Size {
-          own.mothers.count_of(other) == kept.count_of(Pair { calf: at, mother: other })
-            and own.calves.count_of(other) == kept.count_of(Pair { calf: other, mother: at })
+          own.mothers.count_of(other) == kept.count_of(Link { calf: at, mother: other })
+            and own.calves.count_of(other) == kept.count_of(Link { calf: other, mother: at })
         }
     }
 }

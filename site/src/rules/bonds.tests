@@ -1,6 +1,6 @@
 import ./fixtures { Mark, Twig, drawn_outline, paired_herd, pairs_list, tangled_list }
 import ./herd_list
-import ./pairs { pairs_in }
+import ./links { links_in }
 import ./pens { Outcome }
 import ./rule { Rule }
 import ./search { Search, shorter }
@@ -57,20 +57,20 @@ fn Dam.cell(self) -> Text {
   }
 }
 
-test "doubt spreads along every chain of kept pairs, and no further" (
+test "doubt spreads along every chain of kept links, and no further" (
   rows: List<(Number, Dam, Bool?)>,
   has_rule: Bool,
 ) {
   lines = rows.map(((tag, dam, stays)) => "{tag},{dam.cell()},{stays.map(it => "{it}") else ""}")
   rule = if has_rule { Rule.word("Stays", "true") } else { Rule {} }
   herd = paired_herd("Tag,Dam,Stays\n0,,false\n1,0,true\n{lines.join("\n")}", :kept(rule))
-  found = pairs_in(herd, :kept(rule))
+  found = links_in(herd, :kept(rule))
 
   var unclear = Set.of(found.motherless + found.untraced)
-  for pair in found.kept {
-    if rule.judge(herd.animals[pair.calf]) != :yes
-        or found.kept.any(it => it.mother == pair.calf or (it.calf == pair.calf and it != pair)) {
-      _ = unclear.add(pair.calf)
+  for link in found.kept {
+    if rule.judge(herd.animals[link.calf]) != :yes
+        or found.kept.any(it => it.mother == link.calf or (it.calf == link.calf and it != link)) {
+      _ = unclear.add(link.calf)
     }
   }
 
@@ -107,7 +107,7 @@ test "a plan with no condition on pairs has the same pens, passes and warnings w
   (branches, list) = (drawn_outline(twigs), drawn_list(calves))
   (plain, paired) = (herd_list.read(list), paired_herd(list))
   (was, now) = (Outcome(branches, Map(), plain.animals), Outcome(branches, Map(), paired.animals))
-  kept = pairs_in(plain, :kept(Rule {})).kept
+  kept = links_in(plain, :kept(Rule {})).kept
   expect now.ends == was.ends and now.flow.passes() == was.flow.passes()
   expect leftovers(branches, paired, now.ends) == leftovers(branches, plain, was.ends)
   expect partings(branches, paired, kept, now.ends) == partings(branches, plain, kept, was.ends)
@@ -134,7 +134,7 @@ test "an outline of conditions on pairs splits none, and its search keeps every 
   put_to_pairs(edit branches)
   herd = paired_herd(drawn_list(calves))
   ends = Outcome(branches, Map(), herd.animals).ends
-  expect pairs_in(herd, :kept(Rule {})).kept.all(pair => ends[pair.calf] == ends[pair.mother])
+  expect links_in(herd, :kept(Rule {})).kept.all(link => ends[link.calf] == ends[link.mother])
 
   var hunt = Search(branches, herd.animals)
   while not hunt.is_done() { hunt.take_turn() }

@@ -1,4 +1,4 @@
-// Calves and their mothers.
+// Calves and their mothers, as their tags link them. bonds.stet makes pairs of these links.
 import json { Json }
 import ./herd { Animal, Herd, key_of, tag_key }
 import ./outline { PenId }
@@ -8,18 +8,18 @@ import ./rule { Rule }
 pub type Pairing = all_weaned | kept(rule: Rule)
 pub Pairing is Json
 
-// These are positions in the herd's list.
-pub data Pair { calf: Size, mother: Size }
+// One calf and its mother, as positions in the herd's list. A cow with twins has two links.
+pub data Link { calf: Size, mother: Size }
 
 // `motherless` has the calves that should stay with a mother whose tag isn't in the list.
 // `untraced` has those that should stay with one, but give no tag for her.
-// In a `doubtful` pair, the mother wears her own dam's number, so she may only be the calf's
+// In a `doubtful` link, the mother wears her own dam's number, so she may only be the calf's
 // sister.
-pub data Pairs {
-  kept: List<Pair> = [],
+pub data Links {
+  kept: List<Link> = [],
   motherless: List<Size> = [],
   untraced: List<Size> = [],
-  doubtful: List<Pair> = [],
+  doubtful: List<Link> = [],
 }
 
 // A calf that the rule can't judge is kept, since a needless warning costs less than a missed one.
@@ -30,11 +30,11 @@ fn Pairing.picks_out(self, animal: Animal) -> Bool {
   self is :kept(rule) and not rule.conditions.is_empty() and rule.judge(animal) == :yes
 }
 
-// If two cows wear the tag that a calf names, it's paired with both.
-pub fn pairs_in(herd: Herd, pairing: Pairing) -> Pairs {
-  // No pair is dropped, made up or counted twice.
-  claim every pair: Pair {
-    result.kept.count_of(pair) == Int(stay_together(herd, pairing, pair))
+// If two cows wear the tag that a calf names, it's linked to both.
+pub fn links_in(herd: Herd, pairing: Pairing) -> Links {
+  // No link is dropped, made up or counted twice.
+  claim every link: Link {
+    result.kept.count_of(link) == Int(stay_together(herd, pairing, link))
   }
 
   claim every calf: Size {
@@ -45,12 +45,12 @@ pub fn pairs_in(herd: Herd, pairing: Pairing) -> Pairs {
     result.untraced.has(calf) == is_untraced(herd, pairing, calf)
   }
 
-  // With every pair kept, an animal with anything under Dam is paired, reported or a mother itself.
+  // With every pair kept, an animal with anything under Dam is linked, reported or a mother itself.
   claim every calf in 0..herd.animals.size {
     if pairing == :kept(Rule {}) and has_dam_filled(herd, calf) {
       result.untraced.has(calf)
         or result.motherless.has(calf)
-        or (any pair in result.kept { pair.calf == calf })
+        or (any link in result.kept { link.calf == calf })
         or (any other in 0..herd.animals.size { names(herd, other, calf) })
     }
   }
@@ -58,52 +58,52 @@ pub fn pairs_in(herd: Herd, pairing: Pairing) -> Pairs {
   // No calf that needs its mother goes unmentioned, and none passes for its own mother.
   claim every calf in 0..herd.animals.size {
     if needs_mother(herd, pairing, calf) {
-      result.motherless.has(calf) or any pair in result.kept { pair.calf == calf }
+      result.motherless.has(calf) or any link in result.kept { link.calf == calf }
     }
   }
 
-  claim every pair in result.kept { pair.calf != pair.mother }
+  claim every link in result.kept { link.calf != link.mother }
 
   // No animal that could be a calf's mother is overlooked, and no other is suspected.
-  claim every pair: Pair {
-    (result.kept.has(pair) or result.doubtful.has(pair))
-      == (needs_mother(herd, pairing, pair.calf) and names(herd, pair.calf, pair.mother))
+  claim every link: Link {
+    (result.kept.has(link) or result.doubtful.has(link))
+      == (needs_mother(herd, pairing, link.calf) and names(herd, link.calf, link.mother))
   }
 
   wearers = wearers_by_tag(herd, :own)
-  var pairs = Pairs {}
+  var links = Links {}
   for calf, animal in herd.animals {
-    invariant every pair: Pair {
-      pairs.kept.count_of(pair) == Int(pair.calf < calf and stay_together(herd, pairing, pair))
+    invariant every link: Link {
+      links.kept.count_of(link) == Int(link.calf < calf and stay_together(herd, pairing, link))
     }
 
     invariant every other: Size {
-      pairs.motherless.has(other) == (other < calf and is_motherless(herd, pairing, other))
+      links.motherless.has(other) == (other < calf and is_motherless(herd, pairing, other))
     }
 
     tag = word_in(animal, herd.mother_column) else continue
     if not pairing.keeps(animal) { continue }
     if wearers.get(tag) is some(mothers) {
       prove is_mother(herd, mothers[0], calf)
-      spec earlier = pairs.kept
+      spec earlier = links.kept
       for done, mother in mothers {
-        invariant every pair: Pair {
-          pairs.kept.count_of(pair)
-            == earlier.count_of(pair)
-              + (if pair.calf == calf { mothers[..done].count_of(pair.mother) } else { 0 })
+        invariant every link: Link {
+          links.kept.count_of(link)
+            == earlier.count_of(link)
+              + (if link.calf == calf { mothers[..done].count_of(link.mother) } else { 0 })
         }
 
-        pairs.kept.push(Pair { calf, mother })
+        links.kept.push(Link { calf, mother })
       }
     } else {
-      pairs.motherless.push(calf)
+      links.motherless.push(calf)
     }
   }
 
-  Pairs {
-    ..pairs,
+  Links {
+    ..links,
     untraced: untraced_calves(herd, pairing),
-    doubtful: doubtful_pairs(herd, pairing),
+    doubtful: doubtful_links(herd, pairing),
   }
 }
 
@@ -126,38 +126,38 @@ fn untraced_calves(herd: Herd, pairing: Pairing) -> List<Size> {
   calves
 }
 
-fn doubtful_pairs(herd: Herd, pairing: Pairing) -> List<Pair> {
-  claim every pair: Pair {
-    result.count_of(pair) == Int(is_doubtful(herd, pairing, pair))
+fn doubtful_links(herd: Herd, pairing: Pairing) -> List<Link> {
+  claim every link: Link {
+    result.count_of(link) == Int(is_doubtful(herd, pairing, link))
   }
 
   borrowers = wearers_by_tag(herd, :borrowed)
-  var pairs = List<Pair>()
+  var links = List<Link>()
   for calf, animal in herd.animals {
-    invariant every pair: Pair {
-      pairs.count_of(pair) == Int(pair.calf < calf and is_doubtful(herd, pairing, pair))
+    invariant every link: Link {
+      links.count_of(link) == Int(link.calf < calf and is_doubtful(herd, pairing, link))
     }
 
     tag = word_in(animal, herd.mother_column) else continue
     if not pairing.keeps(animal) { continue }
     others = borrowers.get(tag) else continue
-    spec earlier = pairs
+    spec earlier = links
     for done, mother in others {
-      invariant every pair: Pair {
-        pairs.count_of(pair)
-          == earlier.count_of(pair)
-            + (if pair.calf == calf and pair.mother != calf {
-              others[..done].count_of(pair.mother)
+      invariant every link: Link {
+        links.count_of(link)
+          == earlier.count_of(link)
+            + (if link.calf == calf and link.mother != calf {
+              others[..done].count_of(link.mother)
             } else {
               0
             })
       }
 
-      if mother != calf { pairs.push(Pair { calf, mother }) }
+      if mother != calf { links.push(Link { calf, mother }) }
     }
   }
 
-  pairs
+  links
 }
 
 // Many ranches give a calf its mother's number. An animal that names its own tag has borrowed it.
@@ -219,18 +219,18 @@ pub fn labels_in(herd: Herd) -> List<Text> {
 fn word_in(animal: Animal, column: Size?) -> Text? { tag_key(animal.cells[try column]) }
 
 // `ends` has each animal's pen.
-pub fn apart(pairs: [Pair], ends: [PenId]) -> List<Pair> {
-  claim every pair: Pair {
-    result.has(pair) == (pairs.has(pair) and ends.get(pair.calf) != ends.get(pair.mother))
+pub fn apart(links: [Link], ends: [PenId]) -> List<Link> {
+  claim every link: Link {
+    result.has(link) == (links.has(link) and ends.get(link.calf) != ends.get(link.mother))
   }
 
-  pairs.filter(pair => ends[pair.calf] != ends[pair.mother])
+  links.filter(link => ends[link.calf] != ends[link.mother])
 }
 
 // The rest of this file gives the claims their words.
 
-pub spec fn stay_together(herd: Herd, pairing: Pairing, pair: Pair) -> Bool {
-  needs_mother(herd, pairing, pair.calf) and is_mother(herd, pair.mother, pair.calf)
+pub spec fn stay_together(herd: Herd, pairing: Pairing, link: Link) -> Bool {
+  needs_mother(herd, pairing, link.calf) and is_mother(herd, link.mother, link.calf)
 }
 
 spec fn is_motherless(herd: Herd, pairing: Pairing, calf: Int) -> Bool {
@@ -277,10 +277,10 @@ spec fn is_mother(herd: Herd, mother: Int, calf: Int) -> Bool {
   word_at(herd, calf, herd.mother_column) is some(tag) and wears(herd, mother, tag, :own)
 }
 
-spec fn is_doubtful(herd: Herd, pairing: Pairing, pair: Pair) -> Bool {
-  needs_mother(herd, pairing, pair.calf)
-    and names(herd, pair.calf, pair.mother)
-    and not is_mother(herd, pair.mother, pair.calf)
+spec fn is_doubtful(herd: Herd, pairing: Pairing, link: Link) -> Bool {
+  needs_mother(herd, pairing, link.calf)
+    and names(herd, link.calf, link.mother)
+    and not is_mother(herd, link.mother, link.calf)
 }
 
 spec fn has_mothers_tag(herd: Herd, calf: Int) -> Bool {
