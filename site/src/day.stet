@@ -4,13 +4,13 @@ import extra/undo
 import ./rules/by_tag { TagEntry, tag_entries, wearers_in }
 import ./rules/edits
 import ./rules/entries { Listing, entries_in, listings_of }
-import ./rules/bonds as families { paired_up }
+import ./rules/bonds as pairs { paired_up }
 import ./rules/herd { Herd }
 import ./rules/herd_list
 import ./rules/lines { lines_of }
+import ./rules/links { apart, labels_in, links_in, repeated_tags }
 import ./rules/moves { Move }
 import ./rules/outline { BranchId, PenId }
-import ./rules/links { apart, labels_in, links_in, repeated_tags }
 import ./rules/pens { Load, Outcome }
 import ./rules/plan { Plan, saved_text }
 import ./rules/sample { sample_plan }

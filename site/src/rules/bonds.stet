@@ -1,7 +1,7 @@
 // Which pair each animal is in, where that's clear.
-import ./herd { Animal, Bond, Family, Herd, Relative, Role }
+import ./herd { Animal, Bond, Herd, Pair, Relative, Role }
+import ./links { Link, Links, Pairing }
 import ./outline { Branch }
-import ./links { Link, Pairing, Links }
 import ./route { ends_in }
 import ./rule { Condition }
 
@@ -20,30 +20,30 @@ pub fn paired_up(herd: Herd, pairing: Pairing, links: Links) -> Herd {
   }
 
   claim every at, animal in result.animals { is_bond_of(animal.bond, at, herd, pairing, links) }
-  claim agree_on_families(result.animals) by { bonds_agree(result.animals, herd, pairing, links) }
+  claim agree_on_pairs(result.animals) by { bonds_agree(result.animals, herd, pairing, links) }
 
   ties = ties_in(links.kept, herd.animals.size)
   odd = odd_ones(herd, pairing, links, ties)
-  families = List.filled_by(ties.size, cow => family_of(cow, herd, ties, odd))
-  prove every cow, found in families {
-    if found is some(family) {
-      family.cow.at == cow and is_family(family, herd, links.kept)
+  pairs = List.filled_by(ties.size, cow => pair_of(cow, herd, ties, odd))
+  prove every cow, found in pairs {
+    if found is some(pair) {
+      pair.cow.at == cow and is_pair(pair, herd, links.kept)
     } else {
       ties[cow].calves.is_empty() or has_odd_one(herd, pairing, links, cow)
     }
   }
 
-  // A cow and her calf both take their bonds from her place in `families`.
+  // A cow and her calf both take their bonds from her place in `pairs`.
   prove every link in links.kept {
     ties[link.mother].calves.has(link.calf)
       and (odd[link.calf] or (ties[link.calf].mothers is [only] and only == link.mother))
       and (odd[link.mother] or ties[link.mother].mothers.is_empty())
-      and if odd[link.calf] or odd[link.mother] { families[link.mother] is none }
+      and if odd[link.calf] or odd[link.mother] { pairs[link.mother] is none }
   }
 
   animals = List.filled_by(ties.size, at => Animal {
     ..herd.animals[at],
-    bond: bond_of(at, ties, odd, families),
+    bond: bond_of(at, ties, odd, pairs),
   })
 
   Herd { ..herd, animals }
@@ -85,29 +85,25 @@ fn odd_ones(herd: Herd, pairing: Pairing, links: Links, ties: [Ties]) -> List<Bo
 
 // A chain of links can only go on past a cow and her calves through one of them that's odd. So
 // however long it is, there's no need to look further.
-fn family_of(cow: Size, herd: Herd, ties: [Ties], odd: [Bool]) -> Frozen<Family>? {
-  claim if result is some(family) {
+fn pair_of(cow: Size, herd: Herd, ties: [Ties], odd: [Bool]) -> Frozen<Pair>? {
+  claim if result is some(pair) {
     every calf: Size {
-      family.calves.count(it => it.at == calf) == ties[cow].calves.count_of(calf)
+      pair.calves.count(it => it.at == calf) == ties[cow].calves.count_of(calf)
     }
   }
 
   calves = ties[cow].calves
   if calves.is_empty() or odd[cow] or calves.any(calf => odd[calf]) { return none }
-  Frozen.of(Family { cow: relative(herd, cow), calves: calves.map(calf => relative(herd, calf)) })
+  Frozen.of(Pair { cow: relative(herd, cow), calves: calves.map(calf => relative(herd, calf)) })
 }
 
 fn relative(herd: Herd, at: Size) -> Relative { Relative { at, details: herd.animals[at].details } }
 
-// `families` has each clear pair at its cow's position.
-fn bond_of(at: Size, ties: [Ties], odd: [Bool], families: [Frozen<Family>?]) -> Bond {
+// `pairs` has each clear pair at its cow's position.
+fn bond_of(at: Size, ties: [Ties], odd: [Bool], pairs: [Frozen<Pair>?]) -> Bond {
   if odd[at] { return :unclear }
-  if ties[at].mothers is [cow] { return :paired(:calf, families[cow] else return :unclear) }
-  if ties[at].calves.is_empty() {
-    :single
-  } else {
-    :paired(:cow, families[at] else return :unclear)
-  }
+  if ties[at].mothers is [cow] { return :paired(:calf, pairs[cow] else return :unclear) }
+  if ties[at].calves.is_empty() { :single } else { :paired(:cow, pairs[at] else return :unclear) }
 }
 
 // Each condition on pairs gives a cow and her calf the same answer.
@@ -146,7 +142,7 @@ proof fn bonds_agree(animals: [Animal], herd: Herd, pairing: Pairing, links: Lin
   }
 
   require every at, animal in animals { is_bond_of(animal.bond, at, herd, pairing, links) }
-  claim agree_on_families(animals)
+  claim agree_on_pairs(animals)
 }
 
 // The rest of this file gives the claims their words.
@@ -166,23 +162,23 @@ spec fn are_bonded(cow: Animal, calf: Animal) -> Bool {
   }
 }
 
-// Whether each paired animal is in its own family just once, and all those in it have that family.
-pub spec fn agree_on_families(animals: [Animal]) -> Bool {
+// Whether each paired animal is in its own pair just once, and all those in it have that pair.
+pub spec fn agree_on_pairs(animals: [Animal]) -> Bool {
   every at, animal in animals {
-    if animal.bond is :paired(role, family) {
-      (family.cow.at == at) == (role == :cow)
-        and family.calves.count(it => it.at == at) == Int(role == :calf)
-        and has_bond(animals, family.cow.at, :cow, family)
-        and every calf in family.calves { has_bond(animals, calf.at, :calf, family) }
+    if animal.bond is :paired(role, pair) {
+      (pair.cow.at == at) == (role == :cow)
+        and pair.calves.count(it => it.at == at) == Int(role == :calf)
+        and has_bond(animals, pair.cow.at, :cow, pair)
+        and every calf in pair.calves { has_bond(animals, calf.at, :calf, pair) }
     }
   }
 }
 
-spec fn has_bond(animals: [Animal], at: Size, role: Role, family: Family) -> Bool {
+spec fn has_bond(animals: [Animal], at: Size, role: Role, pair: Pair) -> Bool {
   at < animals.size
-    and animals[at].bond is :paired(its_role, its_family)
+    and animals[at].bond is :paired(its_role, its_pair)
     and its_role == role
-    and identical(its_family.value, family)
+    and identical(its_pair.value, pair)
 }
 
 // Whether the animal's pair is unclear, whoever it's linked to.
@@ -213,22 +209,21 @@ spec fn is_bond_of(bond: Bond, at: Size, herd: Herd, pairing: Pairing, links: Li
       (own.calf == at or own.mother == at) and has_odd_one(herd, pairing, links, own.mother)
     }
     :single => every link in links.kept { link.calf != at and link.mother != at }
-    :paired(:cow, family) => is_family(family, herd, links.kept) and family.cow.at == at
-    :paired(:calf, family) =>
-      is_family(family, herd, links.kept) and family.calves.count(it => it.at == at) == 1
+    :paired(:cow, pair) => is_pair(pair, herd, links.kept) and pair.cow.at == at
+    :paired(:calf, pair) =>
+      is_pair(pair, herd, links.kept) and pair.calves.count(it => it.at == at) == 1
   }
 }
 
 // Whether it has just the calves that are kept with its cow, and each animal's own details.
-spec fn is_family(family: Family, herd: Herd, kept: [Link]) -> Bool {
-  not family.calves.is_empty()
-    and is_from(herd, family.cow)
-    and (every calf in family.calves {
-      is_from(herd, calf) and kept.has(Link { calf: calf.at, mother: family.cow.at })
+spec fn is_pair(pair: Pair, herd: Herd, kept: [Link]) -> Bool {
+  not pair.calves.is_empty()
+    and is_from(herd, pair.cow)
+    and (every calf in pair.calves {
+      is_from(herd, calf) and kept.has(Link { calf: calf.at, mother: pair.cow.at })
     })
     and every calf: Size {
-      family.calves.count(it => it.at == calf)
-        == kept.count_of(Link { calf, mother: family.cow.at })
+      pair.calves.count(it => it.at == calf) == kept.count_of(Link { calf, mother: pair.cow.at })
     }
 }
 

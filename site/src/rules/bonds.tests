@@ -12,7 +12,7 @@ fn cows_in(list: Str, pairing: Pairing = :kept(Rule {})) -> Text {
   cows: List<Text> = animals.map(animal => match animal.bond {
     :unclear => "?"
     :single => "-"
-    :paired(_, family) => copy animals[family.cow.at].tag
+    :paired(_, pair) => copy animals[pair.cow.at].tag
   })
 
   cows.join(" ")
@@ -83,10 +83,10 @@ test "doubt spreads along every chain of kept links, and no further" (
     own = found.kept.first_where(it => it.calf == at or it.mother == at)
     expect (animal.bond is :unclear) == unclear.has(at)
     if animal.bond is :single { expect own is none }
-    :paired(role, family) = animal.bond else continue
-    expect family.cow.at == own?.mother and (role == :cow) == (family.cow.at == at)
-    expect family.calves.map(it => it.at)
-      == found.kept.filter(it => it.mother == family.cow.at).map(it => it.calf)
+    :paired(role, pair) = animal.bond else continue
+    expect pair.cow.at == own?.mother and (role == :cow) == (pair.cow.at == at)
+    expect pair.calves.map(it => it.at)
+      == found.kept.filter(it => it.mother == pair.cow.at).map(it => it.calf)
   }
 }
 

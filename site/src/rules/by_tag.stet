@@ -1,8 +1,8 @@
 // The list that whoever runs the gate looks a tag up in.
 import extra/text_order
 import ./herd { Herd, tag_key }
-import ./outline { PenId }
 import ./links { labels_in }
+import ./outline { PenId }
 import ./pens { Load }
 
 // `animal` is a position in the herd's list.

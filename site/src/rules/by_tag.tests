@@ -1,6 +1,6 @@
 import ./fixtures { Choice, pairs_list }
-import ./pens { Pen }
 import ./herd_list
+import ./pens { Pen }
 
 fn load(id: PenId, head: Size) -> Load {
   Load { id, pen: Pen { name: "Pen {id}" }, members: List.filled_by(head, at => Int(at)) }

@@ -1,7 +1,7 @@
 // The list of who ends in a pen.
 import extra/text_order
-import ./bonds { agree_on_families }
-import ./herd { Family, Herd, in_lookup_order }
+import ./bonds { agree_on_pairs }
+import ./herd { Herd, Pair, in_lookup_order }
 import ./outline { PenId }
 
 // One animal, or a cow with her calves. These are positions in the herd's list.
@@ -10,18 +10,18 @@ pub data Entry { animal: Size, calves: List<Size> = [] }
 // `ends` has each animal's pen.
 pub fn entries_in(pen: PenId, herd: Herd, ends: [PenId]) -> List<Entry> {
   // Each animal is listed just once in its own pen, and not in any other.
-  claim if agree_on_families(herd.animals) {
+  claim if agree_on_pairs(herd.animals) {
     every at in 0..herd.animals.size { mentions(result, at) == Int(ends.get(at) == pen) }
   }
 
   // It's in its cow's entry just if all of their clear pair is in the pen.
-  claim if agree_on_families(herd.animals) {
+  claim if agree_on_pairs(herd.animals) {
     every entry in result { is_led_rightly(entry, herd, ends) }
   }
 
   var entries = List<Entry>()
   for at, animal in herd.animals {
-    invariant if agree_on_families(herd.animals) {
+    invariant if agree_on_pairs(herd.animals) {
       every other in 0..herd.animals.size {
         mentions(entries, other)
           == Int(ends.get(other) == pen and leader_of(other, herd, ends) < at)
@@ -29,16 +29,16 @@ pub fn entries_in(pen: PenId, herd: Herd, ends: [PenId]) -> List<Entry> {
     }
 
     if ends[at] != pen { continue }
-    if animal.bond is :paired(role, family) and is_together(family, ends) {
+    if animal.bond is :paired(role, pair) and is_together(pair, ends) {
       if role == :cow {
-        prove if agree_on_families(herd.animals) {
+        prove if agree_on_pairs(herd.animals) {
           every other in 0..herd.animals.size {
-            Int(other == at) + family.calves.count(it => it.at == other)
+            Int(other == at) + pair.calves.count(it => it.at == other)
               == Int(leader_of(other, herd, ends) == at)
           }
         }
 
-        entries.push(Entry { animal: at, calves: family.calves.map(it => it.at) })
+        entries.push(Entry { animal: at, calves: pair.calves.map(it => it.at) })
       }
     } else {
       entries.push(Entry { animal: at })
@@ -48,8 +48,8 @@ pub fn entries_in(pen: PenId, herd: Herd, ends: [PenId]) -> List<Entry> {
   entries
 }
 
-fn is_together(family: Family, ends: [PenId]) -> Bool {
-  family.calves.all(calf => ends[calf.at] == ends[family.cow.at])
+fn is_together(pair: Pair, ends: [PenId]) -> Bool {
+  pair.calves.all(calf => ends[calf.at] == ends[pair.cow.at])
 }
 
 // An entry as the crew reads it.
@@ -84,7 +84,7 @@ spec fn is_led_rightly(entry: Entry, herd: Herd, ends: [PenId]) -> Bool {
 // The animal that one should be listed under, which may be itself.
 spec fn leader_of(at: Int, herd: Herd, ends: [PenId]) -> Int {
   animal = herd.animals.get(at) else return at
-  :paired(_, family) = animal.bond else return at
-  is_whole = every calf in family.calves { ends.get(calf.at) == ends.get(family.cow.at) }
-  if is_whole { family.cow.at } else { at }
+  :paired(_, pair) = animal.bond else return at
+  is_whole = every calf in pair.calves { ends.get(calf.at) == ends.get(pair.cow.at) }
+  if is_whole { pair.cow.at } else { at }
 }

@@ -2,9 +2,9 @@
 import ./bonds { paired_up }
 import ./herd { Herd }
 import ./herd_list
+import ./links { Pairing, links_in }
 import ./moves { Place }
 import ./outline { Branch, Outline }
-import ./links { Pairing, links_in }
 import ./plan { Plan }
 import ./rule { Rule }
 

@@ -7,14 +7,14 @@ import extra/text_order
 pub type Detail = blank | unsure | word(key: Text, number: Int?)
 
 // `cells` is the animal's row as it was written. `details` is the same by each column's key. The
-// list alone doesn't settle its `bond`, which is unclear until `families.paired_up` works it out.
+// list alone doesn't settle its `bond`, which is unclear until `bonds.paired_up` works it out.
 pub data Animal { tag: Text, cells: List<Text>, details: Map<Text, Detail>, bond: Bond = :unclear }
 
 pub type Role = cow | calf
-pub type Bond = unclear | single | paired(role: Role, family: Frozen<Family>)
+pub type Bond = unclear | single | paired(role: Role, pair: Frozen<Pair>)
 
 // A clear pair, which is a cow and all the calves that are kept with her.
-pub data Family { cow: Relative, calves: List<Relative> }
+pub data Pair { cow: Relative, calves: List<Relative> }
 
 // `at` is a position in the herd's list.
 pub data Relative { at: Size, details: Map<Text, Detail> }

@@ -1,8 +1,8 @@
 // All that the rancher has written down. Everything else on the page is worked out from this.
 import json { Json }
 import ./herd { key_of }
-import ./outline { Outline, PenId, leftover_pen, pens_used }
 import ./links { Pairing }
+import ./outline { Outline, PenId, leftover_pen, pens_used }
 import ./pens { Pen, Room }
 import ./rule { Rule }
 

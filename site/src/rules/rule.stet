@@ -107,8 +107,8 @@ pub fn Condition.judge(self, animal: Animal) -> Verdict {
   claim if animal.bond is :paired(_, _) and @check == :not_in_pair { result == :no }
 
   // A pair fits if one of those asked about plainly does, and doesn't only if each plainly doesn't.
-  claim if animal.bond is :paired(_, family) and @whose is some(role) and @has_column() {
-    asked = if role == :cow { [family.cow][..] } else { family.calves[..] }
+  claim if animal.bond is :paired(_, pair) and @whose is some(role) and @has_column() {
+    asked = if role == :cow { [pair.cow][..] } else { pair.calves[..] }
     (result == :yes) == (any it in asked { @judge_details(it.details) == :yes })
       and (result == :no) == (every it in asked { @judge_details(it.details) == :no })
   }
@@ -118,8 +118,8 @@ pub fn Condition.judge(self, animal: Animal) -> Verdict {
     :unclear => :cannot_tell
     :single => verdict(@check is :not_in_pair)
     :paired(_, _) if not @has_column() => verdict(@check is :in_pair)
-    :paired(_, family) if @whose == :cow => @judge_details(family.cow.details)
-    :paired(_, family) => @judge_calves(family.calves)
+    :paired(_, pair) if @whose == :cow => @judge_details(pair.cow.details)
+    :paired(_, pair) => @judge_calves(pair.calves)
   }
 }
 

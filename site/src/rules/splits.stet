@@ -71,8 +71,8 @@ fn pair_split(animals: [Animal]) -> Split? {
 fn are_whole_pairs(animals: [Animal]) -> Bool {
   var absent = Map<Size, Int>()
   for animal in animals {
-    :paired(_, family) = animal.bond else return false
-    absent.get_or_insert(family.cow.at, 1 + family.calves.size) -= 1
+    :paired(_, pair) = animal.bond else return false
+    absent.get_or_insert(pair.cow.at, 1 + pair.calves.size) -= 1
   }
 
   absent.all((_, head) => head == 0)

@@ -1,7 +1,7 @@
 // What the rancher should look at, gathered by the line of the outline where it happens.
 import ./herd { Herd }
-import ./outline { Branch, BranchId, PenId, leftover_pen }
 import ./links { Link, apart }
+import ./outline { Branch, BranchId, PenId, leftover_pen }
 import ./route { Route, Stop, is_route_of, route_of }
 import ./rule { Gap, detail_name }
 
