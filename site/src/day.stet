@@ -41,10 +41,10 @@ live yard = @plan.pens
 live pairing = @plan.pairing
 
 // A list is read before it's saved, but an older page may have taken one that's now refused.
-live listed = herd_list.read(@list) catch _ { Herd {} }
+live herd_as_read = herd_list.read(@list) catch _ { Herd {} }
 
-pub live links = links_in(@listed, @pairing)
-pub live cattle = paired_up(@listed, @pairing, @links)
+pub live links = links_in(@herd_as_read, @pairing)
+pub live cattle = paired_up(@herd_as_read, @pairing, @links)
 
 pub live list_problem = if @cattle.animals.is_empty() {
   herd_list.problem_with(@list)
@@ -59,22 +59,22 @@ pub live all_lines = lines_of(@branches, @outcome.flow)
 // The leftover pen is listed last.
 pub live loads = @outcome.loads.values().sorted_by(load => load.id == outline.leftover_pen)
 
-pub live repeated = repeated_tags(@listed)
+pub live repeated = repeated_tags(@herd_as_read)
 pub live partings = warnings.partings(@branches, @cattle, @links.kept, @outcome.ends)
 pub live maybe_split = apart(@links.doubtful, @outcome.ends)
 pub live leftovers = warnings.leftovers(@branches, @cattle, @outcome.ends)
 
-live labels = labels_in(@listed)
+live labels = labels_in(@herd_as_read)
 
-pub fn listed_in(load: Load) -> List<Listing> {
+pub fn listings_in(load: Load) -> List<Listing> {
   listings_of(entries_in(load.id, @cattle, @outcome.ends), @labels)
 }
 
-live wearers = wearers_in(@listed)
+live wearers = wearers_in(@herd_as_read)
 
 pub live largest_pen = by_tag.largest_pen(@loads)
 
-pub fn listed_by_tag(largest: PenId) -> List<TagEntry> {
+pub fn entries_by_tag(largest: PenId) -> List<TagEntry> {
   tag_entries(@wearers, largest, @outcome.ends)
 }
 

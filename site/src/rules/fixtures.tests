@@ -60,8 +60,8 @@ pub const tangled_list = """
   """
 
 pub fn paired_herd(list: Str, pairing: Pairing = :kept(Rule {})) -> Herd {
-  listed = herd_list.read(list)
-  paired_up(listed, pairing, links_in(listed, pairing))
+  herd_as_read = herd_list.read(list)
+  paired_up(herd_as_read, pairing, links_in(herd_as_read, pairing))
 }
 
 pub fn ending(id: Int, column: Str, word: Str, pen: Int) -> Branch {

@@ -51,16 +51,16 @@ pub fn read(text: Str) -> Herd fails ListError {
     csv.guess_separator(text)
   }
 
-  var herd = herd_of(read_lines(text, separator), separator)
+  var herd = herd_of(read_rows(text, separator), separator)
   herd.set_kilograms_aside()
   herd
 }
 
-fn herd_of(lines: [Line], separator: csv.Separator) -> Herd fails ListError {
-  // Each line under the headings is one animal, in the same order.
+fn herd_of(rows: [Row], separator: csv.Separator) -> Herd fails ListError {
+  // Each row under the headings is one animal, in the same order.
   claim if succeeds {
-    result.animals.size == lines.size - 1 and every at, animal in result.animals {
-      animal.cells.size == result.columns.size and has_cells_of(animal, lines[at + 1])
+    result.animals.size == rows.size - 1 and every at, animal in result.animals {
+      animal.cells.size == result.columns.size and has_cells_of(animal, rows[at + 1])
     }
   }
 
@@ -76,9 +76,9 @@ fn herd_of(lines: [Line], separator: csv.Separator) -> Herd fails ListError {
   // No animal goes by the cell that names its mother.
   claim if succeeds { result.mother_column != result.tag_column }
 
-  if lines.size < 2 { fail ListError.empty }
+  if rows.size < 2 { fail ListError.empty }
 
-  columns = name_columns(lines[0].cells)
+  columns = name_columns(rows[0].cells)
   (tags, mothers) = (find_column(columns, tag_headings), find_column(columns, mother_headings))
   if tags is none
       and (looks_like_tag(columns[0]) or (mothers is none and columns.any(is_bare_tag))) {
@@ -86,35 +86,35 @@ fn herd_of(lines: [Line], separator: csv.Separator) -> Herd fails ListError {
   }
 
   tag_column: Size = tags else if mothers == 0 and columns.size > 1 { 1 } else { 0 }
-  if lines[1..].first_where(line => is_heading_line(line, lines[0], tags)) is some(line) {
-    fail ListError.more_headings(line.number)
+  if rows[1..].first_where(row => is_heading_row(row, rows[0], tags)) is some(row) {
+    fail ListError.more_headings(row.line)
   }
 
   var herd = Herd {
     columns,
     tag_column,
     mother_column: if mothers == tag_column { none } else { mothers },
-    wrapped_rows: wrapped_among(lines),
+    wrapped_rows: wrapped_among(rows),
   }
 
   keys = columns.map(column => key_of(column))
-  for line in lines[1..] {
-    refuse_if_odd(line, keys.size, separator)
-    herd.animals.push(read_animal(line, keys, herd.tag_column))
+  for row in rows[1..] {
+    refuse_if_odd(row, keys.size, separator)
+    herd.animals.push(read_animal(row, keys, herd.tag_column))
   }
 
   herd
 }
 
 // The headings count too, since a stray mark there takes in the lines below just the same.
-fn wrapped_among(lines: [Line]) -> List<WrappedRow> {
-  var rows = List<WrappedRow>()
-  for at, line in lines {
-    if line.last == line.number { continue }
-    rows.push(WrappedRow { first: line.number, last: line.last, is_headings: at == 0 })
+fn wrapped_among(rows: [Row]) -> List<WrappedRow> {
+  var wrapped = List<WrappedRow>()
+  for at, row in rows {
+    if row.last_line == row.line { continue }
+    wrapped.push(WrappedRow { first: row.line, last: row.last_line, is_headings: at == 0 })
   }
 
-  rows
+  wrapped
 }
 
 // Returns why the list is refused, if it is.
@@ -123,36 +123,36 @@ pub fn problem_with(text: Str) -> Text? {
   none
 }
 
-// A row begins on line `number`, and goes on to `last` if a cell in it is wrapped.
-type Line { number: Int, last: Int, cells: List<Text> }
+// A row begins on `line`, and goes on to `last_line` if a cell in it is wrapped.
+type Row { line: Int, last_line: Int, cells: List<Text> }
 
 // No cell is lost, made up or put under another heading.
-spec fn has_cells_of(animal: Animal, line: Line) -> Bool {
-  every at in 0..max(animal.cells.size, line.cells.size) {
-    (animal.cells.get(at) else "") == (line.cells.get(at) else "")
+spec fn has_cells_of(animal: Animal, row: Row) -> Bool {
+  every at in 0..max(animal.cells.size, row.cells.size) {
+    (animal.cells.get(at) else "") == (row.cells.get(at) else "")
   }
 }
 
-fn read_lines(text: Str, separator: csv.Separator) -> List<Line> fails ListError {
+fn read_rows(text: Str, separator: csv.Separator) -> List<Row> fails ListError {
   // An old Mac ends its lines in CR, which the reader wouldn't count as lines inside a cell.
   plain: Text = if text.has('\n') { text } else { text.replace("\r", "\n") }
   repaired =
     csv.repair(plain, separator, csv.Leniency { quotes: :allow_stray, trim_around_quotes: true })
-  var reader = csv.reader(repaired, separator), lines = List<Line>()
+  var reader = csv.reader(repaired, separator), rows = List<Row>()
   while (reader.next() catch e { fail ListError.bad_quotes(e.line) }) {
-    width = lines.first()?.cells.size else reader.row.size
+    width = rows.first()?.cells.size else reader.row.size
     if may_have_run_together(reader.row, separator, width) {
       fail ListError.bad_quotes(reader.line)
     }
 
     cells = reader.row.map(cell => Text(unicode.trim(cell)))
-    last = reader.line + reader.row.sum(cell => cell.bytes.count(byte => byte == '\n'))
+    last_line = reader.line + reader.row.sum(cell => cell.bytes.count(byte => byte == '\n'))
     if cells.any(cell => not cell.is_empty()) {
-      lines.push(Line { number: reader.line, last, cells })
+      rows.push(Row { line: reader.line, last_line, cells })
     }
   }
 
-  lines
+  rows
 }
 
 // Two stray quotation marks make one cell of all that's between them, even of other animals' lines.
@@ -201,11 +201,11 @@ fn is_bare_tag(cell: Str) -> Bool { has_digit(cell) and not cell.has(' ') }
 
 fn has_digit(cell: Str) -> Bool { cell.bytes.any(byte => byte.is_digit()) }
 
-// A second sheet's headings have "Tag" where a tag should be. If the `top` line has no heading for
+// A second sheet's headings have "Tag" where a tag should be. If the `top` row has no heading for
 // tags, it may be a title, and then "Tag" is under that or under one of the blanks beside it.
-fn is_heading_line(line: Line, top: Line, tag_column: Size?) -> Bool {
-  at = find_column(line.cells, tag_headings) else return false
-  if has_digit(line.cells[at]) { return false }
+fn is_heading_row(row: Row, top: Row, tag_column: Size?) -> Bool {
+  at = find_column(row.cells, tag_headings) else return false
+  if has_digit(row.cells[at]) { return false }
   if tag_column is none { at == 0 or (top.cells.get(at) else "") == "" } else { at == tag_column }
 }
 
@@ -216,24 +216,24 @@ fn find_column(columns: [Text], wanted: [Text]) -> Size? {
   wanted.filter_map(heading => letters.find(heading)).first()
 }
 
-fn refuse_if_odd(line: Line, width: Size, separator: csv.Separator) fails ListError {
-  if line.cells.first_where(cell => not cell.is_empty()) is some(first) and says_total(first) {
-    fail ListError.totals(line.number)
+fn refuse_if_odd(row: Row, width: Size, separator: csv.Separator) fails ListError {
+  if row.cells.first_where(cell => not cell.is_empty()) is some(first) and says_total(first) {
+    fail ListError.totals(row.line)
   }
 
   if separator == '\t'
       and width > 1
-      and line.cells is [only]
+      and row.cells is [only]
       and only.has(',')
       and not only.has('\t') {
-    fail ListError.commas_among_tabs(line.number)
+    fail ListError.commas_among_tabs(row.line)
   }
 
   // An extra cell usually means that the others have slid under the wrong headings. Among commas
   // even a blank one may, since an unquoted 1,250 is two cells.
-  if line.cells.size > width
-      and (separator == ',' or line.cells[width..].any(cell => not cell.is_empty())) {
-    fail ListError.too_many_cells(line.number)
+  if row.cells.size > width
+      and (separator == ',' or row.cells[width..].any(cell => not cell.is_empty())) {
+    fail ListError.too_many_cells(row.line)
   }
 }
 
@@ -241,23 +241,19 @@ fn says_total(cell: Str) -> Bool {
   key_of(cell.strip_suffix(":") else cell) is "total" | "totals"
 }
 
-fn read_animal(line: Line, keys: [Text], tag_column: Size) -> Animal {
-  proved require every at in keys.size..line.cells.size { line.cells[at] == "" }
+fn read_animal(row: Row, keys: [Text], tag_column: Size) -> Animal {
+  proved require every at in keys.size..row.cells.size { row.cells[at] == "" }
   proved require every at, key in keys {
     every earlier in 0..at { keys[earlier] != key }
   }
 
   claim every at, key in keys { result.details.get(key) == Detail.of(result.cells[at]) }
-  claim result.cells.size == keys.size and has_cells_of(result, line)
+  claim result.cells.size == keys.size and has_cells_of(result, row)
 
-  cells = List.filled_by(keys.size, at => Text(line.cells.get(at) else ""))
+  cells = List.filled_by(keys.size, at => Text(row.cells.get(at) else ""))
   var details = Map<Text, Detail>()
   for at, key in keys { details[key] = Detail.of(cells[at]) }
-  tag = if cells[tag_column].is_empty() {
-    "untagged (line {line.number})"
-  } else {
-    cells[tag_column]
-  }
+  tag = if cells[tag_column].is_empty() { "untagged (line {row.line})" } else { cells[tag_column] }
 
   Animal { tag, cells, details }
 }

@@ -81,7 +81,7 @@ pub fn links_in(herd: Herd, pairing: Pairing) -> Links {
       links.motherless.has(other) == (other < calf and is_motherless(herd, pairing, other))
     }
 
-    tag = word_in(animal, herd.mother_column) else continue
+    tag = tag_in(animal, herd.mother_column) else continue
     if not pairing.keeps(animal) { continue }
     if wearers.get(tag) is some(mothers) {
       prove is_mother(herd, mothers[0], calf)
@@ -111,15 +111,15 @@ fn untraced_calves(herd: Herd, pairing: Pairing) -> List<Size> {
   claim every calf: Size { result.has(calf) == is_untraced(herd, pairing, calf) }
 
   column = herd.mother_column else return []
-  dams = Set.of(herd.animals.filter_map(animal => word_in(animal, column)))
+  dams = Set.of(herd.animals.filter_map(animal => tag_in(animal, column)))
   var calves = List<Size>()
   for calf, animal in herd.animals {
     invariant every other: Size {
       calves.has(other) == (other < calf and is_untraced(herd, pairing, other))
     }
 
-    if word_in(animal, column) is not none or not pairing.keeps(animal) { continue }
-    if word_in(animal, herd.tag_column) is some(tag) and dams.has(tag) { continue }
+    if tag_in(animal, column) is not none or not pairing.keeps(animal) { continue }
+    if tag_in(animal, herd.tag_column) is some(tag) and dams.has(tag) { continue }
     if key_of(animal.cells[column]) != "" or pairing.picks_out(animal) { calves.push(calf) }
   }
 
@@ -138,7 +138,7 @@ fn doubtful_links(herd: Herd, pairing: Pairing) -> List<Link> {
       links.count_of(link) == Int(link.calf < calf and is_doubtful(herd, pairing, link))
     }
 
-    tag = word_in(animal, herd.mother_column) else continue
+    tag = tag_in(animal, herd.mother_column) else continue
     if not pairing.keeps(animal) { continue }
     others = borrowers.get(tag) else continue
     spec earlier = links
@@ -181,8 +181,8 @@ fn wearers_by_tag(herd: Herd, wearing: Wearing) -> Map<Text, List<Size>> {
       }
     }
 
-    tag = word_in(animal, herd.tag_column) else continue
-    names_itself = word_in(animal, herd.mother_column) == tag
+    tag = tag_in(animal, herd.tag_column) else continue
+    names_itself = tag_in(animal, herd.mother_column) == tag
     if names_itself == (wearing == :borrowed) { wearers.get_or_insert(tag, []).push(at) }
   }
 
@@ -207,16 +207,16 @@ pub fn labels_in(herd: Herd) -> List<Text> {
   var labels = List<Text>()
   for at, animal in herd.animals {
     labels.push(animal.tag)
-    tag = word_in(animal, herd.mother_column) else continue
+    tag = tag_in(animal, herd.mother_column) else continue
     mothers = owners.get(tag) else continue
     prove is_mother(herd, mothers[0], at)
-    if word_in(animal, herd.tag_column) == tag { labels[at] = "{animal.tag}'s calf" }
+    if tag_in(animal, herd.tag_column) == tag { labels[at] = "{animal.tag}'s calf" }
   }
 
   labels
 }
 
-fn word_in(animal: Animal, column: Size?) -> Text? { tag_key(animal.cells[try column]) }
+fn tag_in(animal: Animal, column: Size?) -> Text? { tag_key(animal.cells[try column]) }
 
 // `ends` has each animal's pen.
 pub fn apart(links: [Link], ends: [PenId]) -> List<Link> {
@@ -242,7 +242,7 @@ spec fn is_untraced(herd: Herd, pairing: Pairing, calf: Int) -> Bool {
   :kept(rule) = pairing else return false
   animal = herd.animals.get(calf) else return false
   herd.mother_column is not none
-    and word_at(herd, calf, herd.mother_column) is none
+    and tag_at(herd, calf, herd.mother_column) is none
     and (every other in 0..herd.animals.size { not names(herd, other, calf) })
     and if has_dam_filled(herd, calf) {
       rule.judge(animal) is :yes | :cannot_tell
@@ -260,7 +260,7 @@ spec fn has_dam_filled(herd: Herd, row: Int) -> Bool {
 
 // Whether the animal names a mother, and isn't surely being weaned.
 spec fn needs_mother(herd: Herd, pairing: Pairing, calf: Int) -> Bool {
-  word_at(herd, calf, herd.mother_column) is not none and match pairing {
+  tag_at(herd, calf, herd.mother_column) is not none and match pairing {
     :all_weaned => false
     :kept(rule) => rule.judge(herd.animals[calf]) is :yes | :cannot_tell
   }
@@ -269,12 +269,12 @@ spec fn needs_mother(herd: Herd, pairing: Pairing, calf: Int) -> Bool {
 // Whether the calf gives the other animal's tag as its mother's.
 spec fn names(herd: Herd, calf: Int, other: Int) -> Bool {
   calf != other
-    and word_at(herd, calf, herd.mother_column) is some(tag)
-    and word_at(herd, other, herd.tag_column) == tag
+    and tag_at(herd, calf, herd.mother_column) is some(tag)
+    and tag_at(herd, other, herd.tag_column) == tag
 }
 
 spec fn is_mother(herd: Herd, mother: Int, calf: Int) -> Bool {
-  word_at(herd, calf, herd.mother_column) is some(tag) and wears(herd, mother, tag, :own)
+  tag_at(herd, calf, herd.mother_column) is some(tag) and wears(herd, mother, tag, :own)
 }
 
 spec fn is_doubtful(herd: Herd, pairing: Pairing, link: Link) -> Bool {
@@ -284,16 +284,16 @@ spec fn is_doubtful(herd: Herd, pairing: Pairing, link: Link) -> Bool {
 }
 
 spec fn has_mothers_tag(herd: Herd, calf: Int) -> Bool {
-  word_at(herd, calf, herd.tag_column) == word_at(herd, calf, herd.mother_column)
+  tag_at(herd, calf, herd.tag_column) == tag_at(herd, calf, herd.mother_column)
     and any mother in 0..herd.animals.size { is_mother(herd, mother, calf) }
 }
 
 // Whether the animal wears the tag, either as its own or as one borrowed from its mother.
 spec fn wears(herd: Herd, at: Int, tag: Str, wearing: Wearing) -> Bool {
-  word_at(herd, at, herd.tag_column) == tag
-    and (word_at(herd, at, herd.mother_column) == tag) == (wearing == :borrowed)
+  tag_at(herd, at, herd.tag_column) == tag
+    and (tag_at(herd, at, herd.mother_column) == tag) == (wearing == :borrowed)
 }
 
-spec fn word_at(herd: Herd, row: Int, column: Size?) -> Text? {
+spec fn tag_at(herd: Herd, row: Int, column: Size?) -> Text? {
   tag_key(try (try herd.animals.get(row)).cells.get(try column))
 }

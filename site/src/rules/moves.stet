@@ -18,7 +18,7 @@ pub fn moved(branches: [Branch], move: Move) -> List<Branch>? {
 
   // No line is lost, repeated or reworded, and every other line keeps its parent.
   claim if result is some(after) {
-    every line: Line {
+    every line: PlacedBranch {
       copies(after, none, move.id, line) == copies(branches, none, move.id, line)
     }
   }
@@ -52,7 +52,7 @@ pub fn take_out(edit branches: List<Branch>, id: BranchId) -> Branch? {
   claim if result is some(taken) { taken.id == id and holds(old branches, taken) }
   claim if result is some(taken) {
     every parent: BranchId? {
-      every line: Line {
+      every line: PlacedBranch {
         copies(old branches, parent, id, line)
           == copies(branches, parent, id, line) + copies_in(taken, none, id, line)
       }
@@ -85,7 +85,7 @@ pub fn put_in(edit branches: List<Branch>, branch: Branch, place: Place) -> Bool
   claim if result { holds(branches, branch) } else { identical(branches, old branches) }
   claim if result {
     every parent: BranchId? {
-      every line: Line {
+      every line: PlacedBranch {
         copies(branches, parent, branch.id, line)
           == copies(old branches, parent, branch.id, line)
             + copies_in(branch, none, branch.id, line)
@@ -182,14 +182,14 @@ spec fn is_open(branches: [Branch], moving: BranchId, place: Place) -> Bool {
 }
 
 // What one line of the outline says, and which line it's under.
-data Line { id: BranchId, name: Text, rule: Rule, pen: PenId?, parent: BranchId? }
+data PlacedBranch { id: BranchId, name: Text, rule: Rule, pen: PenId?, parent: BranchId? }
 
 // Counts the times that a line appears at any depth. The parent of the `moving` line is ignored.
-spec fn copies(branches: [Branch], parent: BranchId?, moving: BranchId, line: Line) -> Int {
+spec fn copies(branches: [Branch], parent: BranchId?, moving: BranchId, line: PlacedBranch) -> Int {
   branches.sum(branch => copies_in(branch, parent, moving, line))
 }
 
-spec fn copies_in(branch: Branch, parent: BranchId?, moving: BranchId, line: Line) -> Int {
+spec fn copies_in(branch: Branch, parent: BranchId?, moving: BranchId, line: PlacedBranch) -> Int {
   is_alike = branch.id == line.id
     and branch.name == line.name
     and identical(branch.rule, line.rule)
@@ -207,7 +207,7 @@ proof fn changed_below(was: [Branch], now: [Branch], at: Int, moving: BranchId) 
   require was[at].next is :sorts(_) and now[at].next is :sorts(_)
   require identical(now, was.with_item_at(at, Branch { ..was[at], next: now[at].next }))
   claim every parent: BranchId? {
-    every line: Line {
+    every line: PlacedBranch {
       copies(now, parent, moving, line) - copies(was, parent, moving, line)
         == copies(now[at].below(), was[at].id, moving, line)
           - copies(was[at].below(), was[at].id, moving, line)

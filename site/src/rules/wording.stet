@@ -38,10 +38,10 @@ expect time_at_gate(1, 15) == "1 min"
 expect time_at_gate(240, 15) == "1 h 0 min"
 
 // Lists up to `most` items, and says how many more there are.
-pub fn listed(items: [Text], most: Size) -> Text {
+pub fn first_few(items: [Text], most: Size) -> Text {
   if items.size <= most { return items.join(", ") }
   "{items[..most].join(", ")} and {items.size - most} more"
 }
 
-expect listed(["a", "b"], 2) == "a, b"
-expect listed(["a", "b", "c"], 2) == "a, b and 1 more"
+expect first_few(["a", "b"], 2) == "a, b"
+expect first_few(["a", "b", "c"], 2) == "a, b and 1 more"

@@ -3,7 +3,7 @@ import ../day
 import ../rules/links { Link }
 import ../rules/route { Route }
 import ../rules/warnings { Held, Parting }
-import ../rules/wording { listed }
+import ../rules/wording { first_few }
 
 // Each warning names up to `most_tags` animals or pairs.
 pub view Checks(most_tags: Size) {
@@ -19,16 +19,16 @@ pub view Checks(most_tags: Size) {
     }
     if not day.links.motherless.is_empty() {
       tags = day.cattle.tags_of(day.links.motherless.map(it => Int(it)))
-      <li><b>"No mother in the list"</b> " for {listed(tags, most_tags)}."</li>
+      <li><b>"No mother in the list"</b> " for {first_few(tags, most_tags)}."</li>
     }
     if not day.links.untraced.is_empty() {
       tags = day.cattle.tags_of(day.links.untraced.map(it => Int(it)))
-      <li><b>"No mother given"</b> " for {listed(tags, most_tags)}."</li>
+      <li><b>"No mother given"</b> " for {first_few(tags, most_tags)}."</li>
     }
     if not day.repeated.is_empty() {
       <li>
         <b>"Listed more than once"</b>
-        ", and counted each time: {listed(day.cattle.tags_of(day.repeated), most_tags)}."
+        ", and counted each time: {first_few(day.cattle.tags_of(day.repeated), most_tags)}."
       </li>
     }
     for i, held in day.leftovers key i { <HeldItem held={held} most_tags={most_tags}/> }
@@ -55,7 +55,7 @@ view PartingItem(parting: Parting, most_tags: Size) {
   <li>
     <span class="flag">"{parting.links.size.with_noun("pair is", "pairs are")} split"</span>
     ", calf with {bunch_name(parting.calves)} and mother with {bunch_name(parting.mothers)}: "
-    "{listed(parting.links.map(it => link_text(it)), most_tags)}."
+    "{first_few(parting.links.map(it => link_text(it)), most_tags)}."
   </li>
 }
 
@@ -63,7 +63,7 @@ view DoubtItem(links: [Link], most_tags: Size) {
   <li>
     <span class="flag">"{links.size.with_noun("pair", "pairs")} may be split"</span>
     ", if an animal that wears its dam's number has calved: "
-    "{listed(links.map(it => link_text(it)), most_tags)}."
+    "{first_few(links.map(it => link_text(it)), most_tags)}."
   </li>
 }
 
@@ -80,7 +80,7 @@ view HeldItem(held: Held, most_tags: Size) {
 
   <li>
     <b>"{held.members.size.with_commas()} left over"</b>
-    " from {bunch}, {held.reason()}: {listed(day.cattle.tags_of(held.members), most_tags)}."
+    " from {bunch}, {held.reason()}: {first_few(day.cattle.tags_of(held.members), most_tags)}."
     if held.is_pair_unclear() { " Check the Dam column and Settings." }
   </li>
 }

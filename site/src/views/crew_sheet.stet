@@ -4,7 +4,7 @@ import ../day
 import ../rules/lines { Line }
 import ../rules/outline { PenId, leftover_pen }
 import ../rules/pens { Load }
-import ../rules/wording { listed, time_at_gate }
+import ../rules/wording { first_few, time_at_gate }
 import ./checks { Checks }
 import ./line { Note }
 import ./yard { Fullness }
@@ -64,14 +64,14 @@ view HoldBack(line: Line) {
 
   held = day.leftovers.filter(it => it.within == line.parent).flat_map(it => copy it.members)
 
-  <small class="held">". Hold back {listed(day.cattle.tags_of(held), most_tags)}."</small>
+  <small class="held">". Hold back {first_few(day.cattle.tags_of(held), most_tags)}."</small>
 }
 
 view PenTags(load: Load) {
   <div class="pen-tags">
     <h3>{load.pen.name} <Fullness load={load}/></h3>
     <ul>
-      for i, entry in day.listed_in(load) key i {
+      for i, entry in day.listings_in(load) key i {
         <li class.pair={not entry.calves.is_empty()}>{entry.text()}</li>
       }
     </ul>
@@ -79,7 +79,7 @@ view PenTags(load: Load) {
 }
 
 view ByTag(largest: PenId) {
-  live entries = day.listed_by_tag(largest)
+  live entries = day.entries_by_tag(largest)
   live has_long_name = @entries.any(it => day.pen_name(it.pen).char_count() > short_name)
 
   <section class="by-tag">

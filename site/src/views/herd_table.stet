@@ -6,12 +6,12 @@ import ../rules/herd_list
 import ../rules/route { route_of }
 import ./form { FormDialog }
 
-data Entry { position: Int, tag: Text, pen: Text, cells: List<Text> }
-Entry is fields.Fields
+data AnimalRow { position: Int, tag: Text, pen: Text, cells: List<Text> }
+AnimalRow is fields.Fields
 
-fn entry_at(position: Int) -> Entry {
+fn row_at(position: Int) -> AnimalRow {
   animal = day.cattle.animals[position]
-  Entry {
+  AnimalRow {
     position,
     tag: animal.tag,
     pen: day.pen_name(day.outcome.ends[position]),
@@ -47,19 +47,19 @@ pub view HerdTable() {
 }
 
 view Animals(on.open: Int) {
-  live entries = List.filled_by(day.cattle.animals.size, at => entry_at(at))
-  live table = data_table.table(@entries, entry => "{entry.position}", @columns)
+  live rows = List.filled_by(day.cattle.animals.size, at => row_at(at))
+  live table = data_table.table(@rows, row => "{row.position}", @columns)
 
   <section class="herd">
     <p class="muted">
       "Look up where an animal ends, or choose its tag to fill in a missing detail."
     </p>
     <DataTable table={@table} label="Animals">
-      view cell(entry, field) {
+      view cell(row, field) {
         match field {
-          "tag" => <button class="link" on.click={on.open(entry.position)}>{entry.tag}</button>
-          "pen" => <b>{entry.pen}</b>
-          else => if field.to_int() is some(at) { {entry.cells.get(at) else ""} }
+          "tag" => <button class="link" on.click={on.open(row.position)}>{row.tag}</button>
+          "pen" => <b>{row.pen}</b>
+          else => if field.to_int() is some(at) { {row.cells.get(at) else ""} }
         }
       }
     </DataTable>
@@ -67,7 +67,7 @@ view Animals(on.open: Int) {
 }
 
 // A row that the reader refuses would take the whole herd with it.
-fn problem_with(headings: [Text], cells: List<Text>) -> Text? {
+fn correction_problem(headings: [Text], cells: List<Text>) -> Text? {
   _ = herd_list.read(herd_list.write(headings, [cells])) catch e {
     kind = if e is :totals(_) { "a row of totals" } else { "a line of headings" }
     return "That reads as {kind}, and not as an animal."
@@ -82,7 +82,7 @@ view AnimalDialog(position: Int, on.close) {
   var animal = copy day.cattle.animals[position]
   var cells = copy day.cattle.animals[position].cells
   live stops = route_of(day.branches, @animal).path.map(id => day.branch_name(id))
-  live problem = problem_with(@columns, @cells)
+  live problem = correction_problem(@columns, @cells)
 
   fn save() {
     var rows = day.cattle.animals.map(it => copy it.cells)

@@ -101,7 +101,7 @@ view PenDialog(target: PenTarget, on.close) {
 }
 
 view Members(load: Load) {
-  live entries = day.listed_in(load)
+  live entries = day.listings_in(load)
 
   <p class="muted members">
     "In it:"
