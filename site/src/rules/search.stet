@@ -53,6 +53,9 @@ pub fn shorter(current: [Branch], proposed: [Branch], animals: [Animal]) -> Shor
 // Animals that every branch judges alike travel together in any order, so they're tried as one.
 type Group { head: Int, pen: PenId, verdicts: Map<BranchId, Verdict> }
 
+// Show me has a lifted branch take conditions along, and a move by hand changes no rule.
+type Mover = show_me | hand
+
 pub type Search {
   // These keep the rules that they began with, however often they move.
   best: List<Branch>,
@@ -62,7 +65,7 @@ pub type Search {
   // The branches take turns, and `idle_turns` counts those since one last moved.
   turns: Deque<BranchId>,
   idle_turns: Int = 0,
-  // A move by hand takes no conditions along, so it may gain where none of the search's moves do.
+  // A move by hand may gain where none of Show me's moves do.
   pub readonly gains_by_hand: Bool = false,
 }
 
@@ -98,11 +101,11 @@ pub fn Search.take_turn(edit self) {
   id = @turns.pop_front() else return
   @turns.push_back(id)
   @idle_turns += 1
-  (start, by_hand) = (copy @best, Origins([]))
+  start = copy @best
   for to in places_in(start, none) {
     order = moved(start, Move { id, to }) else continue
-    @gains_by_hand = @gains_by_hand or (@passes_in(order, by_hand) is some(it) and it < @passes)
-    passes = @passes_in(order, @origins) else continue
+    @gains_by_hand = @gains_by_hand or (@passes_in(order, :hand) is some(it) and it < @passes)
+    passes = @passes_in(order, :show_me) else continue
     if passes < @passes { (@best, @passes, @idle_turns) = (order, passes, 0) }
   }
 
@@ -115,13 +118,13 @@ fn Search.drop_emptied(edit self, before: [Branch]) {
     var order = copy @best
     removed = take_out(edit order, branch.id) else continue
     if not removed.below().is_empty() { continue }
-    passes = @passes_in(order, @origins) else continue
+    passes = @passes_in(order, :show_me) else continue
     if passes <= @passes { (@best, @passes) = (order, passes) }
   }
 }
 
-fn Search.passes_in(self, order: [Branch], origins: Origins) -> Int? {
-  passes_for(order, origins, [], @groups, List.filled_by(@groups.size, at => at))
+fn Search.passes_in(self, order: [Branch], mover: Mover) -> Int? {
+  @passes_for(order, mover, [], List.filled_by(@groups.size, at => at))
 }
 
 fn places_in(branches: [Branch], parent: BranchId?) -> List<Place> {
@@ -134,34 +137,37 @@ fn places_in(branches: [Branch], parent: BranchId?) -> List<Place> {
   places
 }
 
-// The branches are under those in `path`, and `bunch` has positions in `groups`. Returns none if
+// The branches are under those in `path`, and `bunch` has positions in `@groups`. Returns none if
 // any of them would end in another pen.
-fn passes_for(
+fn Search.passes_for(
+  self,
   branches: [Branch],
-  origins: Origins,
+  mover: Mover,
   path: [BranchId],
-  groups: [Group],
   bunch: [Int],
 ) -> Int? {
-  carried = branches.map(branch => origins.left_behind(branch.id, path))
+  carried = branches.map(branch => match mover {
+    :show_me => @origins.left_behind(branch.id, path)
+    :hand => List<BranchId>()
+  })
+
   var cuts = List.filled(branches.size, List<Int>())
   for member in bunch {
-    if groups[member].taker(branches, carried) is some(at) {
+    if @groups[member].taker(branches, carried) is some(at) {
       cuts[at].push(member)
-    } else if groups[member].pen != leftover_pen {
+    } else if @groups[member].pen != leftover_pen {
       return none
     }
   }
 
-  var standing = bunch.sum(member => groups[member].head), passes = 0
+  var standing = bunch.sum(member => @groups[member].head), passes = 0
   for at, cut in cuts {
-    head = cut.sum(member => groups[member].head)
+    head = cut.sum(member => @groups[member].head)
     passes += passes_to_cut(head, standing)
     standing -= head
     match branches[at].next {
-      :pen(pen) => if cut.any(member => groups[member].pen != pen) { return none }
-      :sorts(below) =>
-        passes += try passes_for(below, origins, path + [branches[at].id], groups, cut)
+      :pen(pen) => if cut.any(member => @groups[member].pen != pen) { return none }
+      :sorts(below) => passes += try @passes_for(below, mover, path + [branches[at].id], cut)
     }
   }
 
