@@ -11,13 +11,13 @@ pub table Kind | label: Str {
   unmarked     | "isn't marked"
 }
 
-// Whom a clause asks about. The last two are whole conditions, and need no column or test.
-pub table Subject | label: Str        | whose: Role? {
-  own             | "Its own"         | none
-  cow             | "Cow's"           | some(:cow)
-  calf            | "Calf's"          | some(:calf)
-  in_pair         | "Is in a pair"    | none
-  not_in_pair     | "Isn't in a pair" | none
+// Whom a clause asks about. A subject with no column is a whole condition, and needs no test.
+pub table Subject | label: Str        | has_column: Bool | whose: Role? {
+  own             | "Its own"         | true             | none
+  cow             | "Cow's"           | true             | some(:cow)
+  calf            | "Calf's"          | true             | some(:calf)
+  in_pair         | "Is in a pair"    | false            | none
+  not_in_pair     | "Isn't in a pair" | false            | none
 }
 
 // `typed` is the unpicked text in its field of words. The `id` keeps that field with its clause
@@ -68,10 +68,12 @@ pub fn clauses_of(written: Rule, fresh: Clause) -> List<Clause> {
 }
 
 fn Clause.condition(self) -> Condition? {
-  match @subject {
-    :own | :cow | :calf => Condition { column: @column, check: try @check(), whose: @subject.whose }
-    :in_pair => Condition { column: "", check: :in_pair }
-    :not_in_pair => Condition { column: "", check: :not_in_pair }
+  if @subject.has_column {
+    Condition { column: @column, check: try @check(), whose: @subject.whose }
+  } else if @subject == :in_pair {
+    Condition.in_pair()
+  } else {
+    Condition.not_in_pair()
   }
 }
 
@@ -93,7 +95,8 @@ pub const unfinished_rule =
 
 // Returns none while any clause is unfinished.
 pub fn rule_of(clauses: [Clause]) -> Rule? {
-  // No word that's shown, picked or only typed, is left out of the rule.
+  // No word that's shown, picked or only typed, is left out of the rule. This names the
+  // subjects itself, so that a slip in their table can't excuse one.
   claim if result is some(rule) {
     rule.conditions.size == clauses.size and every at, clause in clauses {
       if clause.subject is :own | :cow | :calf and clause.kind is :one_of | :none_of {

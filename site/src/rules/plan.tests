@@ -38,3 +38,8 @@ test "conditions that were saved before there were any on pairs still ask of the
     == "tag is 1, age isn't a, age under 5, age 2 or more, age is marked"
   expect saved_text(plan) == text
 }
+
+test "a condition on being in a pair is written with an empty column" {
+  expect json.encode(Rule.in_pair()) == `{"conditions":[{"column":"","check":"in_pair"}]}`
+  expect json.encode(Rule.not_in_pair()) == `{"conditions":[{"column":"","check":"not_in_pair"}]}`
+}

@@ -17,6 +17,12 @@ pub type Check =
 // asked of the cow or the calf in its pair. A check on being in a pair uses neither.
 pub data Condition { column: Text, check: Check, whose: Role? = none }
 
+// A saved condition always has a column, so one on being in a pair is given this, which isn't read.
+const no_column = ""
+
+pub fn Condition.in_pair() -> Condition { Condition { column: no_column, check: :in_pair } }
+pub fn Condition.not_in_pair() -> Condition { Condition { column: no_column, check: :not_in_pair } }
+
 pub fn Condition.has_column(self) -> Bool { @check is not :in_pair | :not_in_pair }
 pub fn Condition.is_about_pair(self) -> Bool { @whose is not none or not @has_column() }
 
@@ -249,5 +255,5 @@ pub fn Rule.word(column: Str, word: Str, whose: Role? = none) -> Rule {
   Rule.of(column, :one_of([key_of(word)]), whose)
 }
 
-pub fn Rule.in_pair() -> Rule { Rule.of("", :in_pair) }
-pub fn Rule.not_in_pair() -> Rule { Rule.of("", :not_in_pair) }
+pub fn Rule.in_pair() -> Rule { Rule { conditions: [Condition.in_pair()] } }
+pub fn Rule.not_in_pair() -> Rule { Rule { conditions: [Condition.not_in_pair()] } }

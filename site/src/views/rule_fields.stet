@@ -30,7 +30,7 @@ pub view RuleFields(legend: Str, if_empty: Str, offers_pairs: Bool, edit clauses
             for subject in Subject.all { <option value={subject.name}>{subject.label}</option> }
           </select>
         }
-        if clause.subject is :own | :cow | :calf {
+        if clause.subject.has_column {
           // allow(old-index): The number only goes in labels, which follow the row.
           <ClauseFields number={i + 1} clause={edit @clauses[i]}/>
         }
