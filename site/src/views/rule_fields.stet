@@ -1,9 +1,9 @@
 // The fields for a rule, with a row for each condition.
 import icons { Icon }
-import widgets/combobox
 import ../day
 import ../rules/draft { Clause, Kind, Subject }
 import ../rules/herd { key_of }
+import ./word_picker { WordPicker }
 
 // Starts with the first column that isn't the tags.
 pub fn new_clause() -> Clause {
@@ -83,60 +83,4 @@ view ClauseFields(number: Int, edit clause: Clause) {
       :marked | :unmarked => {}
     }
   </div>
-}
-
-view WordPicker(label: Str, column: Str, edit words: List<Text>, edit typed: Text) {
-  // MultiSelect keeps its own text, so it's emptied by starting it over.
-  var restarts = 0
-
-  // It also comes back empty after it has been hidden.
-  task forget_typed { @typed = "" }
-
-  live known = day.cattle.words_in(column).map(word => key_of(word.text))
-  live wanted = key_of(@typed)
-  live is_whole = @known.has(@wanted)
-
-  // Enter takes the first option, so a whole word comes before those that it's only part of.
-  live options = (if @is_whole { [first_option(@wanted, @words)] } else { [] })
-    + options_for(@known.filter(word => word.contains(@wanted) and word != @wanted))
-
-  // This only hears Enter while the list is closed.
-  fn take_whole_word(key: KeyEvent) {
-    if not key.in_text_field or not @is_whole { return }
-    key.prevent_default()
-    if not @words.has(@wanted) { @words.push(@wanted) }
-    (@typed, @restarts) = ("", @restarts + 1)
-  }
-
-  <div on.keydown.enter={take_whole_word(event)}>
-    <combobox.MultiSelect
-      key={@restarts}
-      autofocus={@restarts > 0}
-      aria-label={label}
-      placeholder="Choose…"
-      chosen={options_for(@words)}
-      options={@options}
-      no_options="Nothing else like that is in this column."
-      on.search={@typed = value}
-      on.change={
-        @words = value.filter(option => option.value != no_word).map(option => copy option.value)
-      }
-    />
-  </div>
-}
-
-// This is the value of an option that adds nothing.
-const no_word = ""
-
-// MultiSelect leaves a chosen word out of its list, so that one needs a stand-in.
-fn first_option(word: Str, chosen: [Text]) -> combobox.Option {
-  if chosen.has(word) {
-    combobox.Option { value: no_word, label: "{word} (already chosen)" }
-  } else {
-    combobox.Option { value: word, label: word }
-  }
-}
-
-fn options_for(words: [Text]) -> List<combobox.Option> {
-  words.map(word => combobox.Option { value: word, label: word })
 }
