@@ -1,7 +1,41 @@
 import test_tabs { css, open_blank_tab, open_tab, wait }
-import ./steps { all, choose, figure, hold_above, names, news, row }
+import ./steps {
+  all, choose, figure, hold_above, names, news, open_with_herd, row, warnings, wean_every_calf,
+}
 
 with test_tabs
+
+test "the example in README.md runs as it's shown" {
+  set_time_limit(3m)
+  tab = open_with_herd("""
+    Tag,Class,Preg,Dam
+    1,cow,bred,
+    2,cow,bred,
+    3,cow,open,
+    4,cow,,
+    601,calf,,1
+    602,calf,,2
+    B1,bull,,
+    """)
+  tab.click("Split by Class")
+  expect warnings(tab)[0].starts_with("2 pairs are split")
+  wean_every_calf(tab)
+  choose(tab, "Cow", "Split by Preg")
+  expect warnings(tab)
+    == ["No pairs are meant to stay together.", "1 left over from Cow, missing preg: 4."]
+  expect figure(tab) == "16" and all(tab, "[role=tree] .passes") == "7; 4; 2; –; 3; –"
+
+  tab.click("Crew sheet")
+  expect all(tab, "main .pen-tags :is(h3, li)")
+    == "Calf pen 2 head; 601; 602; Bull pen 1 head; B1; Bred pen 2 head; 1; 2; "
+      + "Open pen 1 head; 3; Leftover pen 1 head; 4"
+
+  tab.click("Outline")
+  choose(tab, "Calf", "Move up")
+  expect figure(tab) == "18" and news(tab).ends_with("every animal keeps its pen.")
+  tab.click("Show me")
+  expect figure(tab) == "16"
+}
 
 test "head counts and passes flow down the sample outline" {
   tab = open_tab("/")
